@@ -1,0 +1,135 @@
+// Finds the labeled numbers in a line, such as "Step 2, iteration 5: force = 1.2E-03".
+import ./figure { Figure }
+import ./lines { Line }
+
+// What a label stands for. A residual is known by its position on the command line.
+type Meaning = step | iteration | residual(Size)
+type Label { words: List<u8>, meaning: Meaning }
+
+// The longest comes first, so that "force ratio" isn't taken for "force".
+pub type Labels { all: List<Label> }
+
+pub data Mention { residual: Size, figure: Figure }
+
+// What one line says.
+pub data Findings { step: Int? = none, iteration: Int? = none, mentions: List<Mention> = [] }
+
+// A label is blank, or can't be told from another.
+pub data BadLabel { label: Text }
+
+pub fn Labels.new(step: Str, iteration: Str, residuals: [Text]) -> Labels {
+  var labels = Labels { all: [] }
+  labels.add(step, :step)
+  labels.add(iteration, :iteration)
+  for residual, name in residuals { labels.add(name, :residual(residual)) }
+  labels.all.sort_by(label => -label.words.size)
+  labels
+}
+
+fn Labels.add(edit self, label: Str, meaning: Meaning) {
+  words = copy simplified(label.bytes).trim()
+  if words.is_empty() or @all.any(other => other.words == words) { fail BadLabel { label } }
+  @all.push(Label { words, meaning })
+}
+
+pub fn Labels.read(self, line: Line) -> Findings {
+  text = simplified(line.bytes)
+  var findings = Findings {}, at = 0
+  while at < text.size {
+    label = @all.first_where(label => stands_at(text, at, label.words)) else {
+      at += 1
+      continue
+    }
+
+    at += label.words.size
+    value = value_at_start(text[at..], line.is_cut)
+    match label.meaning {
+      :step => findings.step = findings.step else value.count()
+      :iteration => findings.iteration = findings.iteration else value.count()
+      :residual(residual) => if value.figure() is some(figure) {
+        findings.mentions.push(Mention { residual, figure })
+      }
+    }
+  }
+
+  findings
+}
+
+const escape: u8 = 0x1b
+
+// Returns the text in lower case, with one space for each run of blanks, and without color codes.
+fn simplified(text: [u8]) -> List<u8> {
+  var simple = List<u8>(), at = 0
+  while at < text.size {
+    byte = text[at]
+    at += 1
+    if byte == escape and text.get(at) == '[' {
+      at = text.skip(at + 1, code_parameters) + 1
+    } else if not byte.is_space() {
+      simple.push(byte.lower_ascii())
+    } else if simple.last() != ' ' {
+      simple.push(' ')
+    }
+  }
+
+  simple
+}
+
+const code_parameters = ascii_set("0123456789;:?")
+
+// Whether `words` is there, and isn't part of a longer word, as "step" is of "sub-step".
+fn stands_at(text: [u8], at: Int, words: [u8]) -> Bool {
+  require 0 <= at <= text.size
+
+  text[at..].starts_with(words)
+    and not (is_in_word(text.get(at - 1)) and is_in_word(words.first()))
+    and not (is_in_word(text.get(at + words.size)) and is_in_word(words.last()))
+}
+
+fn is_in_word(byte: u8?) -> Bool {
+  byte is some('a'..='z' | '0'..='9' | '_' | '-' | 0x80..=0xff)
+}
+
+// The word after a label. It's `is_announced` if there's a separator, such as "=", between the two.
+type Value { word: [u8], is_announced: Bool, is_cut: Bool }
+
+const separators = ascii_set(" =:#")
+
+fn value_at_start(text: [u8], is_line_cut: Bool) -> Value {
+  start = text.skip(0, separators)
+  var end = start
+  while end < text.size and not ends_word(text[end], text.get(end + 1)) { end += 1 }
+  Value {
+    word: text[start..end],
+    is_announced: not text[..start].trim().is_empty(),
+    is_cut: is_line_cut and end == text.size,
+  }
+}
+
+// A comma before a digit stays in the word, or the decimal comma of "0,5" would leave a zero.
+fn ends_word(byte: u8, next: u8?) -> Bool {
+  byte is ' ' | ';' | ')' | ']' | '}' | '|' or (byte == ',' and next is not some('0'..='9'))
+}
+
+// Reads the number of a step or an iteration, as in "3", "3:" or "3/10", but not "0.01".
+fn Value.count(self) -> Int? {
+  end = @word.skip(0, digits)
+  match @word[end..] {
+    [] if not @is_cut => @word.to_int()
+    ['.'] | [':' | '/', ..] => @word[..end].to_int()
+    else => none
+  }
+}
+
+const digits = ascii_set("0123456789")
+
+// Returns none if the label is only part of a sentence, as in "force converged".
+fn Value.figure(self) -> Figure? {
+  // What's left of a number that was cut short is never trusted, since "0.5e+03" starts with "0".
+  claim if @is_cut { result is none or result is some(:unreadable) }
+
+  if @is_cut { return :unreadable }
+  parsed = figure.parse(@word)
+  is_meant_as_figure = @is_announced or @word.any(byte => byte.is_digit() or byte == '*')
+  if parsed is :unreadable and not is_meant_as_figure { none } else { parsed }
+}

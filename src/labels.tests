@@ -1,0 +1,54 @@
+fn labels() -> Labels {
+  Labels("step", "iteration", ["force", "Contact  Force", "|du|"]) catch _ { panic("all differ") }
+}
+
+fn read(text: Str) -> Findings { labels().read(Line { bytes: copy text.bytes }) }
+fn read_cut(text: Str) -> Findings { labels().read(Line { bytes: copy text.bytes, is_cut: true }) }
+
+fn force_is(figure: Figure) -> Findings { Findings { mentions: [Mention { residual: 0, figure }] } }
+
+test "finds each label, whatever its case and spacing" {
+  expect read("STEP 2/10, Iteration #5:  contact\tforce=3,FORCE : 1.5D-03 (|du|0.25)") == Findings {
+    step: 2,
+    iteration: 5,
+    mentions: [
+      Mention { residual: 1, figure: :value(3.0) },
+      Mention { residual: 0, figure: :value(0.0015) },
+      Mention { residual: 2, figure: :value(0.25) },
+    ],
+  }
+}
+
+test "a label has to be a whole word, with a value" {
+  text = each("substep 3", "sub-step 3", "steps 3", "step 0.01", "step 1e-3", "step size", "step")
+  expect read(text) == Findings {}
+  expect read(each("force2 = 1", "max_force = 1", "force converged", "force")) == Findings {}
+}
+
+test "color codes are skipped" {
+  expect read("\u{1b}[1;31mforce\u{1b}[0m = \u{1b}[32m0.5\u{1b}[m") == force_is(:value(0.5))
+}
+
+test "a figure that's announced but damaged is unreadable" {
+  expect read(each("force =", "force: n/a", "force ******", "force 0,5", "force = 0.0e"))
+    == force_is(:unreadable)
+}
+
+test "a NaN needs no separator" { expect read("force NaN") == force_is(:not_finite) }
+
+test "no part of a figure is trusted when the line is cut" {
+  text = "force = 0.5E+03"
+  expect read_cut(text[..each(5..=text.size)]) == force_is(:unreadable)
+  expect read_cut("force = 0.5 and") == force_is(:value(0.5))
+  expect read_cut("step 1") == Findings {}
+}
+
+test "labels have to differ, and can't be blank" {
+  expect Labels("step", "iteration", ["force", " FORCE"]) fails BadLabel { label: " FORCE" }
+  expect Labels("step", "iteration", ["step"]) fails BadLabel { label: "step" }
+  expect Labels(" ", "iteration", ["force"]) fails BadLabel { label: " " }
+}
+
+test "any bytes after a label can be read" (bytes: List<u8>, is_cut: Bool) {
+  _ = labels().read(Line { bytes: concat([each("force ", "step ", "\u{1b}["), bytes]), is_cut })
+}
