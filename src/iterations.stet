@@ -1,0 +1,71 @@
+// Gathers figures into iterations, since a solver may print each residual on a line of its own.
+import ./figure { Figure }
+import ./labels { Findings }
+
+// It has one figure for each residual.
+pub data Iteration { number: Int, figures: List<Figure> }
+
+// `new_attempt` means that the solver began counting iterations again within a step, as it does
+// for a substep, or to retry with a smaller load.
+pub type Event = new_step(Int) | new_attempt | iteration(Iteration)
+
+// How to tell where an iteration begins.
+pub type Grouping = by_number | by_line
+
+pub type Collector {
+  residual_count: Size,
+  grouping: Grouping,
+  step: Int? = none,
+  latest_number: Int? = none,
+  // The iteration that's still waiting for some of its figures.
+  pub readonly open: Iteration? = none,
+}
+
+pub fn Collector.new(residual_count: Size, grouping: Grouping) -> Collector {
+  Collector { residual_count, grouping }
+}
+
+pub fn Collector.add(edit self, line: Findings) -> List<Event> {
+  var events = List<Event>()
+  if line.step is some(step) and @step != step {
+    @close(edit events)
+    @step = step
+    @latest_number = none
+    events.push(:new_step(step))
+  }
+
+  if @iteration_number(line) is some(number) and @latest_number != number {
+    @close(edit events)
+    if @latest_number is some(latest) and number < latest { events.push(:new_attempt) }
+    @latest_number = number
+    @open = Iteration { number, figures: List.filled(@residual_count, Figure.missing) }
+  }
+
+  // Figures outside an iteration, such as the tolerances in a banner, aren't residuals.
+  edit open = @open else return events
+  for mention in line.mentions {
+    edit figure = open.figures[mention.residual]
+    if figure is :missing { figure = mention.figure }
+  }
+
+  if @grouping is :by_line or not open.figures.has(:missing) { @close(edit events) }
+  events
+}
+
+// Returns the iteration that was still open when the output ended, if there was one.
+pub fn Collector.finish(edit self) -> List<Event> {
+  var events = List<Event>()
+  @close(edit events)
+  events
+}
+
+fn Collector.iteration_number(self, line: Findings) -> Int? {
+  match @grouping {
+    :by_number => line.iteration
+    :by_line => if line.mentions.is_empty() { none } else { (@latest_number else 0) + 1 }
+  }
+}
+
+fn Collector.close(edit self, edit events: List<Event>) {
+  if @open.take() is some(iteration) { events.push(:iteration(iteration)) }
+}

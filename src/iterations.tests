@@ -1,0 +1,54 @@
+import ./labels { Labels }
+import ./lines { Line }
+
+fn events_of(lines: [Str], grouping: Grouping = :by_number) -> List<Event> {
+  known = Labels("step", "iteration", ["a", "b"]) catch _ { panic("the labels differ") }
+  var collector = Collector(2, grouping)
+  events = lines.flat_map(line => collector.add(known.read(Line { bytes: copy line.bytes })))
+  events + collector.finish()
+}
+
+fn row(number: Int, a: Figure, b: Figure) -> Event {
+  :iteration(Iteration { number, figures: [a, b] })
+}
+
+test "an iteration's figures may be on one line or on several" {
+  expected: List<Event> = [:new_step(1), row(1, :value(1.0), :value(2.0))]
+  expect events_of(["step 1 iteration 1 a=1 b=2"]) == expected
+  expect events_of(["step 1", "iteration 1", "b=2", "solving", "a=1"]) == expected
+  expect events_of(["step 1 iteration 1 a=1", "step 1 iteration 1 b=2"]) == expected
+}
+
+test "a figure isn't carried into the next iteration or step" {
+  expect events_of(["iteration 1 a=1", "iteration 2 b=2", "step 2", "a=3"])
+    == [row(1, :value(1.0), :missing), row(2, :missing, :value(2.0)), :new_step(2)]
+}
+
+test "an iteration with no figures still counts" {
+  expect events_of(["iteration 1"]) == [row(1, :missing, :missing)]
+}
+
+test "only the first figure for each residual counts, even if it's unreadable" {
+  expect events_of(["a=0 b=0", "iteration 1 a=*** a=0", "b=2", "b=0"])
+    == [row(1, :unreadable, :value(2.0))]
+}
+
+test "a lower iteration number begins a new attempt" {
+  expect events_of(["iteration 7", "iteration 1"])
+    == [row(7, :missing, :missing), :new_attempt, row(1, :missing, :missing)]
+}
+
+test "an iteration is reported as soon as it has all its figures" {
+  var collector = Collector(1, :by_number)
+  mentions = [labels.Mention { residual: 0, figure: :not_finite }]
+  expect collector.add(Findings { iteration: 1, mentions: copy mentions[..] }).size == 1
+}
+
+test "by line, each line that has a figure is an iteration" {
+  expect events_of(["a=1", "solving", "b=2", "step 2", "a=3 b=4"], :by_line) == [
+    row(1, :value(1.0), :missing),
+    row(2, :missing, :value(2.0)),
+    :new_step(2),
+    row(1, :value(3.0), :value(4.0)),
+  ]
+}
