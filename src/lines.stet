@@ -3,7 +3,9 @@
 // `is_cut` says that the line's end is lost, so that its last word may be only part of a number.
 pub data Line { bytes: List<u8> = [], is_cut: Bool = false }
 
-pub type Splitter { unfinished: Line = Line {} }
+pub type Splitter { unfinished: Line }
+
+pub fn Splitter.new() -> Splitter { Splitter { unfinished: Line {} } }
 
 // Only this much of a line is kept, so that binary output can't use up the solver's memory.
 const max_line_bytes = 1 << 20

@@ -1,0 +1,43 @@
+// The command line. The comments in `Options` are its help.
+import cli
+import ./figure { Target }
+import ./labels { Labels }
+import ./monitor { Residual, Rules }
+import ./watcher { Watcher }
+
+// Watches a solver's residuals, and gives up on a run that isn't going to settle.
+pub data Options {
+  required: List<(Text, Target)>,       // a residual that has to meet its target
+  optional: List<(Text, Target)>,       // one that doesn't have to
+  iterations: Positive = 50,            // the allowance for each load step
+  step_label: Text = "step",            // the words before a load step's number
+  iteration_label: Text = "iteration",  // the words before an iteration's number
+  line_per_iteration: Bool,             // take each line that has a figure as an iteration
+  command: Subcommand,
+} where not required.is_empty(), "--residual is needed"
+
+pub Options is cli.Cli {
+  required as "-r --residual NAME=TARGET"
+  optional as "--optional NAME=TARGET"
+  iterations as "-n --iterations N"
+  step_label as "--step-label WORDS"
+  iteration_label as "--iteration-label WORDS"
+  command as "COMMAND"
+}
+
+pub type Subcommand =
+  | replay(log: cli.FileOrDash)  // judge the saved output of an earlier run
+
+type Positive = Size where it >= 1
+
+pub fn Options.watcher(self) -> Watcher {
+  residuals = @required.map(((name, target)) => Residual { name, target })
+    + @optional.map(((name, target)) => Residual { name, target, is_required: false })
+  names = residuals.map(residual => residual.name)
+  labels = Labels(@step_label, @iteration_label, names) catch bad {
+    fail cli.invalid("giveup", "a name or a label is blank, or is used twice: {bad.label}")
+  }
+
+  rules = Rules { residuals, allowance: @iterations }
+  Watcher(rules, labels, if @line_per_iteration { :by_line } else { :by_number })
+}
