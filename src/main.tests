@@ -83,12 +83,58 @@ test "the labels can be changed" with scenarios {
 
 test "refuses a command line that makes no sense" with scenarios {
   with_tool(() => {
-    for options in ["-r a=0", "-r a=-1", "-r a=nan", "-r a", "-r FORCE=1", "-r step=1", "-n 0"] {
+    for options in [
+      "-r a=0", "-r a=-1", "-r a=nan", "-r a", "-r FORCE=1", "-r step=1", "-n 3", "--opening 0",
+      "--window 5",
+    ] {
       expect replay_log(options, "").exit_code == 2
     }
 
     expect run_command("--optional a=1 replay -").stderr.contains("--residual is needed")
     expect run_command("-r a=1 replay absent")
       == CommandResult { exit_code: 2, stderr: "giveup: \"absent\": no such file or folder\n" }
+  })
+}
+
+test "the report shows the trends, and the figures that decided" with scenarios {
+  var log = "step 1\niteration 1 force 0 gap 0\nstep 2\n"
+  for n in 1..=20 { log += "iteration {n} force {2.pow(n)} gap {0.1.powi(n)}\n" }
+  report = """
+    Gave up in load step 2, at iteration 9: force is growing.
+    Last load step that settled: 1
+    Trend of force: growing by a factor of 2 each iteration
+    Trend of gap: falling by a factor of 10 each iteration, which would take 3 more to reach its target
+
+    iteration  force      gap
+    4          1.600e+01  1.000e-04
+    5          3.200e+01  1.000e-05
+    6          6.400e+01  1.000e-06
+    7          1.280e+02  1.000e-07
+    8          2.560e+02  1.000e-08
+    9          5.120e+02  1.000e-09
+    target     1.000e-03  2.000e-12
+
+    """
+  with_tool(() => {
+    expect replay_log("-r gap=2e-12 --window 6", log)
+      == CommandResult { exit_code: 1, stderr: report }
+  })
+}
+
+// Returns why a step is given up on, if `force` gives its figure in each iteration.
+fn reason_for(force: fn(Int) -> Text) -> Text {
+  var log = "step 1\n"
+  for n in 1..=50 { log += "iteration {n} force {force(n)}\n" }
+  headline(replay_log("", log)).trim_prefix("Gave up in load step 1, ")
+}
+
+test "the report names each kind of trouble" with scenarios {
+  with_tool(() => {
+    expect reason_for(_ => "NaN") == "at iteration 6: force is no longer a finite number."
+    expect reason_for(_ => "0.5") == "at iteration 18: force is stuck on a plateau."
+    expect reason_for(n => "{0.95.powi(n)}")
+      == "at iteration 18: force is falling too slowly, with 32 iterations left."
+    expect reason_for(_ => "****")
+      == "at iteration 50: it didn't settle in its allowance of 50 iterations."
   })
 }

@@ -2,36 +2,51 @@
 // current one is hopeless. It uses no ports, so that its rules can be proved.
 import ./figure { Figure, Target }
 import ./iterations { Event, Iteration }
+import ./track { Track, Trouble }
+import ./trend { Window }
 
 pub data Residual { name: Text, target: Target, is_required: Bool = true }
 
-// `allowance` is how many iterations an attempt at a step may take.
-pub data Rules { residuals: List<Residual>, allowance: Size }
-  where residuals.any(residual => residual.is_required)
+pub data Rules {
+  residuals: List<Residual>,
+  allowance: Size,  // how many iterations an attempt at a step may take
+  opening: Size,    // how many of those, at its start, are left out of every trend
+  window: Window,
+} where residuals.any(residual => residual.is_required), 1 <= opening < allowance
 
 // Output that comes before any step's label belongs to an unnumbered step.
 pub type Step = unnumbered | numbered(Int)
 
-pub type Verdict = allowance_used
+pub type Verdict = allowance_used | residual(Size, Trouble)
 
 // One try at a step. A step has several if the solver begins counting its iterations again.
-pub data Attempt { used: Size = 0, recent: List<Iteration> = [], is_settled: Bool = false }
+pub data Attempt {
+  used: Size = 0,
+  recent: Deque<Iteration> = Deque(),  // for the report
+  tracks: List<Track>,                 // one for each residual
+  is_settled: Bool = false,
+}
 
 pub type Monitor {
   pub readonly rules: Rules,
   pub readonly step: Step = :unnumbered,
-  pub readonly attempt: Attempt = Attempt {},
+  pub readonly attempt: Attempt,
   // How many steps the solver worked on and then left unsettled.
   pub readonly abandoned_steps: Size = 0,
   settled_earlier: Step? = none,
 }
 
-const kept_iterations = 8
+// This covers the largest window, even for a residual that's printed only every tenth time.
+const kept_iterations = 10_000
 
 pub fn Monitor.new(rules: Rules) -> Monitor {
   claim result.last_settled() is none
 
-  Monitor { rules }
+  Monitor { rules, attempt: Attempt(rules) }
+}
+
+fn Attempt.new(rules: Rules) -> Attempt {
+  Attempt { tracks: List.filled(rules.residuals.size, Track()) }
 }
 
 pub fn Rules.are_met_by(self, figures: [Figure]) -> Bool {
@@ -62,14 +77,20 @@ pub fn Monitor.apply(edit self, event: Event) {
   claim @step == if event is :new_step(number) { :numbered(number) } else { old @step }
   claim @attempt.used == if event is :iteration(_) { old @attempt.used + 1 } else { 0 }
 
+  // Neither an earlier step's figures nor those of this step's opening get into a trend.
+  claim if event is not :iteration(_) { identical(@attempt, Attempt(@rules)) }
+  claim if event is :iteration(_) and @attempt.used <= @rules.opening {
+    identical(@attempt.tracks, old @attempt.tracks)
+  }
+
   match event {
     :new_step(number) => {
       if @attempt.used > 0 and not @attempt.is_settled { @abandoned_steps += 1 }
       @settled_earlier = @last_settled()
       @step = :numbered(number)
-      @attempt = Attempt {}
+      @attempt = Attempt(@rules)
     }
-    :new_attempt => @attempt = Attempt {}
+    :new_attempt => @attempt = Attempt(@rules)
     :iteration(iteration) => @attempt.add(iteration, @rules)
   }
 }
@@ -77,8 +98,14 @@ pub fn Monitor.apply(edit self, event: Event) {
 fn Attempt.add(edit self, iteration: Iteration, rules: Rules) {
   @used += 1
   @is_settled = rules.are_met_by(iteration.figures)
-  @recent.push(iteration)
-  if @recent.size > kept_iterations { @recent.remove(0) }
+  @recent.push_back(iteration)
+  if @recent.size > kept_iterations { @recent.pop_front() }
+
+  // A new load makes the residuals jump, and they may take a few iterations to turn around.
+  if @used <= rules.opening { return }
+  for at, residual in rules.residuals {
+    @tracks[at].add(iteration.figures[at], @used, residual.target, rules.window, rules.allowance)
+  }
 }
 
 pub fn Monitor.last_settled(self) -> Step? {
@@ -89,9 +116,15 @@ pub fn Monitor.last_settled(self) -> Step? {
 
 // Returns why the run should be stopped now, or none if it should go on.
 pub fn Monitor.verdict(self) -> Verdict? {
-  claim if @attempt.is_settled { result is none }
+  claim if @attempt.is_settled or @attempt.used <= @rules.opening { result is none }
   claim if not @attempt.is_settled and @attempt.used >= @rules.allowance { result is not none }
 
-  if @attempt.is_settled { return none }
+  if @attempt.is_settled or @attempt.used <= @rules.opening { return none }
+  for at, residual in @rules.residuals {
+    if @attempt.tracks[at].trouble(residual.is_required, @rules.window) is some(trouble) {
+      return :residual(at, trouble)
+    }
+  }
+
   if @attempt.used >= @rules.allowance { :allowance_used } else { none }
 }

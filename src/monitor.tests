@@ -1,3 +1,5 @@
+import random
+
 // It follows two required residuals and an optional one, whose targets are all 1.
 fn monitor_with(allowance: Size) -> Monitor {
   residuals: List<Residual> = [
@@ -6,7 +8,7 @@ fn monitor_with(allowance: Size) -> Monitor {
     Residual { name: "optional", target: 1.0, is_required: false },
   ]
 
-  Monitor(Rules { residuals, allowance })
+  Monitor(Rules { residuals, allowance, opening: 3, window: 8 })
 }
 
 fn Monitor.see(edit self, a: Figure, b: Figure, optional: Figure = :missing) {
@@ -59,4 +61,105 @@ test "each step and each attempt has its own allowance" {
   monitor.apply(each(Event.new_step(2), Event.new_attempt))
   for _ in 0..4 { monitor.see(unmet, unmet) }
   expect monitor.verdict() is none
+}
+
+// Gives residual a the height, in decades above its target, that `height` returns for iterations 1,
+// 2 and so on. Returns the first verdict and its iteration, or none if the step settles first.
+fn Monitor.follow(edit self, height: fn(F64) -> F64) -> (Size, Verdict)? {
+  while not @attempt.is_settled {
+    @see(figure_at(height(F64(@attempt.used + 1))), met)
+    if @verdict() is some(verdict) { return (@attempt.used, verdict) }
+  }
+
+  none
+}
+
+fn figure_at(height: F64) -> Figure {
+  :value(figure.Magnitude.of(10.0.pow(height)) else return :not_finite)
+}
+
+fn stop_of(height: fn(F64) -> F64) -> (Size, trend.Shape)? {
+  var monitor = monitor_with(allowance: 50)
+  (at, verdict) = try monitor.follow(height)
+  :residual(0, :trend(found)) = verdict else panic("a's trend was expected to decide")
+  (at, found.shape)
+}
+
+test "a surge is stopped once the window is full, and the rest after a second window" {
+  expect stop_of(n => 2.0 + 0.3 * n) == (11, :surging)
+  expect stop_of(n => 2.0 + 0.02 * n) == (18, :growing)
+  expect stop_of(_ => 2.0) == (18, :plateau)
+  expect stop_of(n => 6.0 - 0.02 * n) == (18, :falling)
+}
+
+test "a third overflow in a row stops the run" {
+  var monitor = monitor_with(allowance: 50)
+  overflow_at = [1.0, 2.0, 3.0, 4.0, 5.0, 7.0, 8.0, 9.0]
+  expect monitor.follow(n => if overflow_at.has(n) { 999.0 } else { 2.0 })
+    == (9, :residual(0, :not_finite))
+}
+
+test "only a surge counts against an optional residual" {
+  var monitor = monitor_with(allowance: 50)
+  stuck = each(unmet, Figure.not_finite)
+  for _ in 0..30 { monitor.see(:missing, met, optional: stuck) }
+  expect monitor.verdict() is none
+  for height in 1..=8 { monitor.see(:missing, met, optional: figure_at(F64(height))) }
+  expect monitor.verdict() is some(:residual(2, :trend(trend.Trend { shape: :surging, .. })))
+}
+
+test "lost figures don't make a stuck residual look as if it's falling" {
+  var monitor = monitor_with(allowance: 50)
+  lost = each(Figure.missing, Figure.unreadable)
+  for _ in 0..17 {
+    monitor.see(figure_at(2.0), met)
+    monitor.see(lost, met)
+  }
+
+  expect monitor.verdict() is some(:residual(0, :trend(trend.Trend { shape: :plateau, .. })))
+}
+
+test "nothing before the end of a step's opening counts against it" (
+  earlier: List<Figure>,
+  opening: [Figure; 3],
+) {
+  var monitor = monitor_with(allowance: 50)
+  for figure in earlier { monitor.see(figure, figure, figure) }
+  monitor.apply(each(Event.new_step(2), Event.new_attempt))
+  for figure in opening {
+    monitor.see(figure, unmet, figure)
+    expect monitor.verdict() is none
+  }
+
+  expect monitor.follow(n => 5.0 - 0.1 * n) is none
+}
+
+type Iterations = Int where 4 <= it <= 50
+type Decades = Int where 1 <= it <= 30
+
+test "a steady fall that arrives within the allowance is left alone" (
+  needed: Iterations,
+  start: Decades,
+) {
+  expect stop_of(n => F64(start) * (1.0 - n / F64(needed))) is none
+}
+
+test "so is one that jumps once on the way" (jump_at: Iterations, jump: Decades) {
+  // After the jump it falls as fast as it has to.
+  before = F64(jump_at)
+  expect stop_of(n => if n < before {
+    5.0 - 0.1 * n
+  } else {
+    (5.0 + F64(jump)) * (50.0 - n) / (51.0 - before)
+  }) is none
+}
+
+test "so is one that's noisy" (seed: u64) {
+  var rng = random.new(seed)
+  expect stop_of(n => 4.0 - 0.1 * n + 0.6 * (rng.float() - 0.5)) is none
+}
+
+test "so is Newton's method, which starts slowly and doubles its pace" {
+  delay = F64(each(1..=20))
+  expect stop_of(n => 12.0 - 2.0.pow(n - delay)) is none
 }

@@ -3,18 +3,23 @@ import cli
 import ./figure { Target }
 import ./labels { Labels }
 import ./monitor { Residual, Rules }
+import ./trend { Window }
 import ./watcher { Watcher }
 
 // Watches a solver's residuals, and gives up on a run that isn't going to settle.
 pub data Options {
-  required: List<(Text, Target)>,       // a residual that has to meet its target
-  optional: List<(Text, Target)>,       // one that doesn't have to
-  iterations: Positive = 50,            // the allowance for each load step
-  step_label: Text = "step",            // the words before a load step's number
+  required: List<(Text, Target)>,  // a residual that has to meet its target
+  optional: List<(Text, Target)>,  // one that doesn't have to
+  iterations: Positive = 50,  // the allowance for each load step
+  opening: Positive = 3,  // how many iterations to ignore at the start of a step
+  window: Window?,  // readings in a trend (default: a tenth of the allowance, from 8 to 1000)
+  step_label: Text = "step",  // the words before a load step's number
   iteration_label: Text = "iteration",  // the words before an iteration's number
-  line_per_iteration: Bool,             // take each line that has a figure as an iteration
+  line_per_iteration: Bool,  // take each line that has a figure as an iteration
   command: Subcommand,
-} where not required.is_empty(), "--residual is needed"
+}
+  where not required.is_empty(), "--residual is needed",
+    opening < iterations, "--opening has to be below --iterations"
 
 pub Options is cli.Cli {
   required as "-r --residual NAME=TARGET"
@@ -38,6 +43,9 @@ pub fn Options.watcher(self) -> Watcher {
     fail cli.invalid("giveup", "a name or a label is blank, or is used twice: {bad.label}")
   }
 
-  rules = Rules { residuals, allowance: @iterations }
+  // A solver that's allowed many iterations gains little in each, so its trend takes longer to
+  // show.
+  window = @window else (@iterations / 10).clamp(8, 1000)
+  rules = Rules { residuals, allowance: @iterations, opening: @opening, window }
   Watcher(rules, labels, if @line_per_iteration { :by_line } else { :by_number })
 }

@@ -3,6 +3,7 @@ import printf
 import unicode
 import ./figure { Figure }
 import ./monitor { Monitor, Residual, Step, Verdict }
+import ./trend { Trend }
 import ./watcher { Decision, Watcher }
 
 pub table ExitCode | number: u8 {
@@ -36,7 +37,13 @@ pub fn text(run: Watcher) -> Text {
     )
   }
 
-  "{lines.join("\n")}\n\n{figures_table(evidence)}"
+  for at, residual in evidence.rules.residuals {
+    if evidence.attempt.tracks[at].trend is some(trend) {
+      lines.push("Trend of {residual.name}: {outlook(trend)}")
+    }
+  }
+
+  "{lines.join("\n")}\n\n{figures_table(evidence, shown_iterations(run))}"
 }
 
 fn why_stopped(decision: Decision) -> Text {
@@ -50,6 +57,29 @@ fn why_stopped(decision: Decision) -> Text {
 fn why_hopeless(verdict: Verdict, evidence: Monitor) -> Text {
   match verdict {
     :allowance_used => "it didn't settle in its allowance of {evidence.rules.allowance} iterations"
+    :residual(at, trouble) => {
+      name = evidence.rules.residuals[at].name
+      :trend(trend) = trouble else return "{name} is no longer a finite number"
+      left = evidence.rules.allowance - evidence.attempt.used
+      match trend.shape {
+        :surging | :growing => "{name} is growing"
+        :plateau => "{name} is stuck on a plateau"
+        :falling => "{name} is falling too slowly, with {max(left, 0).with_noun("iteration", "iterations")} left"
+      }
+    }
+  }
+}
+
+fn outlook(trend: Trend) -> Text {
+  pace = "by a factor of {significant(10.0.pow(trend.slope.abs()))} each iteration"
+  match trend.shape {
+    :surging | :growing => "growing {pace}"
+    :plateau => "level"
+    :falling if trend.lowest_height == 0.0 => "falling {pace}"
+    :falling => {
+      needed = (trend.lowest_height / -trend.slope).ceil()
+      "falling {pace}, which would take {needed.to_fixed(0)} more to reach its target"
+    }
   }
 }
 
@@ -75,10 +105,21 @@ fn step_number(step: Step?) -> Text {
   }
 }
 
-fn figures_table(evidence: Monitor) -> Text {
+// Returns how many of the latest iterations to show, which is all that a deciding trend rests on.
+fn shown_iterations(run: Watcher) -> Int {
+  if run.decision is some(Decision { cause: :hopeless(:residual(_, :trend(trend))), evidence }) {
+    return evidence.attempt.used - trend.since + 1
+  }
+
+  usual_rows
+}
+
+const usual_rows = 8
+
+fn figures_table(evidence: Monitor, shown: Int) -> Text {
   residuals = evidence.rules.residuals
   var rows: List<List<Text>> = [row("iteration", residuals.map(heading))]
-  for iteration in evidence.attempt.recent {
+  for iteration in evidence.attempt.recent.into_list().last_items(shown) {
     rows.push(row("{iteration.number}", iteration.figures.map(figure_text)))
   }
 
@@ -105,6 +146,9 @@ fn figure_text(figure: Figure) -> Text {
   }
 }
 
-fn scientific(number: F64) -> Text {
-  printf.format("%.3e", [:float(number)]) catch _ { panic("the format is valid") }
+fn scientific(number: F64) -> Text { formatted("%.3e", number) }
+fn significant(number: F64) -> Text { formatted("%.5g", number) }
+
+fn formatted(format: Str, number: F64) -> Text {
+  printf.format(format, [:float(number)]) catch _ { panic("the format is valid") }
 }

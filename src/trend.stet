@@ -24,6 +24,8 @@ pub data Trend {
   // costs more than a few wasted iterations of a bad one.
   lowest_height: F64,
   fastest_fall: F64,
+  // Its fall has doubled within the window, as under Newton's method, so no line can forecast it.
+  is_speeding_up: Bool,
 }
 
 // A forecast has to miss the allowance by this factor, since convergence often speeds up.
@@ -46,10 +48,12 @@ pub fn of(points: [Point], window: Window) -> Trend? {
     slope: whole.slope,
     lowest_height: lowest(recent),
     fastest_fall: max(whole.fastest_fall(), later.fastest_fall()),
+    is_speeding_up: later.slowest_fall() > 2.0 * earlier.slope.abs(),
   }
 }
 
 pub fn Trend.is_hopeless(self, iterations_left: Int) -> Bool {
+  if @is_speeding_up { return false }
   @lowest_height > max(@fastest_fall, 0.0) * F64(iterations_left) * forecast_margin
 }
 
@@ -69,6 +73,7 @@ fn shape_of(whole: Fit, earlier: Fit, later: Fit) -> Shape {
 data Fit { slope: F64, doubt: F64, span: F64 }
 
 fn Fit.fastest_fall(self) -> F64 { @doubt - @slope }
+fn Fit.slowest_fall(self) -> F64 { -@slope - @doubt }
 fn Fit.least_rise(self) -> F64 { (@slope - @doubt) * @span }
 
 fn fit(points: [Point]) -> Fit {

@@ -51,7 +51,12 @@ test "a fall is hopeless once it would take twice the iterations that are left" 
 }
 
 test "a fall that has just sped up is judged by its new pace" {
-  expect not trend_of([6.0, 6.0, 6.0, 6.0, 6.0, 5.0, 4.0, 3.0]).is_hopeless(2)
+  trend = trend_of([13.6, 13.0, 12.4, 11.8, 11.0, 10.0, 9.0, 8.0])
+  expect trend.is_hopeless(3) and not trend.is_hopeless(4)
+}
+
+test "a fall that has doubled isn't hopeless, however slow it still is" {
+  expect not trend_of([6.0, 5.999, 5.998, 5.997, 5.99, 5.98, 5.97, 5.96]).is_hopeless(2)
 }
 
 test "a residual that has lately met its target isn't hopeless" {
