@@ -131,6 +131,7 @@ fn reason_for(force: fn(Int) -> Text) -> Text {
 test "the report names each kind of trouble" with scenarios {
   with_tool(() => {
     expect reason_for(_ => "NaN") == "at iteration 6: force is no longer a finite number."
+    expect reason_for(n => "{1 + n % 3}") == "at iteration 19: force keeps swinging."
     expect reason_for(_ => "0.5") == "at iteration 18: force is stuck on a plateau."
     expect reason_for(n => "{0.95.powi(n)}")
       == "at iteration 18: force is falling too slowly, with 32 iterations left."

@@ -1,3 +1,4 @@
+import math
 import random
 
 // It follows two required residuals and an optional one, whose targets are all 1.
@@ -162,4 +163,28 @@ test "so is one that's noisy" (seed: u64) {
 test "so is Newton's method, which starts slowly and doubles its pace" {
   delay = F64(each(1..=20))
   expect stop_of(n => 12.0 - 2.0.pow(n - delay)) is none
+}
+
+fn wave(n: F64, period: Int) -> F64 { (math.tau * n / F64(period) + 1.0).sin() }
+
+test "a swing that goes nowhere is stopped" {
+  period = each(2..=12)
+  expect stop_of(n => 3.0 + 0.5 * wave(n, period)) is some((at, :swinging(swing)))
+    and swing.period == period
+    and at <= 3 + max(8, 3 * period) + 7
+}
+
+test "a swing that drifts down in time is left alone" {
+  (period, size) = (each(2..=12), each(0.1, 0.5, 1.0))
+  expect stop_of(n => 5.0 - 0.13 * n + size * wave(n, period)) is none
+}
+
+test "residuals that take turns at their targets run to the allowance, and never settle" {
+  var monitor = monitor_with(allowance: 50)
+  for n in 1..=50 {
+    expect monitor.verdict() is none
+    if n % 2 == 0 { monitor.see(met, figure_at(1.0)) } else { monitor.see(figure_at(1.0), met) }
+  }
+
+  expect monitor.verdict() == :allowance_used and monitor.last_settled() is none
 }

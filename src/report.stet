@@ -63,6 +63,7 @@ fn why_hopeless(verdict: Verdict, evidence: Monitor) -> Text {
       left = evidence.rules.allowance - evidence.attempt.used
       match trend.shape {
         :surging | :growing => "{name} is growing"
+        :swinging(_) => "{name} keeps swinging"
         :plateau => "{name} is stuck on a plateau"
         :falling => "{name} is falling too slowly, with {max(left, 0).with_noun("iteration", "iterations")} left"
       }
@@ -75,6 +76,7 @@ fn outlook(trend: Trend) -> Text {
   match trend.shape {
     :surging | :growing => "growing {pace}"
     :plateau => "level"
+    :swinging(swing) => "swinging by a factor of {significant(10.0.pow(swing.size))}, and repeating every {swing.period} readings"
     :falling if trend.lowest_height == 0.0 => "falling {pace}"
     :falling => {
       needed = (trend.lowest_height / -trend.slope).ceil()

@@ -35,7 +35,7 @@ pub fn Track.add(
     :value(size) => {
       @overflows = 0
       @points.push(Point(at, size, target))
-      if @points.size > window { @points.remove(0) }
+      if @points.size > trend.readings_needed(window) { @points.remove(0) }
       @trend = trend.of(@points, window)
       @strikes = if @trend is some(now) and now.is_hopeless(allowance - at) {
         @strikes + 1

@@ -14,7 +14,10 @@ pub fn Point.new(at: Size, size: Magnitude, target: Target) -> Point {
 pub type Window = Int where 6 <= it <= 1000
 
 // `surging` is growth that's so steady and steep that there's no point in watching any longer.
-pub type Shape = falling | plateau | growing | surging
+pub type Shape = falling | plateau | growing | surging | swinging(Swing)
+
+// `period` is in readings, and `size` is in decades.
+pub data Swing { period: Int, size: F64 }
 
 pub data Trend {
   shape: Shape,
@@ -35,9 +38,25 @@ const forecast_margin = 2.0
 const flat_change = 0.05
 const surge_change = 1.0
 
+// A swing has to move at least this many decades, and come round this often.
+const least_swing = 0.05
+const least_cycles = 3
+const longest_period = 12
+
+// Returns how many of the latest readings `of` may look at.
+pub fn readings_needed(window: Window) -> Size { max(window, least_cycles * longest_period) }
+
 // Returns none until there's a full window of readings.
 pub fn of(points: [Point], window: Window) -> Trend? {
   if points.size < window { return none }
+
+  // A line through a swing mostly shows which part of it the window caught, so swings come first.
+  for period in 2..=longest_period {
+    length = max(window, least_cycles * period)
+    if length > points.size { break }
+    if swing_in(points[points.size - length..], period) is some(swing) { return swing }
+  }
+
   recent = points[points.size - window..]
   whole = fit(recent)
   earlier = fit(recent[..window / 2])
@@ -55,6 +74,43 @@ pub fn of(points: [Point], window: Window) -> Trend? {
 pub fn Trend.is_hopeless(self, iterations_left: Int) -> Bool {
   if @is_speeding_up { return false }
   @lowest_height > max(@fastest_fall, 0.0) * F64(iterations_left) * forecast_margin
+}
+
+// Returns the trend of readings that go up and down, and follow the cycle before them apart from a
+// steady drift.
+fn swing_in(points: [Point], period: Int) -> Trend? {
+  require 2 <= period <= longest_period and points.size >= least_cycles * period
+
+  last_cycle = points[points.size - period - 1..]
+  size = swing_size(last_cycle)
+  if size < least_swing { return none }
+
+  changes =
+    List.filled_by(points.size - period, at => points[at + period].height - points[at].height)
+  drift = changes.sum() / F64(changes.size)
+  if changes.any(change => (change - drift).abs() > size / 4.0) { return none }
+
+  // A damped swing's peaks fall faster than its troughs, and the forecast goes by the fastest.
+  cycle_span = F64(last_cycle[period].at - last_cycle[0].at)
+  Trend {
+    shape: :swinging(Swing { period, size }),
+    since: points[0].at,
+    slope: drift / cycle_span,
+    lowest_height: lowest(last_cycle),
+    fastest_fall: -(changes.min() else panic("there are several cycles")) / cycle_span,
+    is_speeding_up: false,
+  }
+}
+
+// Returns how far the readings move both up and down.
+fn swing_size(points: [Point]) -> F64 {
+  var up = 0.0, down = 0.0
+  for at in 1..points.size {
+    change = points[at].height - points[at - 1].height
+    if change > 0.0 { up += change } else { down -= change }
+  }
+
+  min(min(up, down), highest(points) - lowest(points))
 }
 
 fn shape_of(whole: Fit, earlier: Fit, later: Fit) -> Shape {
@@ -103,4 +159,8 @@ fn fit(points: [Point]) -> Fit {
 
 fn lowest(points: [Point]) -> F64 {
   points.min_by(point => point.height)?.height else panic("a trend has readings")
+}
+
+fn highest(points: [Point]) -> F64 {
+  points.max_by(point => point.height)?.height else panic("a trend has readings")
 }

@@ -62,3 +62,31 @@ test "a fall that has doubled isn't hopeless, however slow it still is" {
 test "a residual that has lately met its target isn't hopeless" {
   expect not trend_of([0.0, 1.0, 1.0, 1.0, 1.0, 1.0, 1.0, 1.0]).is_hopeless(1)
 }
+
+fn repeated(cycle: [F64], drift: F64 = 0.0) -> List<F64> {
+  List.filled_by(36, at => cycle[at % cycle.size] + drift * F64(at))
+}
+
+test "finds a swing's shortest period, and its size" {
+  expect trend_of(repeated([2.0, 3.0])).shape == :swinging(Swing { period: 2, size: 1.0 })
+  expect trend_of(repeated([2.0, 4.0, 2.0, 3.0])).shape == :swinging(Swing { period: 4, size: 2.0 })
+  period = each(2..=12)
+  sawtooth = List.filled_by(period, at => 1.0 + F64(at))
+  expect trend_of(repeated(sawtooth, drift: 0.01)).shape is :swinging(swing)
+    and swing.period == period
+}
+
+test "a swing has to come round three times, and be more than a ripple" {
+  expect trend_of(repeated([2.0, 3.0, 4.0])[..8]).shape is not :swinging(_)
+  expect trend_of(repeated([2.0, 3.0, 4.0])[..9]).shape is :swinging(_)
+  expect trend_of(repeated([2.0, 2.01])).shape == :plateau
+}
+
+test "a fall by fits and starts isn't a swing" {
+  expect trend_of(repeated([50.0, 50.9], drift: -1.0)).shape == :falling
+}
+
+test "a swing is judged by its drift" {
+  trend = trend_of(repeated([7.4, 8.4], drift: -0.1))  // Its troughs have 4 decades to go.
+  expect trend.is_hopeless(19) and not trend.is_hopeless(21)
+}
