@@ -1,27 +1,45 @@
+// giveup --residual NAME=TARGET... run PROGRAM [ARGUMENT...]
 // giveup --residual NAME=TARGET... replay LOG
 import cli
 import io
+import system
 import ./options { Options }
 import ./report { ExitCode }
+import ./solver { Solver }
+import ./supervisor { Outcome, Plan }
 import ./watcher { Watcher }
 
-fn replay(log: Path?, take run: Watcher) -> u8 {
+fn run(program: Setting, arguments: [Text], plan: Plan, take watcher: Watcher) -> u8 {
+  solver = Solver.start(program, arguments) catch e {
+    return io.report(ExitCode.cannot_start.number, "giveup: can't run {program}: {e.reason}")
+  }
+
+  (watched, outcome) = supervisor.supervise(solver, plan, watcher)
+  conclude(watched, outcome)
+}
+
+fn replay(log: Path?, take watcher: Watcher) -> u8 {
   {
     var input = io.reader_or_stdin(log)
-    while input.next() is some(chunk) { run.feed(chunk) }
+    while input.next() is some(chunk) { watcher.feed(chunk) }
   } catch e {
     return io.report(ExitCode.cannot_start.number, "giveup: {e}")
   }
 
-  run.finish()
-  io.print_error(report.text(run).trim_end())
-  report.exit_code(run).number
+  watcher.finish()
+  conclude(watcher, none)
+}
+
+fn conclude(watcher: Watcher, outcome: Outcome?) -> u8 {
+  io.print_error(report.text(watcher, outcome).trim_end())
+  report.exit_code(watcher, outcome).number
 }
 
 fn main() -> u8 {
   options = cli.read<Options>("giveup") catch e { return cli.report(e) }
   watcher = options.watcher() catch e { return cli.report(e) }
   match options.command {
+    :run(program, arguments) => run(program.setting(), arguments.texts(), options.plan(), watcher)
     :replay(log) => replay(log.path(), watcher)
   }
 }

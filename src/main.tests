@@ -1,5 +1,6 @@
 // These tests run the real main on a simulated machine.
-import server/scenarios { CommandResult, run_command }
+import exec { Script }
+import server/scenarios { CommandResult, run_command, start_command }
 
 fn with_tool(scene: fn()) { scenarios.run(main, autostart: false, scene) }
 
@@ -137,5 +138,84 @@ test "the report names each kind of trouble" with scenarios {
       == "at iteration 18: force is falling too slowly, with 32 iterations left."
     expect reason_for(_ => "****")
       == "at iteration 50: it didn't settle in its allowance of 50 iterations."
+  })
+}
+
+const settling = "step 1\niteration 1 force 1\niteration 2 force 0\n"
+
+fn diverging() -> Text {
+  var output = "{settling}step 2\n"
+  for n in 1..=11 { output += "iteration {n} force 1e{n}\n" }
+  output
+}
+
+fn run_solver(options: Str = "") -> CommandResult {
+  run_command("-r force=1e-3 {options} run solver -n 2 --deck 'hinge 7'")
+}
+
+test "a good run gets its arguments, and its output is passed on" with scenarios {
+  with_tool(() => {
+    Exec.register("solver", Script { steps: [:stdout(settling), :sleep(1h), :stderr("done")] })
+    result = run_solver()
+    expect result.exit_code == 0 and result.stdout == "{settling}done"
+    expect Exec.calls == [["solver", "-n", "2", "--deck", "hinge 7"]] and Exec.signals.is_empty()
+  })
+}
+
+test "the exit code says whether the solver failed, or ended unsettled" with scenarios {
+  (output, code, expected) = each((settling, 7, 3), ("step 1\n", 7, 3), ("step 1\n", 0, 4))
+  with_tool(() => {
+    Exec.register("solver", Script { steps: [:stdout(output)], code })
+    result = run_solver()
+    expect result.exit_code == expected
+    expect result.stderr.contains("The command exited with code {code}.")
+  })
+}
+
+test "a hopeless solver that stops when it's asked gets nothing harsher" with scenarios {
+  with_tool(() => {
+    steps: List<exec.ScriptStep> = [:stdout(diverging()), :sleep(59s), :stdout("saved\n")]
+    Exec.register("solver", Script { steps, ignores_signals: true })
+    result = run_solver("--save-signal usr2")
+    expect result.exit_code == 1 and result.stdout.ends_with("saved\n")
+    expect Exec.signals == [:usr2, :cont]
+    expect result.stderr.contains("by SIGUSR2.\nThe command exited with code 0.\n")
+  })
+}
+
+test "one that ignores the request is terminated and then killed, on time" with scenarios {
+  with_tool(() => {
+    Exec.register("solver", Script {
+      steps: [:stdout(diverging()), :sleep(1h)],
+      ignores_signals: true,
+    })
+
+    tool = start_command("-r force=1e-3 run solver")
+    expect tool.wait_for_exit(59s) is none and Exec.signals == [:usr1, :cont]
+    expect tool.wait_for_exit(10s) is none and Exec.signals == [:usr1, :cont, :term]
+    expect tool.wait_for_exit(2s) == 1 and Exec.signals == [:usr1, :cont, :term, :kill]
+    expect tool.stderr()
+      .contains("another 10s, so it was sent SIGKILL.\nThe command was ended by SIGKILL.")
+  })
+}
+
+test "the solver goes on when nobody reads its output" with scenarios {
+  with_tool(() => {
+    Exec.register("solver", Script {
+      steps: [:sleep(1s), :stdout("hi\n"), :sleep(1s), :stdout(settling)],
+    })
+
+    tool = start_command("-r force=1e-3 run solver")
+    tool.close_output()
+    expect tool.wait_for_exit(1m) == 5 and Exec.signals.is_empty()
+    expect tool.stderr().contains("settled: 1") and tool.stderr().contains("output was lost")
+  })
+}
+
+test "a solver that can't be started is reported" with scenarios {
+  with_tool(() => {
+    Exec.register("solver", Script { runnable: false })
+    expect run_solver()
+      == CommandResult { exit_code: 2, stderr: "giveup: can't run solver: it isn't a program\n" }
   })
 }

@@ -1,8 +1,11 @@
 // The command line. The comments in `Options` are its help.
 import cli
+import unix
+import ./escalation { Graces }
 import ./figure { Target }
 import ./labels { Labels }
 import ./monitor { Residual, Rules }
+import ./supervisor { Plan }
 import ./trend { Window }
 import ./watcher { Watcher }
 
@@ -16,6 +19,9 @@ pub data Options {
   step_label: Text = "step",  // the words before a load step's number
   iteration_label: Text = "iteration",  // the words before an iteration's number
   line_per_iteration: Bool,  // take each line that has a figure as an iteration
+  save_signal: SaveSignal = :usr1,  // the signal that asks the solver to save and stop
+  save_grace: Wait = 60s,  // how long it then has, before SIGTERM
+  term_grace: Wait = 10s,  // how long it has after that, before SIGKILL
   command: Subcommand,
 }
   where not required.is_empty(), "--residual is needed",
@@ -27,12 +33,25 @@ pub Options is cli.Cli {
   iterations as "-n --iterations N"
   step_label as "--step-label WORDS"
   iteration_label as "--iteration-label WORDS"
+  save_signal as "--save-signal"
   command as "COMMAND"
 }
 
 pub type Subcommand =
-  | replay(log: cli.FileOrDash)  // judge the saved output of an earlier run
+  | run(program: cli.Setting, arguments: cli.Rest)  // run a solver, and stop it if it's hopeless
+  | replay(log: cli.FileOrDash)                     // judge the saved output of an earlier run
 
+table SaveSignal | kind: unix.SignalKind {
+  usr1           | :usr1
+  usr2           | :usr2
+  int            | :int
+  term           | :term
+  hup            | :hup
+  quit           | :quit
+  xcpu           | :xcpu
+}
+
+type Wait = Duration where it > 0s, "has to be longer than zero"
 type Positive = Size where it >= 1
 
 pub fn Options.watcher(self) -> Watcher {
@@ -48,4 +67,11 @@ pub fn Options.watcher(self) -> Watcher {
   window = @window else (@iterations / 10).clamp(8, 1000)
   rules = Rules { residuals, allowance: @iterations, opening: @opening, window }
   Watcher(rules, labels, if @line_per_iteration { :by_line } else { :by_number })
+}
+
+pub fn Options.plan(self) -> Plan {
+  Plan {
+    save_signal: @save_signal.kind,
+    graces: Graces { save: @save_grace, terminate: @term_grace },
+  }
 }

@@ -1,8 +1,11 @@
 // Words the report, and chooses the exit code.
 import printf
 import unicode
+import unix
 import ./figure { Figure }
 import ./monitor { Monitor, Residual, Step, Verdict }
+import ./solver { End }
+import ./supervisor { Outcome, signal_name }
 import ./trend { Trend }
 import ./watcher { Decision, Watcher }
 
@@ -10,17 +13,25 @@ pub table ExitCode | number: u8 {
   settled          | 0
   gave_up          | 1
   cannot_start     | 2
+  solver_failed    | 3
   unsettled        | 4
+  lost_output      | 5
 }
 
-pub fn exit_code(run: Watcher) -> ExitCode {
-  claim (result is :settled) == (run.decision is none and run.monitor.attempt.is_settled)
+// `outcome` is none for a replay.
+pub fn exit_code(run: Watcher, outcome: Outcome?) -> ExitCode {
+  claim (result is :settled)
+    == (run.decision is none
+      and run.monitor.attempt.is_settled
+      and if outcome is some(ended) { ended.end == :exited(0) and ended.problems.is_empty() })
 
   if run.decision is not none { return :gave_up }
-  if run.monitor.attempt.is_settled { :settled } else { :unsettled }
+  if outcome is some(ended) and ended.end != :exited(0) { return :solver_failed }
+  if not run.monitor.attempt.is_settled { return :unsettled }
+  if outcome is some(ended) and not ended.problems.is_empty() { :lost_output } else { :settled }
 }
 
-pub fn text(run: Watcher) -> Text {
+pub fn text(run: Watcher, outcome: Outcome?) -> Text {
   evidence = run.decision?.evidence else run.monitor
   var lines: List<Text> = [
     if run.decision is some(decision) { why_stopped(decision) } else { how_it_ended(evidence) },
@@ -41,6 +52,10 @@ pub fn text(run: Watcher) -> Text {
     if evidence.attempt.tracks[at].trend is some(trend) {
       lines.push("Trend of {residual.name}: {outlook(trend)}")
     }
+  }
+
+  if outcome is some(ended) {
+    lines += what_was_done(ended) + [solver_end(ended.end)] + ended.problems
   }
 
   "{lines.join("\n")}\n\n{figures_table(evidence, shown_iterations(run))}"
@@ -82,6 +97,30 @@ fn outlook(trend: Trend) -> Text {
       needed = (trend.lowest_height / -trend.slope).ceil()
       "falling {pace}, which would take {needed.to_fixed(0)} more to reach its target"
     }
+  }
+}
+
+fn what_was_done(outcome: Outcome) -> List<Text> {
+  graces = outcome.plan.graces
+  asked = "Asked the solver to save and stop, by {signal_name(outcome.plan.save_signal)}."
+  terminated = "It was still running after {graces.save}, so it was sent SIGTERM."
+  killed = "It was still running after another {graces.terminate}, so it was sent SIGKILL."
+  match outcome.latest_action {
+    none => []
+    some(:ask_to_save) => [asked]
+    some(:terminate) => [asked, terminated]
+    some(:kill | :abandon) => [asked, terminated, killed]
+  }
+}
+
+fn solver_end(end: End) -> Text {
+  match end {
+    :exited(code) => "The command exited with code {code}."
+    :killed(number) => {
+      name = unix.SignalKind.of_number(number).map(kind => signal_name(kind)) else "signal {number}"
+      "The command was ended by {name}."
+    }
+    :stuck => "The command still hasn't ended."
   }
 }
 

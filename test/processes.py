@@ -1,0 +1,113 @@
+#!/usr/bin/env python3
+"""Runs the built program on real processes, for what a simulated machine can't show."""
+import os
+import shlex
+import subprocess
+import sys
+
+# Every solver below begins with this. None of them flushes its output, and none outlasts a minute.
+PRELUDE = """
+import os, signal, sys, time
+signal.alarm(60)
+
+def diverge():
+    print("step 1\\niteration 1 force 0\\nstep 2")
+    for n in range(1, 12):
+        print(f"iteration {n} force 1e{n}")
+
+def save(*_):
+    time.sleep(0.5)
+    open("saved", "w").close()
+    sys.exit(0)
+"""
+
+
+def solver(code):
+    return [sys.executable, "-E", "-c", PRELUDE + code]
+
+
+def under_shell(command):
+    return ["sh", "-c", shlex.join(command) + "; exit $?"]
+
+
+def start(command, options="", **streams):
+    words = [os.environ["PROGRAM"], "-r", "force=1e-3", *options.split(), "run", *command]
+    pipes = {"stdin": subprocess.PIPE, "stdout": subprocess.PIPE, "stderr": subprocess.PIPE}
+    return subprocess.Popen(words, **(pipes | streams))
+
+
+def finish(tool, exit_code, data=None):
+    output, report = tool.communicate(data, timeout=50)
+    assert tool.returncode == exit_code, (tool.returncode, report)
+    return output, report.decode()
+
+
+def is_running(pid):
+    try:
+        with open(f"/proc/{pid}/stat") as stat:
+            return stat.read().rpartition(") ")[2][0] != "Z"
+    except (FileNotFoundError, ProcessLookupError):
+        return False
+
+
+def test_bytes_pass_through_unchanged():
+    data = bytes(range(256)) * 20_000 + b"\nstep 1 iteration 1 force 0\n"
+    output, _ = finish(start(["cat"]), 0, data)
+    assert output == data
+
+
+def test_a_solver_saves_even_though_its_launcher_dies():
+    command = solver("signal.signal(signal.SIGUSR1, save); diverge(); time.sleep(60)")
+    _, report = finish(start(under_shell(command)), 1)
+    assert os.path.exists("saved") and "SIGTERM" not in report, report
+
+
+def test_a_solver_in_the_background_is_still_watched():
+    command = solver("signal.signal(signal.SIGUSR1, save); time.sleep(1); diverge(); time.sleep(60)")
+    finish(start(["sh", "-c", shlex.join(command) + " &"]), 1)
+    assert os.path.exists("saved")
+
+
+def test_a_suspended_solver_is_woken_to_save():
+    command = solver("""
+signal.signal(signal.SIGUSR1, save)
+if os.fork() == 0:
+    signal.signal(signal.SIGUSR1, signal.SIG_DFL)
+    os.kill(os.getppid(), signal.SIGSTOP)
+    diverge()
+time.sleep(60)
+""")
+    finish(start(command), 1)
+    assert os.path.exists("saved")
+
+
+def test_a_deaf_solver_is_killed_with_a_worker_that_left_its_group():
+    command = solver("""
+for kind in signal.SIGUSR1, signal.SIGTERM:
+    signal.signal(kind, signal.SIG_IGN)
+parent = os.getpid()
+if os.fork() == 0:
+    signal.alarm(60)
+    os.setsid()
+    print(parent, os.getpid())
+    diverge()
+    while True:
+        print("still going")
+time.sleep(60)
+""")
+    output, report = finish(start(command, "--save-grace 500ms --term-grace 500ms"), 1)
+    pids = [int(word) for word in output.split(maxsplit=2)[:2]]
+    assert "ended by SIGKILL" in report and not any(map(is_running, pids)), report
+
+
+def test_a_missing_program_is_reported():
+    _, report = finish(start(["./absent"]), 2)
+    assert report.startswith("giveup: can't run ./absent"), report
+
+
+top = os.getcwd()
+for name, test in list(globals().items()):
+    if name.startswith("test_"):
+        os.mkdir(f"{top}/{name}")
+        os.chdir(f"{top}/{name}")
+        test()
