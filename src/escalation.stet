@@ -15,6 +15,9 @@ pub type Escalation {
 
 const kill_grace = 10s
 
+// Ctrl-C cuts a grace short, but not this early, since one press may be delivered twice.
+const least_hurried_grace = 1s
+
 pub fn Escalation.new(graces: Graces) -> Escalation {
   claim result.latest is none and result.graces == graces
 
@@ -22,17 +25,21 @@ pub fn Escalation.new(graces: Graces) -> Escalation {
 }
 
 // Returns what to do now, if anything, to a solver that's still running and has to stop.
-pub fn Escalation.next(edit self, now: Duration) -> Action? {
+pub fn Escalation.next(edit self, now: Duration, is_hurried: Bool = false) -> Action? {
   spec waited = now - old @latest_at
+  spec is_cut_short = is_hurried and waited >= 1s
 
   // Each action follows the gentler one, exactly when that has had its time.
   claim (result == some(:ask_to_save)) == (old @latest is none)
-  claim (result == some(:terminate)) == (old @latest == :ask_to_save and waited >= @graces.save)
-  claim (result == some(:kill)) == (old @latest == :terminate and waited >= @graces.terminate)
+  claim (result == some(:terminate))
+    == (old @latest == :ask_to_save and (waited >= @graces.save or is_cut_short))
+  claim (result == some(:kill))
+    == (old @latest == :terminate and (waited >= @graces.terminate or is_cut_short))
   claim if result is none { self == old self } else { @latest == result and @latest_at == now }
   claim @graces == old @graces
 
-  if @time_left(now) > 0s { return none }
+  is_due = @time_left(now) == 0s or (is_hurried and now - @latest_at >= least_hurried_grace)
+  if not is_due { return none }
   @latest = match @latest {
     none => :ask_to_save
     some(:ask_to_save) => :terminate

@@ -16,3 +16,11 @@ test "a late look doesn't skip an action, or shorten the next grace" {
   expect escalation.next(1h) == :terminate
   expect escalation.next(1h) is none and escalation.time_left(1h + 2s) == 3s
 }
+
+test "hurrying takes one action at a time, and never skips the save" {
+  var escalation = Escalation(Graces { save: 60s, terminate: 5s })
+  expect escalation.next(10s, is_hurried: true) == :ask_to_save
+  expect escalation.next(10.9s, is_hurried: true) is none
+  expect escalation.next(11s, is_hurried: true) == :terminate
+  expect escalation.next(12s) is none
+}

@@ -1,5 +1,6 @@
 // These tests run the real main on a simulated machine.
 import exec { Script }
+import unix
 import server/scenarios { CommandResult, run_command, start_command }
 
 fn with_tool(scene: fn()) { scenarios.run(main, autostart: false, scene) }
@@ -195,7 +196,7 @@ test "one that ignores the request is terminated and then killed, on time" with 
     expect tool.wait_for_exit(10s) is none and Exec.signals == [:usr1, :cont, :term]
     expect tool.wait_for_exit(2s) == 1 and Exec.signals == [:usr1, :cont, :term, :kill]
     expect tool.stderr()
-      .contains("another 10s, so it was sent SIGKILL.\nThe command was ended by SIGKILL.")
+      .contains("10.0 s later, so it was sent SIGKILL.\nThe command was ended by SIGKILL.")
   })
 }
 
@@ -217,5 +218,74 @@ test "a solver that can't be started is reported" with scenarios {
     Exec.register("solver", Script { runnable: false })
     expect run_solver()
       == CommandResult { exit_code: 2, stderr: "giveup: can't run solver: it isn't a program\n" }
+  })
+}
+
+test "a step that goes silent or keeps retrying is stopped when its time is up" with scenarios {
+  retry: List<exec.ScriptStep> = [:stdout("iteration 1 force 1\niteration 2 force 1\n"), :sleep(4m)]
+  then: List<exec.ScriptStep> = if each(true, false) { [:sleep(1h)] } else { retry + retry + retry }
+  with_tool(() => {
+    steps: List<exec.ScriptStep> = [:stdout(settling), :sleep(5m), :stdout("step 2\n")]
+    Exec.register("solver", Script { steps: steps + then })
+    tool = start_command("-r force=1e-3 --step-time 10m run solver")
+    expect tool.wait_for_exit(15m - 1s) is none and Exec.signals.is_empty()
+    expect tool.wait_for_exit(2s) == 1
+    expect tool.stderr().contains("allowance of 600s.\nLast load step that settled: 1\n")
+  })
+}
+
+test "a step that has settled isn't hurried" with scenarios {
+  with_tool(() => {
+    Exec.register("solver", Script { steps: [:stdout(settling), :sleep(1h)] })
+    expect run_solver("--step-time 10m {each("", "--optional absent=1")}").exit_code == 0
+  })
+}
+
+test "a signal to stop asks the solver to save first" with scenarios {
+  (signal, exit_code) =
+    each((unix.SignalKind.int, 130), (unix.SignalKind.term, 143), (unix.SignalKind.hup, 129))
+  with_tool(() => {
+    Exec.register("solver", Script {
+      steps: [:stdout(settling), :sleep(30s)],
+      ignores_signals: true,
+    })
+
+    tool = start_command("-r force=1e-3 run solver")
+    expect tool.wait_for_exit(1s) is none
+    tool.signal(signal)
+    expect tool.wait_for_exit(1m) == exit_code and Exec.signals == [:usr1, :cont]
+    expect tool.stderr().contains("interrupted by SIG") and tool.stderr().contains("settled: 1")
+  })
+}
+
+test "only Ctrl-C cuts a save short" with scenarios {
+  with_tool(() => {
+    Exec.register("solver", Script {
+      steps: [:stdout(diverging()), :sleep(1h)],
+      ignores_signals: true,
+    })
+
+    tool = start_command("-r force=1e-3 run solver")
+    expect tool.wait_for_exit(2s) is none
+    tool.signal(:term)
+    expect tool.wait_for_exit(2s) is none and Exec.signals == [:usr1, :cont]
+    tool.signal(:int)
+    expect tool.wait_for_exit(2s) is none and Exec.signals == [:usr1, :cont, :term]
+    tool.signal(:int)
+    expect tool.wait_for_exit(1s) == 143 and Exec.signals == [:usr1, :cont, :term, :kill]
+  })
+}
+
+test "a scheduler's warning is passed on" with scenarios {
+  with_tool(() => {
+    Exec.register("solver", Script {
+      steps: [:stdout(settling), :sleep(30s)],
+      ignores_signals: true,
+    })
+
+    tool = start_command("-r force=1e-3 run solver")
+    expect tool.wait_for_exit(1s) is none
+    tool.signal(:usr2)
+    expect tool.wait_for_exit(1m) == 0 and Exec.signals == [:usr2]
   })
 }

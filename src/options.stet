@@ -14,6 +14,7 @@ pub data Options {
   required: List<(Text, Target)>,  // a residual that has to meet its target
   optional: List<(Text, Target)>,  // one that doesn't have to
   iterations: Positive = 50,  // the allowance for each load step
+  step_time: Wait?,  // an allowance of time for each load step, such as 10m
   opening: Positive = 3,  // how many iterations to ignore at the start of a step
   window: Window?,  // readings in a trend (default: a tenth of the allowance, from 8 to 1000)
   step_label: Text = "step",  // the words before a load step's number
@@ -71,6 +72,7 @@ pub fn Options.watcher(self) -> Watcher {
 
 pub fn Options.plan(self) -> Plan {
   Plan {
+    step_time: @step_time,
     save_signal: @save_signal.kind,
     graces: Graces { save: @save_grace, terminate: @term_grace },
   }

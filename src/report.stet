@@ -5,7 +5,7 @@ import unix
 import ./figure { Figure }
 import ./monitor { Monitor, Residual, Step, Verdict }
 import ./solver { End }
-import ./supervisor { Outcome, signal_name }
+import ./supervisor { Outcome, Plan, Taken, signal_name }
 import ./trend { Trend }
 import ./watcher { Decision, Watcher }
 
@@ -55,7 +55,9 @@ pub fn text(run: Watcher, outcome: Outcome?) -> Text {
   }
 
   if outcome is some(ended) {
-    lines += what_was_done(ended) + [solver_end(ended.end)] + ended.problems
+    lines += ended.taken.map(taken => what_was_done(taken, ended.plan))
+      + [solver_end(ended.end)]
+      + ended.problems
   }
 
   "{lines.join("\n")}\n\n{figures_table(evidence, shown_iterations(run))}"
@@ -64,6 +66,8 @@ pub fn text(run: Watcher, outcome: Outcome?) -> Text {
 fn why_stopped(decision: Decision) -> Text {
   reason = match decision.cause {
     :hopeless(verdict) => why_hopeless(verdict, decision.evidence)
+    :out_of_time(allowance) => "it didn't settle in its allowance of {allowance}"
+    :interrupted(kind) => "interrupted by {signal_name(kind)}"
   }
 
   "Gave up {place(decision.evidence)}: {reason}."
@@ -100,16 +104,13 @@ fn outlook(trend: Trend) -> Text {
   }
 }
 
-fn what_was_done(outcome: Outcome) -> List<Text> {
-  graces = outcome.plan.graces
-  asked = "Asked the solver to save and stop, by {signal_name(outcome.plan.save_signal)}."
-  terminated = "It was still running after {graces.save}, so it was sent SIGTERM."
-  killed = "It was still running after another {graces.terminate}, so it was sent SIGKILL."
-  match outcome.latest_action {
-    none => []
-    some(:ask_to_save) => [asked]
-    some(:terminate) => [asked, terminated]
-    some(:kill | :abandon) => [asked, terminated, killed]
+fn what_was_done(taken: Taken, plan: Plan) -> Text {
+  lingered = "It was still running {taken.waited.float_seconds().to_fixed(1)} s later"
+  match taken.action {
+    :ask_to_save => "Asked the solver to save and stop, by {signal_name(plan.save_signal)}."
+    :terminate => "{lingered}, so it was sent SIGTERM."
+    :kill => "{lingered}, so it was sent SIGKILL."
+    :abandon => "{lingered}, and nothing more can be done."
   }
 }
 

@@ -1,10 +1,11 @@
 // Takes a solver's output as bytes, and remembers the first reason to stop the run.
+import unix
 import ./iterations { Collector, Grouping }
 import ./labels { Labels }
 import ./lines { Line, Splitter }
 import ./monitor { Monitor, Rules, Verdict }
 
-pub type Cause = hopeless(Verdict)
+pub type Cause = hopeless(Verdict) | out_of_time(Duration) | interrupted(unix.SignalKind)
 
 // `evidence` is how things stood at that moment. The solver may print more before it stops.
 pub data Decision { cause: Cause, evidence: Monitor }
@@ -39,11 +40,11 @@ fn Watcher.read(edit self, line: Line) {
 }
 
 // An iteration that only lacks an optional figure may stay open for long, so it counts too.
-fn Watcher.is_settled(self) -> Bool {
+pub fn Watcher.is_settled(self) -> Bool {
   open = @collector.open else return @monitor.attempt.is_settled
   @monitor.rules.are_met_by(open.figures)
 }
 
-fn Watcher.decide(edit self, cause: Cause) {
+pub fn Watcher.decide(edit self, cause: Cause) {
   if @decision is none { @decision = Decision { cause, evidence: @monitor } }
 }

@@ -2,8 +2,10 @@
 """Runs the built program on real processes, for what a simulated machine can't show."""
 import os
 import shlex
+import signal
 import subprocess
 import sys
+import time
 
 # Every solver below begins with this. None of them flushes its output, and none outlasts a minute.
 PRELUDE = """
@@ -40,6 +42,13 @@ def finish(tool, exit_code, data=None):
     output, report = tool.communicate(data, timeout=50)
     assert tool.returncode == exit_code, (tool.returncode, report)
     return output, report.decode()
+
+
+def wait_until(condition):
+    deadline = time.monotonic() + 30
+    while not condition():
+        assert time.monotonic() < deadline
+        time.sleep(0.02)
 
 
 def is_running(pid):
@@ -98,6 +107,28 @@ time.sleep(60)
     output, report = finish(start(command, "--save-grace 500ms --term-grace 500ms"), 1)
     pids = [int(word) for word in output.split(maxsplit=2)[:2]]
     assert "ended by SIGKILL" in report and not any(map(is_running, pids)), report
+
+
+def test_a_signal_is_noticed_during_a_flood_of_output():
+    command = solver("""
+signal.signal(signal.SIGUSR1, save)
+open("ready", "w").close()
+while True:
+    os.write(1, b"chatter\\n" * 1000)
+""")
+    tool = start(command, stdout=subprocess.DEVNULL)
+    wait_until(lambda: os.path.exists("ready"))
+    tool.terminate()
+    finish(tool, -signal.SIGTERM)
+    assert os.path.exists("saved")
+
+
+def test_the_solver_does_not_outlive_a_killed_wrapper():
+    tool = start(under_shell(solver("print(os.getpid()); time.sleep(60)")))
+    pid = int(tool.stdout.readline())
+    tool.kill()
+    tool.wait()
+    wait_until(lambda: not is_running(pid))
 
 
 def test_a_missing_program_is_reported():
