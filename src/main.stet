@@ -2,25 +2,21 @@
 // giveup --residual NAME=TARGET... replay LOG
 import cli
 import io
-import sockets
+import sockets { Signals }
 import system
 import ./options { Options }
 import ./report { ExitCode }
-import ./solver { Solver }
 import ./supervisor { Outcome, Plan }
 import ./watcher { Watcher }
 
 fn run(program: Setting, arguments: [Text], plan: Plan, take watcher: Watcher) -> u8 {
-  (watched, outcome) = sockets.receive_signals(supervisor.caught_signals, signals => {
-    supervisor.supervise(Solver.start(program, arguments), signals, plan, watcher)
-  }) catch e {
+  (watched, outcome) = supervisor.run(program, arguments, plan, watcher) catch e {
     return io.report(ExitCode.cannot_start.number, "giveup: can't run {program}: {e.reason}")
   }
 
   // A shell only leaves its script or its loop if the program ends by the signal that it got.
-  exit_code = conclude(watched, outcome)
   if outcome.interruption is some(signal) { Signals.exit_with_signal(signal) }
-  exit_code
+  conclude(watched, outcome)
 }
 
 fn replay(log: Path?, take watcher: Watcher) -> u8 {

@@ -5,7 +5,8 @@ import sockets { SignalQueue }
 import tasks
 import unix
 import ./escalation { Action, Escalation, Graces }
-import ./solver { End, Solver }
+import ./relay { Relay }
+import ./solver { End, Output, Solver }
 import ./watcher { Watcher }
 
 pub data Plan { step_time: Duration?, save_signal: unix.SignalKind, graces: Graces }
@@ -23,7 +24,7 @@ pub data Outcome {
 }
 
 // These would otherwise end this program, and so kill the solver unsaved.
-pub const caught_signals: List<unix.SignalKind> = [:int, :term, :hup, :quit, :usr1, :usr2]
+const caught_signals: List<unix.SignalKind> = [:int, :term, :hup, :quit, :usr1, :usr2]
 
 type Supervisor {
   plan: Plan,
@@ -33,10 +34,32 @@ type Supervisor {
   started: MonotonicTime,
   step_started: Duration = 0s,
   is_output_open: Bool = true,
-  is_output_lost: Bool = false,
 }
 
-pub fn supervise(
+// Runs the solver to its end. It fails only if the solver can't be started.
+pub fn run(
+  program: Setting,
+  arguments: [Text],
+  plan: Plan,
+  take watcher: Watcher,
+) -> (Watcher, Outcome) {
+  with Relay = relay.Backlog() {
+    tasks.cancel_when(() => {
+      var (watched, outcome) = sockets.receive_signals(caught_signals, signals => {
+        supervise(Solver.start(program, arguments), signals, plan, watcher)
+      })
+
+      // Signals have their usual effect again by now, but one that came earlier has been used up.
+      if relay.drain(if outcome.interruption is none { forever } else { 2s }) is some(reason) {
+        outcome.problems.push("Some of the solver's output was lost: {reason}")
+      }
+
+      (watched, outcome)
+    }, relay.deliver)
+  }
+}
+
+fn supervise(
   solver: Solver,
   signals: SignalQueue,
   plan: Plan,
@@ -59,13 +82,18 @@ fn Supervisor.now(self) -> Duration { Clock.monotonic() - @started }
 
 fn Supervisor.watch(edit self, solver: Solver, signals: SignalQueue) -> End {
   loop {
-    is_reading = @is_output_open
-    pause = @time_until_due()
+    // A slow reader slows the solver, as it would without us, but never one that has to save.
+    is_held_up = @is_output_open and @watcher.decision is none and Relay.is_crowded()
+    pause = if is_held_up { forever } else { @time_until_due() }
+    round_started = @now()
     (output, end, signal) = tasks.race(
-      () => if is_reading { solver.read() } else { idle() },
+      () => next_output(solver, @is_output_open, is_held_up),
       () => solver.wait(),
       () => signals.next(wait: pause),
     )
+
+    // That delay isn't the step's fault.
+    if is_held_up { @step_started += @now() - round_started }
     @handle_output(output)
     if end is some(how) { return how }
     if signal is some(kind) { @handle_signal(kind, solver) }
@@ -85,8 +113,15 @@ fn Supervisor.handle_signal(edit self, kind: unix.SignalKind, solver: Solver) {
   @watcher.decide(:interrupted(kind))
 }
 
-fn idle() -> solver.Output {
-  _ = tasks.sleep(forever)
+fn next_output(solver: Solver, is_open: Bool, is_held_up: Bool) -> Output {
+  if is_held_up {
+    relay.wait_for_room()
+  } else if is_open {
+    return solver.read()
+  } else {
+    _ = tasks.sleep(forever)
+  }
+
   :nothing_yet
 }
 
@@ -100,25 +135,16 @@ fn Supervisor.step_time_left(self) -> Duration {
   if @watcher.is_settled() { forever } else { allowance - (@now() - @step_started) }
 }
 
-fn Supervisor.handle_output(edit self, output: solver.Output) {
+fn Supervisor.handle_output(edit self, output: Output) {
   match output {
     :chunk(bytes) => {
       step = @watcher.monitor.step
       @watcher.feed(bytes)
       if @watcher.monitor.step != step { @step_started = @now() }
-      @pass_on(bytes)
+      Relay.add(bytes)
     }
     :nothing_yet => {}
     :closed => @is_output_open = false
-  }
-}
-
-// Hours of solving aren't thrown away because the log's disk is full, or its reader has gone.
-fn Supervisor.pass_on(edit self, bytes: [u8]) {
-  if @is_output_lost { return }
-  io.write_stdout(bytes) catch e {
-    @is_output_lost = true
-    @outcome.problems.push("Some of the solver's output was lost: {e.unquoted()}")
   }
 }
 

@@ -123,6 +123,45 @@ while True:
     assert os.path.exists("saved")
 
 
+def test_a_stalled_reader_holds_the_solver_up_but_loses_nothing():
+    command = solver("""
+print("step 1")
+for _ in range(2000):
+    print("x" * 9999)
+open("printed", "w").close()
+print("iteration 1 force 0")
+""")
+    tool = start(command, "--step-time 5s")
+    time.sleep(6)
+    assert not os.path.exists("printed")
+    output, _ = finish(tool, 0)
+    assert output.count(b"x") == 2000 * 9999
+
+
+def test_a_stalled_reader_does_not_hold_up_a_save():
+    command = solver("""
+signal.signal(signal.SIGUSR1, signal.SIG_IGN)
+open("ready", "w").close()
+for _ in range(2000):
+    print("x" * 9999)
+save()
+""")
+    tool = start(command)
+    wait_until(lambda: os.path.exists("ready"))
+    time.sleep(1)
+    tool.terminate()
+    tool.wait(timeout=30)
+    _, report = finish(tool, -signal.SIGTERM)
+    assert os.path.exists("saved") and "its reader stalled" in report, report
+
+
+def test_a_full_disk_does_not_stop_the_run():
+    command = solver("print('step 1'); time.sleep(0.5); print('iteration 1 force 0')")
+    with open("/dev/full", "w") as full:
+        _, report = finish(start(command, stdout=full), 5)
+    assert "settled: 1" in report and "output was lost" in report, report
+
+
 def test_the_solver_does_not_outlive_a_killed_wrapper():
     tool = start(under_shell(solver("print(os.getpid()); time.sleep(60)")))
     pid = int(tool.stdout.readline())
