@@ -10,6 +10,10 @@ import ./supervisor { Outcome, Plan }
 import ./watcher { Watcher }
 
 fn run(program: Setting, arguments: [Text], plan: Plan, take watcher: Watcher) -> u8 {
+  plan.request.rehearse() catch e {
+    return io.report(ExitCode.cannot_start.number, "giveup: can't use the save file {e}")
+  }
+
   (watched, outcome) = supervisor.run(program, arguments, plan, watcher) catch e {
     return io.report(ExitCode.cannot_start.number, "giveup: can't run {program}: {e.reason}")
   }

@@ -1,7 +1,7 @@
 // These tests run the real main on a simulated machine.
 import exec { Script }
 import unix
-import server/scenarios { CommandResult, run_command, start_command }
+import server/scenarios { CommandResult, read_file, run_command, start_command, write_file }
 
 fn with_tool(scene: fn()) { scenarios.run(main, autostart: false, scene) }
 
@@ -287,5 +287,37 @@ test "a scheduler's warning is passed on" with scenarios {
     expect tool.wait_for_exit(1s) is none
     tool.signal(:usr2)
     expect tool.wait_for_exit(1m) == 0 and Exec.signals == [:usr2]
+  })
+}
+
+test "a save file takes the signal's place, and is removed afterward" with scenarios {
+  with_tool(() => {
+    Exec.register("solver", Script { steps: [:sleep(10s), :stdout(diverging()), :sleep(10s)] })
+    tool = start_command("-r force=1e-3 --save-file STOP run solver")
+    expect tool.wait_for_exit(5s) is none and read_file("STOP") is none
+    expect tool.wait_for_exit(10s) is none and read_file("STOP") == ""
+    expect tool.wait_for_exit(10s) == 1 and read_file("STOP") is none and Exec.signals == [:cont]
+  })
+}
+
+test "a save file that someone else makes during the run is left alone" with scenarios {
+  with_tool(() => {
+    Exec.register("solver", Script { steps: [:sleep(10s), :stdout(diverging()), :sleep(1h)] })
+    tool = start_command("-r force=1e-3 --save-file STOP run solver")
+    expect tool.wait_for_exit(5s) is none
+    write_file("STOP", "mine")
+    expect tool.wait_for_exit(2m) == 1 and read_file("STOP") == "mine"
+    expect tool.stderr().contains("couldn't be created") and Exec.signals == [:cont, :term]
+  })
+}
+
+test "the solver isn't started if the save file can't be used" with scenarios {
+  with_tool(() => {
+    write_file("STOP", "mine")
+    for options in ["STOP", "absent/STOP", "other --save-signal int"] {
+      expect run_solver("--save-file {options}").exit_code == 2
+    }
+
+    expect Exec.calls.is_empty() and read_file("STOP") == "mine"
   })
 }

@@ -20,13 +20,15 @@ pub data Options {
   step_label: Text = "step",  // the words before a load step's number
   iteration_label: Text = "iteration",  // the words before an iteration's number
   line_per_iteration: Bool,  // take each line that has a figure as an iteration
-  save_signal: SaveSignal = :usr1,  // the signal that asks the solver to save and stop
+  save_signal: SaveSignal?,  // the signal that asks the solver to save and stop (default: usr1)
+  save_file: cli.File?,  // ask by creating this file instead
   save_grace: Wait = 60s,  // how long it then has, before SIGTERM
   term_grace: Wait = 10s,  // how long it has after that, before SIGKILL
   command: Subcommand,
 }
   where not required.is_empty(), "--residual is needed",
-    opening < iterations, "--opening has to be below --iterations"
+    opening < iterations, "--opening has to be below --iterations",
+    save_signal is none or save_file is none, "--save-signal and --save-file can't both be used"
 
 pub Options is cli.Cli {
   required as "-r --residual NAME=TARGET"
@@ -73,7 +75,11 @@ pub fn Options.watcher(self) -> Watcher {
 pub fn Options.plan(self) -> Plan {
   Plan {
     step_time: @step_time,
-    save_signal: @save_signal.kind,
+    request: if @save_file is some(file) {
+      :file(file.path())
+    } else {
+      :signal(@save_signal?.kind else :usr1)
+    },
     graces: Graces { save: @save_grace, terminate: @term_grace },
   }
 }

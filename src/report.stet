@@ -107,7 +107,10 @@ fn outlook(trend: Trend) -> Text {
 fn what_was_done(taken: Taken, plan: Plan) -> Text {
   lingered = "It was still running {taken.waited.float_seconds().to_fixed(1)} s later"
   match taken.action {
-    :ask_to_save => "Asked the solver to save and stop, by {signal_name(plan.save_signal)}."
+    :ask_to_save => match plan.request {
+      :signal(kind) => "Asked the solver to save and stop, by {signal_name(kind)}."
+      :file(path) => "Asked the solver to save and stop, by creating {path.display()}."
+    }
     :terminate => "{lingered}, so it was sent SIGTERM."
     :kill => "{lingered}, so it was sent SIGKILL."
     :abandon => "{lingered}, and nothing more can be done."

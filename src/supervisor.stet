@@ -9,7 +9,10 @@ import ./relay { Relay }
 import ./solver { End, Output, Solver }
 import ./watcher { Watcher }
 
-pub data Plan { step_time: Duration?, save_signal: unix.SignalKind, graces: Graces }
+// How the solver expects to be asked to save and stop.
+pub type SaveRequest = signal(unix.SignalKind) | file(Path)
+
+pub data Plan { step_time: Duration?, request: SaveRequest, graces: Graces }
 
 // `waited` is how long the action before it was given.
 pub data Taken { action: Action, waited: Duration }
@@ -34,6 +37,7 @@ type Supervisor {
   started: MonotonicTime,
   step_started: Duration = 0s,
   is_output_open: Bool = true,
+  created_file: Path? = none,
 }
 
 // Runs the solver to its end. It fails only if the solver can't be started.
@@ -74,6 +78,7 @@ fn supervise(
   }
 
   supervisor.outcome.end = supervisor.watch(solver, signals)
+  supervisor.withdraw_request()
   supervisor.read_the_rest(solver)
   (supervisor.watcher, supervisor.outcome)
 }
@@ -155,7 +160,7 @@ fn Supervisor.escalate(edit self, solver: Solver, is_hurried: Bool) {
   @outcome.taken.push(Taken { action, waited })
   match action {
     :ask_to_save => {
-      @send(@plan.save_signal, solver)
+      @ask_to_save(solver)
       @send(:cont, solver)  // A suspended solver can't save.
 
       // Anything but a terminal may have a stalled reader, and a print would then stall this loop.
@@ -168,6 +173,34 @@ fn Supervisor.escalate(edit self, solver: Solver, is_hurried: Bool) {
 }
 
 const saving_notice = "giveup: asked the solver to save and stop. Ctrl-C cuts the wait short."
+
+fn Supervisor.ask_to_save(edit self, solver: Solver) {
+  match copy @plan.request {
+    :signal(kind) => @send(kind, solver)
+    :file(path) => {
+      _ = io.create_new(path, none) catch e {
+        return @outcome.problems.push("The save file couldn't be created: {e.unquoted()}")
+      }
+
+      @created_file = path
+    }
+  }
+}
+
+// A save file that's left behind would stop the next run at once.
+fn Supervisor.withdraw_request(edit self) {
+  path = @created_file.take() else return
+  io.remove(path) catch e {
+    @outcome.problems.push("The save file couldn't be removed: {e.unquoted()}")
+  }
+}
+
+// Fails if the request's file is already there, or couldn't be created when it's needed.
+pub fn SaveRequest.rehearse(self) {
+  :file(path) = self else return
+  _ = io.create_new(path, none)
+  io.remove(path)
+}
 
 fn Supervisor.send(edit self, kind: unix.SignalKind, solver: Solver) {
   solver.signal(kind) catch e {

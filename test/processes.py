@@ -71,6 +71,17 @@ def test_a_solver_saves_even_though_its_launcher_dies():
     assert os.path.exists("saved") and "SIGTERM" not in report, report
 
 
+def test_a_solver_sees_its_save_file():
+    command = solver("""
+diverge()
+while not os.path.exists("STOP"):
+    time.sleep(0.02)
+save()
+""")
+    _, report = finish(start(command, "--save-file STOP"), 1)
+    assert os.listdir() == ["saved"] and "by creating STOP" in report, report
+
+
 def test_a_solver_in_the_background_is_still_watched():
     command = solver("signal.signal(signal.SIGUSR1, save); time.sleep(1); diverge(); time.sleep(60)")
     finish(start(["sh", "-c", shlex.join(command) + " &"]), 1)
