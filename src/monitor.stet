@@ -19,7 +19,8 @@ pub type Step = unnumbered | numbered(Int)
 
 pub type Verdict = allowance_used | residual(Size, Trouble)
 
-// One try at a step. A step has several if the solver begins counting its iterations again.
+// One try at a step. A step has several if the solver begins counting its iterations again, or
+// leaves its targets after it has met them.
 pub data Attempt {
   used: Size = 0,
   recent: Deque<Iteration> = Deque(),  // for the report
@@ -35,6 +36,11 @@ pub type Monitor {
   pub readonly abandoned_steps: Size = 0,
   settled_earlier: Step? = none,
 }
+  // Every trend is still empty at the end of an opening, so neither the opening's figures nor any
+  // from before it can ever count against the run.
+  claim if @attempt.used <= @rules.opening {
+    every track in @attempt.tracks { identical(track, Track()) }
+  }
 
 // This covers the largest window, even for a residual that's printed only every tenth time.
 const kept_iterations = 10_000
@@ -75,13 +81,17 @@ pub fn Monitor.apply(edit self, event: Event) {
   claim @settled_earlier
     == if event is :new_step(_) { (old self).last_settled() } else { old @settled_earlier }
   claim @step == if event is :new_step(number) { :numbered(number) } else { old @step }
-  claim @attempt.used == if event is :iteration(_) { old @attempt.used + 1 } else { 0 }
 
-  // Neither an earlier step's figures nor those of this step's opening get into a trend.
-  claim if event is not :iteration(_) { identical(@attempt, Attempt(@rules)) }
-  claim if event is :iteration(_) and @attempt.used <= @rules.opening {
-    identical(@attempt.tracks, old @attempt.tracks)
-  }
+  // The opening and the allowance start over at each step, each retry and each jump from the
+  // targets.
+  claim @attempt.used
+    == if event is not :iteration(_) {
+      0
+    } else if old @attempt.is_settled and not @attempt.is_settled {
+      1
+    } else {
+      old @attempt.used + 1
+    }
 
   match event {
     :new_step(number) => {
@@ -91,7 +101,14 @@ pub fn Monitor.apply(edit self, event: Event) {
       @attempt = Attempt(@rules)
     }
     :new_attempt => @attempt = Attempt(@rules)
-    :iteration(iteration) => @attempt.add(iteration, @rules)
+    :iteration(iteration) => {
+      // A jump away from the targets is most likely a new load, whose label was lost or damaged.
+      if @attempt.is_settled and not @rules.are_met_by(iteration.figures) {
+        @attempt = Attempt(@rules)
+      }
+
+      @attempt.add(iteration, @rules)
+    }
   }
 }
 

@@ -188,3 +188,12 @@ test "residuals that take turns at their targets run to the allowance, and never
 
   expect monitor.verdict() == :allowance_used and monitor.last_settled() is none
 }
+
+test "a jump from the targets gets a new opening and allowance, even with no label" {
+  var monitor = monitor_with(allowance: 50)
+  for _ in 0..3 {
+    expect monitor.follow(n => 4.0 - 0.1 * n) is none
+    monitor.see(figure_at(9.0), met)
+    expect monitor.attempt.used == 1 and monitor.verdict() is none
+  }
+}
