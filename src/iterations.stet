@@ -9,23 +9,30 @@ pub data Iteration { number: Int, figures: List<Figure> }
 // for a substep, or to retry with a smaller load.
 pub type Event = new_step(Int) | new_attempt | iteration(Iteration)
 
+pub spec fn Event.has_figures(self, count: Int) -> Bool {
+  if self is :iteration(iteration) { iteration.figures.size == count } else { true }
+}
+
 // How to tell where an iteration begins.
 pub type Grouping = by_number | by_line
 
 pub type Collector {
-  residual_count: Size,
+  pub readonly residual_count: Size,
   grouping: Grouping,
   step: Int? = none,
   latest_number: Int? = none,
   // The iteration that's still waiting for some of its figures.
   pub readonly open: Iteration? = none,
 }
+  claim if @open is some(iteration) { iteration.figures.size == @residual_count }
 
 pub fn Collector.new(residual_count: Size, grouping: Grouping) -> Collector {
   Collector { residual_count, grouping }
 }
 
 pub fn Collector.add(edit self, line: Findings) -> List<Event> {
+  claim every event in result { event.has_figures(@residual_count) }
+
   var events = List<Event>()
   if line.step is some(step) and @step != step {
     @close(edit events)
@@ -44,7 +51,8 @@ pub fn Collector.add(edit self, line: Findings) -> List<Event> {
   // Figures outside an iteration, such as the tolerances in a banner, aren't residuals.
   edit open = @open else return events
   for mention in line.mentions {
-    edit figure = open.figures[mention.residual]
+    edit figure =
+      open.figures.get(mention.residual) else panic("the labels name the same residuals")
     if figure is :missing { figure = mention.figure }
   }
 
@@ -54,6 +62,8 @@ pub fn Collector.add(edit self, line: Findings) -> List<Event> {
 
 // Returns the iteration that was still open when the output ended, if there was one.
 pub fn Collector.finish(edit self) -> List<Event> {
+  claim every event in result { event.has_figures(@residual_count) }
+
   var events = List<Event>()
   @close(edit events)
   events
@@ -62,7 +72,8 @@ pub fn Collector.finish(edit self) -> List<Event> {
 fn Collector.iteration_number(self, line: Findings) -> Int? {
   match @grouping {
     :by_number => line.iteration
-    :by_line => if line.mentions.is_empty() { none } else { (@latest_number else 0) + 1 }
+    :by_line if line.mentions.is_empty() => none
+    :by_line => (@latest_number else 0).checked_add(1) else panic("no step has 2^63 lines")
   }
 }
 

@@ -1,5 +1,9 @@
 // giveup --residual NAME=TARGET... run PROGRAM [ARGUMENT...]
 // giveup --residual NAME=TARGET... replay LOG
+
+// A crash would kill the solver unsaved.
+must only panic explicitly
+
 import cli
 import io
 import sockets { Signals }

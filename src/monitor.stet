@@ -17,7 +17,7 @@ pub data Rules {
 // Output that comes before any step's label belongs to an unnumbered step.
 pub type Step = unnumbered | numbered(Int)
 
-pub type Verdict = allowance_used | residual(Size, Trouble)
+pub type Verdict = allowance_used | residual(name: Text, Trouble)
 
 // One try at a step. A step has several if the solver begins counting its iterations again, or
 // leaves its targets after it has met them.
@@ -36,6 +36,8 @@ pub type Monitor {
   pub readonly abandoned_steps: Size = 0,
   settled_earlier: Step? = none,
 }
+  claim @attempt.tracks.size == @rules.residuals.size
+
   // Every trend is still empty at the end of an opening, so neither the opening's figures nor any
   // from before it can ever count against the run.
   claim if @attempt.used <= @rules.opening {
@@ -46,7 +48,7 @@ pub type Monitor {
 const kept_iterations = 10_000
 
 pub fn Monitor.new(rules: Rules) -> Monitor {
-  claim result.last_settled() is none
+  claim result.last_settled() is none and identical(result.rules, rules)
 
   Monitor { rules, attempt: Attempt(rules) }
 }
@@ -74,6 +76,9 @@ pub fn Rules.are_met_by(self, figures: [Figure]) -> Bool {
 }
 
 pub fn Monitor.apply(edit self, event: Event) {
+  proved require event.has_figures(@rules.residuals.size)
+  claim identical(@rules, old @rules)
+
   // Only an iteration that meets all the required targets leaves the current step settled.
   claim @attempt.is_settled == (event is :iteration(it) and @rules.are_met_by(it.figures))
 
@@ -113,6 +118,8 @@ pub fn Monitor.apply(edit self, event: Event) {
 }
 
 fn Attempt.add(edit self, iteration: Iteration, rules: Rules) {
+  proved require iteration.figures.size == rules.residuals.size == @tracks.size
+
   @used += 1
   @is_settled = rules.are_met_by(iteration.figures)
   @recent.push_back(iteration)
@@ -139,7 +146,7 @@ pub fn Monitor.verdict(self) -> Verdict? {
   if @attempt.is_settled or @attempt.used <= @rules.opening { return none }
   for at, residual in @rules.residuals {
     if @attempt.tracks[at].trouble(residual.is_required, @rules.window) is some(trouble) {
-      return :residual(at, trouble)
+      return :residual(residual.name, trouble)
     }
   }
 

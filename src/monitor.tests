@@ -82,7 +82,7 @@ fn figure_at(height: F64) -> Figure {
 fn stop_of(height: fn(F64) -> F64) -> (Size, trend.Shape)? {
   var monitor = monitor_with(allowance: 50)
   (at, verdict) = try monitor.follow(height)
-  :residual(0, :trend(found)) = verdict else panic("a's trend was expected to decide")
+  :residual("a", :trend(found)) = verdict else panic("a's trend was expected to decide")
   (at, found.shape)
 }
 
@@ -97,7 +97,7 @@ test "a third overflow in a row stops the run" {
   var monitor = monitor_with(allowance: 50)
   overflow_at = [1.0, 2.0, 3.0, 4.0, 5.0, 7.0, 8.0, 9.0]
   expect monitor.follow(n => if overflow_at.has(n) { 999.0 } else { 2.0 })
-    == (9, :residual(0, :not_finite))
+    == (9, :residual("a", :not_finite))
 }
 
 test "only a surge counts against an optional residual" {
@@ -106,7 +106,8 @@ test "only a surge counts against an optional residual" {
   for _ in 0..30 { monitor.see(:missing, met, optional: stuck) }
   expect monitor.verdict() is none
   for height in 1..=8 { monitor.see(:missing, met, optional: figure_at(F64(height))) }
-  expect monitor.verdict() is some(:residual(2, :trend(trend.Trend { shape: :surging, .. })))
+  expect monitor.verdict()
+    is some(:residual("optional", :trend(trend.Trend { shape: :surging, .. })))
 }
 
 test "lost figures don't make a stuck residual look as if it's falling" {
@@ -117,7 +118,7 @@ test "lost figures don't make a stuck residual look as if it's falling" {
     monitor.see(lost, met)
   }
 
-  expect monitor.verdict() is some(:residual(0, :trend(trend.Trend { shape: :plateau, .. })))
+  expect monitor.verdict() is some(:residual("a", :trend(trend.Trend { shape: :plateau, .. })))
 }
 
 test "nothing before the end of a step's opening counts against it" (

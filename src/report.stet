@@ -3,6 +3,7 @@ import printf
 import unicode
 import unix
 import ./figure { Figure }
+import ./iterations { Iteration }
 import ./monitor { Monitor, Residual, Step, Verdict }
 import ./solver { End }
 import ./supervisor { Outcome, Plan, Taken, signal_name }
@@ -60,7 +61,7 @@ pub fn text(run: Watcher, outcome: Outcome?) -> Text {
       + ended.problems
   }
 
-  "{lines.join("\n")}\n\n{figures_table(evidence, shown_iterations(run))}"
+  "{lines.join("\n")}\n\n{figures_table(evidence.rules.residuals, shown_iterations(run))}"
 }
 
 fn why_stopped(decision: Decision) -> Text {
@@ -76,15 +77,15 @@ fn why_stopped(decision: Decision) -> Text {
 fn why_hopeless(verdict: Verdict, evidence: Monitor) -> Text {
   match verdict {
     :allowance_used => "it didn't settle in its allowance of {evidence.rules.allowance} iterations"
-    :residual(at, trouble) => {
-      name = evidence.rules.residuals[at].name
+    :residual(name, trouble) => {
       :trend(trend) = trouble else return "{name} is no longer a finite number"
       left = evidence.rules.allowance - evidence.attempt.used
       match trend.shape {
         :surging | :growing => "{name} is growing"
         :swinging(_) => "{name} keeps swinging"
         :plateau => "{name} is stuck on a plateau"
-        :falling => "{name} is falling too slowly, with {max(left, 0).with_noun("iteration", "iterations")} left"
+        :falling =>
+          "{name} is falling too slowly, with {left.with_noun("iteration", "iterations")} left"
       }
     }
   }
@@ -150,21 +151,23 @@ fn step_number(step: Step?) -> Text {
   }
 }
 
-// Returns how many of the latest iterations to show, which is all that a deciding trend rests on.
-fn shown_iterations(run: Watcher) -> Int {
-  if run.decision is some(Decision { cause: :hopeless(:residual(_, :trend(trend))), evidence }) {
-    return evidence.attempt.used - trend.since + 1
+// Returns the iterations to show, which are all that a deciding trend rests on.
+fn shown_iterations(run: Watcher) -> List<Iteration> {
+  attempt = run.decision?.evidence.attempt else run.monitor.attempt
+  count = match run.decision?.cause {
+    some(:hopeless(:residual(_, :trend(trend)))) =>
+      Size.of(attempt.used - trend.since + 1) else panic("a trend lies within its attempt")
+    else => usual_rows
   }
 
-  usual_rows
+  copy attempt.recent.into_list().last_items(count)
 }
 
 const usual_rows = 8
 
-fn figures_table(evidence: Monitor, shown: Int) -> Text {
-  residuals = evidence.rules.residuals
+fn figures_table(residuals: [Residual], shown: [Iteration]) -> Text {
   var rows: List<List<Text>> = [row("iteration", residuals.map(heading))]
-  for iteration in evidence.attempt.recent.into_list().last_items(shown) {
+  for iteration in shown {
     rows.push(row("{iteration.number}", iteration.figures.map(figure_text)))
   }
 

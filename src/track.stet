@@ -37,10 +37,10 @@ pub fn Track.add(
       @points.push(Point(at, size, target))
       if @points.size > trend.readings_needed(window) { @points.remove(0) }
       @trend = trend.of(@points, window)
-      @strikes = if @trend is some(now) and now.is_hopeless(allowance - at) {
-        @strikes + 1
+      if @trend is some(now) and now.is_hopeless(allowance - at) {
+        @strikes += 1
       } else {
-        0
+        @strikes = 0
       }
     }
   }

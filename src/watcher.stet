@@ -17,6 +17,7 @@ pub type Watcher {
   pub readonly monitor: Monitor,
   pub readonly decision: Decision? = none,
 }
+  claim @collector.residual_count == @monitor.rules.residuals.size
 
 pub fn Watcher.new(rules: Rules, labels: Labels, grouping: Grouping) -> Watcher {
   Watcher { labels, collector: Collector(rules.residuals.size, grouping), monitor: Monitor(rules) }
