@@ -321,3 +321,10 @@ test "the solver isn't started if the save file can't be used" with scenarios {
     expect Exec.calls.is_empty() and read_file("STOP") == "mine"
   })
 }
+
+test "no pace is given for a residual that has reached its target" with scenarios {
+  with_tool(() => {
+    expect replay_log("--line-per-iteration", "force 1e-9\n".repeat(11)).stderr
+      .contains("Trend of force: has lately met its target\n")
+  })
+}

@@ -9,8 +9,8 @@ pub data Residual { name: Text, target: Target, is_required: Bool = true }
 
 pub data Rules {
   residuals: List<Residual>,
-  allowance: Size,  // how many iterations an attempt at a step may take
-  opening: Size,    // how many of those, at its start, are left out of every trend
+  allowance: Int,  // how many iterations an attempt at a step may take
+  opening: Int,    // how many of those, at its start, are left out of every trend
   window: Window,
 } where residuals.any(residual => residual.is_required), 1 <= opening < allowance
 
@@ -127,8 +127,9 @@ fn Attempt.add(edit self, iteration: Iteration, rules: Rules) {
 
   // A new load makes the residuals jump, and they may take a few iterations to turn around.
   if @used <= rules.opening { return }
+  left = rules.allowance - @used
   for at, residual in rules.residuals {
-    @tracks[at].add(iteration.figures[at], @used, residual.target, rules.window, rules.allowance)
+    @tracks[at].add(iteration.figures[at], @used, residual.target, rules.window, left)
   }
 }
 

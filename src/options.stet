@@ -55,7 +55,7 @@ table SaveSignal | kind: unix.SignalKind {
 }
 
 type Wait = Duration where it > 0s, "has to be longer than zero"
-type Positive = Size where it >= 1
+type Positive = Int where it >= 1
 
 pub fn Options.watcher(self) -> Watcher {
   residuals = @required.map(((name, target)) => Residual { name, target })

@@ -92,12 +92,16 @@ fn why_hopeless(verdict: Verdict, evidence: Monitor) -> Text {
 }
 
 fn outlook(trend: Trend) -> Text {
+  // A fit doesn't see below the target, so its pace would mislead.
+  if trend.lowest_height == 0.0 and trend.shape is :plateau | :falling {
+    return "has lately met its target"
+  }
+
   pace = "by a factor of {significant(10.0.pow(trend.slope.abs()))} each iteration"
   match trend.shape {
     :surging | :growing => "growing {pace}"
     :plateau => "level"
     :swinging(swing) => "swinging by a factor of {significant(10.0.pow(swing.size))}, and repeating every {swing.period} readings"
-    :falling if trend.lowest_height == 0.0 => "falling {pace}"
     :falling => {
       needed = (trend.lowest_height / -trend.slope).ceil()
       "falling {pace}, which would take {needed.to_fixed(0)} more to reach its target"

@@ -24,7 +24,7 @@ pub fn Track.add(
   at: Size,
   target: Target,
   window: Window,
-  allowance: Size,
+  iterations_left: Int,
 ) {
   // A lost or damaged figure is no evidence, for the run or against it.
   claim if figure is :missing | :unreadable { identical(self, old self) }
@@ -37,7 +37,7 @@ pub fn Track.add(
       @points.push(Point(at, size, target))
       if @points.size > trend.readings_needed(window) { @points.remove(0) }
       @trend = trend.of(@points, window)
-      if @trend is some(now) and now.is_hopeless(allowance - at) {
+      if @trend is some(now) and now.is_hopeless(iterations_left) {
         @strikes += 1
       } else {
         @strikes = 0
