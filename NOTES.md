@@ -2,10 +2,14 @@
 
 ## Open questions
 - **What does the solver print?** SPEC.md gives no format. We assume labeled figures, as in
-  `step 2 iteration 5 force = 1.2e-3`, and let the user choose the labels.
+  `step 2 iteration 5 force = 1.2e-3`, and let the user choose the labels. A table with
+  names only in its heading can't be read, nor can output that prints a step's or an iteration's
+  number after its figures.
 - **How is the solver asked to save?** We assume a signal or a stop file, of the user's choice.
 - **What is the allowance?** We take it to be a number of iterations for each load step, and
-  optionally a length of time.
+  optionally a length of time. Only iterations are forecast. The time is a plain deadline.
+- **Are the thresholds right for the real solver?** They were tried only on made-up runs, and lean
+  toward letting a run go on.
 
 ## Rules that must always hold
 1. The normal jump at the start of a load step never gets my run stopped.
@@ -15,3 +19,30 @@
 5. A step doesn't go on unsettled past its allowance.
 6. My solver is asked to save, and given time to, before anything harsher. If it ignores that, it's
    still stopped, along with all that it started.
+
+## Other rules
+- Names and labels match whole words, whatever their case and spacing. Color codes are skipped.
+- Any line with the step label and a different whole number begins a step, even a line of prose.
+- A figure's sign is ignored. If a name appears twice in an iteration, the first figure counts.
+- Figures before a step's first iteration are ignored, unless each line is an iteration.
+- Only a line's first MiB is read for figures, though all of it is passed on.
+- The allowance counts the iterations that are printed, whatever their numbers.
+- The opening and the iteration allowance start over when the iteration number goes down, as in a
+  retry or a substep, and when a settled step leaves its targets. The time allowance doesn't.
+- No forecast counts against a residual that has lately met its target, or whose fall has just
+  doubled in pace. So residuals that take turns at their targets run to the allowance.
+- The exit code looks only at the last step. The report counts earlier ones that never settled.
+- A decision to give up is final. The report shows the figures as they were then, and says if the
+  last settled step changed afterward. The exit code is 1 even if the solver had already ended.
+- The solver prints to a pseudo-terminal, so that it doesn't buffer, or to a pipe if there's none.
+  It gets giveup's standard input, unless that's a terminal.
+- A run lasts until every process that it started has ended, including any left in the background.
+  The report's exit code or signal is that of the command itself, which may be only a launcher.
+- SIGUSR1 and SIGUSR2 are passed on to the solver. If giveup is killed outright, so is the solver.
+- A process that outlasts SIGKILL is given up on after 10 s.
+- The save file mustn't exist at the start, when it's created and removed as a trial. It's empty, and
+  is removed again after the run.
+- A slow reader of standard output holds the solver up, and that time isn't charged to the step. Once
+  the solver has been asked to stop, up to 64 MiB is kept for the reader and the rest is dropped.
+  After an interruption, the reader gets 2 s to catch up.
+- If standard output can't be written, the run goes on, and the report says that output was lost.
