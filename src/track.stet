@@ -15,7 +15,12 @@ pub type Track {
 // A solver may recover from a NaN or two.
 const max_overflows = 3
 
-pub fn Track.new() -> Track { Track {} }
+pub fn Track.new() -> Track {
+  claim result.points.is_empty() and result.trend is none
+  claim result.overflows == 0 and result.strikes == 0
+
+  Track {}
+}
 
 // Adds the figure of an attempt's iteration number `at`.
 pub fn Track.add(
