@@ -8,10 +8,14 @@ import cli
 import io
 import sockets { Signals }
 import system
+import ./monitor { Monitor }
 import ./options { Options }
 import ./report { ExitCode }
 import ./supervisor { Outcome, Plan }
 import ./watcher { Watcher }
+
+// So the claims on a Watcher hold after each event, and not only after each line or chunk.
+claim never uses Monitor.apply except [Watcher.apply]
 
 fn run(program: Setting, arguments: [Text], plan: Plan, take watcher: Watcher) -> u8 {
   plan.request.rehearse() catch e {

@@ -72,7 +72,30 @@ test "a log that ends without a good figure didn't settle" with scenarios {
 test "a run isn't stopped by the line that settles it" with scenarios {
   log = "iteration 1 force 2\niteration 2 force 2\niteration 3 force 2\niteration 4 force 2\n"
   with_tool(() => {
-    expect replay_log("-n 4 --optional absent=1", "{log}iteration 5 force 0\n").exit_code == 0
+    expect replay_log("-n 5 --optional absent=1", "{log}iteration 5 force 0\n").exit_code == 0
+
+    // Here that line comes too late, as it would if no figure were missing.
+    expect replay_log("-n 4 --optional absent=1", "{log}iteration 5 force 0\n").exit_code == 1
+  })
+}
+
+test "a missing figure doesn't lose a stop, whatever comes next" with scenarios {
+  next = each(
+    "",
+    "step 2\niteration 1 force=0 move=0\n",
+    "iteration 1 force=0 move=0\n",
+    "iteration 5 force=0 move=0\n",
+  )
+
+  start = "step 1\niteration 1 force=1 move=1\n"
+  overflows = "iteration 2 force=nan\niteration 3 force=nan\niteration 4 force=nan\n"
+  with_tool(() => {
+    spent = replay_log("-r move=1e-4 --opening 1 -n 2", "{start}iteration 2 force=1\n{next}")
+    expect spent.exit_code == 1
+    expect headline(spent)
+      == "Gave up in load step 1, at iteration 2: it didn't settle in its allowance of 2 iterations."
+    expect headline(replay_log("-r move=1e-4 --opening 1", "{start}{overflows}{next}"))
+      == "Gave up in load step 1, at iteration 4: force is no longer a finite number."
   })
 }
 

@@ -13,6 +13,8 @@ fn monitor_with(allowance: Size) -> Monitor {
 }
 
 fn Monitor.see(edit self, a: Figure, b: Figure, optional: Figure = :missing) {
+  require @rules.residuals.size == 3
+
   @apply(:iteration(Iteration { number: @attempt.used + 1, figures: [a, b, optional] }))
 }
 
@@ -67,6 +69,8 @@ test "each step and each attempt has its own allowance" {
 // Gives residual a the height, in decades above its target, that `height` returns for iterations 1,
 // 2 and so on. Returns the first verdict and its iteration, or none if the step settles first.
 fn Monitor.follow(edit self, height: fn(F64) -> F64) -> (Size, Verdict)? {
+  require @rules.residuals.size == 3
+
   while not @attempt.is_settled {
     @see(figure_at(height(F64(@attempt.used + 1))), met)
     if @verdict() is some(verdict) { return (@attempt.used, verdict) }

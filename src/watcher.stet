@@ -1,6 +1,6 @@
 // Takes a solver's output as bytes, and remembers the first reason to stop the run.
 import unix
-import ./iterations { Collector, Grouping }
+import ./iterations { Collector, Event, Grouping }
 import ./labels { Labels }
 import ./lines { Line, Splitter }
 import ./monitor { Monitor, Rules, Verdict }
@@ -19,25 +19,50 @@ pub type Watcher {
 }
   claim @collector.residual_count == @monitor.rules.residuals.size
 
+  // Every verdict becomes a decision, and no decision is ever taken back or replaced.
+  claim if @monitor.verdict() is not none { @decision is not none }
+  claim every method {
+    if old @decision is not none { identical(@decision, old @decision) }
+  }
+
+  // No step is left to go on unsettled past its allowance.
+  claim @decision is not none
+    or @monitor.attempt.is_settled
+    or @monitor.attempt.used < @monitor.rules.allowance
+
+  // No run is found hopeless in a step's opening, or while the step is settled.
+  claim if @decision is some(Decision { cause: :hopeless(_), evidence }) {
+    evidence.attempt.used > evidence.rules.opening and not evidence.attempt.is_settled
+  }
+
 pub fn Watcher.new(rules: Rules, labels: Labels, grouping: Grouping) -> Watcher {
+  claim result.decision is none
+
   Watcher { labels, collector: Collector(rules.residuals.size, grouping), monitor: Monitor(rules) }
 }
 
 pub fn Watcher.feed(edit self, chunk: [u8]) {
-  for line in @splitter.split(chunk) {
-    @read(line)
-    if @monitor.verdict() is some(verdict) and not @is_settled() { @decide(:hopeless(verdict)) }
-  }
+  for line in @splitter.split(chunk) { @read(line) }
 }
 
-// Reads what was left unfinished when the output ended. There's no run left to stop by then.
+// Reads what was left unfinished when the output ended.
 pub fn Watcher.finish(edit self) {
   @read(@splitter.finish())
-  for event in @collector.finish() { @monitor.apply(event) }
+  for event in @collector.finish() { @apply(event) }
 }
 
 fn Watcher.read(edit self, line: Line) {
-  for event in @collector.add(@labels.read(line)) { @monitor.apply(event) }
+  for event in @collector.add(@labels.read(line)) { @apply(event) }
+}
+
+// Each event is judged by itself, since one line can end a hopeless iteration and begin a new step.
+fn Watcher.apply(edit self, event: Event) {
+  proved require event.has_figures(@monitor.rules.residuals.size)
+
+  @monitor.apply(event)
+  if @decision is none and @monitor.verdict() is some(verdict) {
+    @decision = Decision { cause: :hopeless(verdict), evidence: @monitor }
+  }
 }
 
 // An iteration that only lacks an optional figure may stay open for long, so it counts too.
@@ -47,5 +72,8 @@ pub fn Watcher.is_settled(self) -> Bool {
 }
 
 pub fn Watcher.decide(edit self, cause: Cause) {
+  proved require cause is not :hopeless(_)
+  claim @decision is not none
+
   if @decision is none { @decision = Decision { cause, evidence: @monitor } }
 }
