@@ -351,3 +351,32 @@ test "no pace is given for a residual that has reached its target" with scenario
       .contains("Trend of force: has lately met its target\n")
   })
 }
+
+test "a stop doesn't wait for a missing figure, but the report has it if it comes" with scenarios {
+  (options, output, reason) = each(
+    ("-n 2 --opening 1", "iteration 1 force 1\niteration 2 force 1\n", "allowance of 2 iterations"),
+    ("", "iteration 1\niteration 2\niteration 3\n{overflowing}", "no longer a finite number"),
+    ("", diverging(), "force is growing"),
+  )
+
+  with_tool(() => {
+    steps: List<exec.ScriptStep> = [:stdout(output), :sleep(30s), :stdout("move 7\n")]
+    Exec.register("solver", Script { steps, ignores_signals: true })
+    tool = start_command("-r force=1e-3 -r move=1e-3 --step-time 10s {options} run solver")
+    expect tool.wait_for_exit(1s) is none and Exec.signals == [:usr1, :cont]
+    expect tool.wait_for_exit(1m) == 1
+    expect tool.stderr().contains(reason) and tool.stderr().contains("7.000e+00")
+  })
+}
+
+const overflowing = "iteration 4 force nan\niteration 5 force nan\niteration 6 force nan\n"
+
+test "a stop does wait for a figure that may still settle the step" with scenarios {
+  with_tool(() => {
+    Exec.register("solver", Script {
+      steps: [:stdout("iteration 1\niteration 2 force 0\n"), :sleep(1h), :stdout("move 0\n")],
+    })
+
+    expect run_solver("-r move=1e-3 -n 2 --opening 1").exit_code == 0 and Exec.signals.is_empty()
+  })
+}

@@ -153,3 +153,39 @@ pub fn Monitor.verdict(self) -> Verdict? {
 
   if @attempt.used >= @rules.allowance { :allowance_used } else { none }
 }
+
+// Whether an iteration that has these figures so far is sure to bring a verdict, whatever its
+// missing ones turn out to be. They may never come, so a stop can't wait for them.
+pub fn Monitor.is_doomed_by(self, figures: [Figure]) -> Bool {
+  require figures.size == @rules.residuals.size
+  claim if result {
+    @attempt.used >= @rules.opening and not @rules.are_met_by(figures)
+  }
+
+  claim if not @attempt.is_settled and @attempt.used + 1 >= @rules.allowance {
+    result == @rules.are_missed_by(figures)
+  }
+
+  used = Size.of(@attempt.used + 1) else panic("no step has 2^56 iterations")
+  if @attempt.is_settled or used <= @rules.opening { return false }
+  if not @rules.are_missed_by(figures) { return false }
+  if used >= @rules.allowance { return true }
+  for at, residual in @rules.residuals {
+    var track = copy @attempt.tracks[at]
+    track.add(figures[at], used, residual.target, @rules.window, @rules.allowance - used)
+    if figures[at] is not :missing
+        and track.trouble(residual.is_required, @rules.window) is not none {
+      return true
+    }
+  }
+
+  false
+}
+
+fn Rules.are_missed_by(self, figures: [Figure]) -> Bool {
+  require figures.size == @residuals.size
+
+  any at, residual in @residuals {
+    residual.is_required and figures[at] is not :missing and not figures[at].meets(residual.target)
+  }
+}

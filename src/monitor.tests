@@ -202,3 +202,24 @@ test "a jump from the targets gets a new opening and allowance, even with no lab
     expect monitor.attempt.used == 1 and monitor.verdict() is none
   }
 }
+
+const kinds: List<Figure> = [:missing, :unreadable, :not_finite, met, :value(1e11)]
+
+test "an unfinished iteration dooms a run exactly when any ending would bring a verdict" {
+  var monitor = monitor_with(allowance: each(11, 50))
+  for n in 1..=each(2, 9, 10) {
+    monitor.see(figure_at(F64(n)), if n > 8 { :not_finite } else { :missing })
+  }
+
+  (a, b) = (each(kinds), each(kinds))
+  var is_sure = true
+  for final_a in if a is :missing { kinds } else { [a] } {
+    for final_b in if b is :missing { kinds } else { [b] } {
+      var finished = copy monitor
+      finished.see(final_a, final_b)
+      if finished.verdict() is none { is_sure = false }
+    }
+  }
+
+  expect monitor.is_doomed_by([a, b, :missing]) == is_sure
+}

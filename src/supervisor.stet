@@ -84,11 +84,12 @@ fn supervise(
 }
 
 fn Supervisor.now(self) -> Duration { Clock.monotonic() - @started }
+fn Supervisor.is_stopping(self) -> Bool { @escalation.latest is not none }
 
 fn Supervisor.watch(edit self, solver: Solver, signals: SignalQueue) -> End {
   loop {
     // A slow reader slows the solver, as it would without us, but never one that has to save.
-    is_held_up = @is_output_open and @watcher.decision is none and Relay.is_crowded()
+    is_held_up = @is_output_open and not @is_stopping() and Relay.is_crowded()
     pause = if is_held_up { forever } else { @time_until_due() }
     round_started = @now()
     (output, end, signal) = tasks.race(
@@ -102,11 +103,11 @@ fn Supervisor.watch(edit self, solver: Solver, signals: SignalQueue) -> End {
     @handle_output(output)
     if end is some(how) { return how }
     if signal is some(kind) { @handle_signal(kind, solver) }
-    if @plan.step_time is some(allowance) and @step_time_left() <= 0s {
+    if @plan.step_time is some(allowance) and not @is_stopping() and @step_time_left() <= 0s {
       @watcher.decide(:out_of_time(allowance))
     }
 
-    if @watcher.decision is not none { @escalate(solver, is_hurried: signal == :int) }
+    if @is_stopping() or @watcher.must_stop() { @escalate(solver, is_hurried: signal == :int) }
     if @escalation.latest == :abandon { return :stuck }
   }
 }
@@ -131,7 +132,7 @@ fn next_output(solver: Solver, is_open: Bool, is_held_up: Bool) -> Output {
 }
 
 fn Supervisor.time_until_due(self) -> Duration {
-  if @watcher.decision is none { @step_time_left() } else { @escalation.time_left(@now()) }
+  if @is_stopping() { @escalation.time_left(@now()) } else { @step_time_left() }
 }
 
 // A step that has settled may take as long as it likes to write its results.

@@ -71,6 +71,17 @@ pub fn Watcher.is_settled(self) -> Bool {
   @monitor.rules.are_met_by(open.figures)
 }
 
+// If it's the open iteration that dooms the run, the decision follows once that's closed, so that
+// the report has all its figures.
+pub fn Watcher.must_stop(self) -> Bool {
+  claim if @decision is not none { result }
+  claim if result and @decision is none {
+    @monitor.attempt.used >= @monitor.rules.opening and not @is_settled()
+  }
+
+  @decision is not none or (@collector.open is some(open) and @monitor.is_doomed_by(open.figures))
+}
+
 pub fn Watcher.decide(edit self, cause: Cause) {
   proved require cause is not :hopeless(_)
   claim @decision is not none
