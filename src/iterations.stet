@@ -1,9 +1,9 @@
 // Gathers figures into iterations, since a solver may print each residual on a line of its own.
 import ./figure { Figure }
-import ./labels { Findings }
+import ./labels { Counter, Findings }
 
-// It has one figure for each residual.
-pub data Iteration { number: Int, figures: List<Figure> }
+// It has one figure for each residual. `number` is none if that was unreadable.
+pub data Iteration { number: Int?, figures: List<Figure> }
 
 // `new_attempt` means that the solver began counting iterations again within a step, as it does
 // for a substep, or to retry with a smaller load.
@@ -20,6 +20,8 @@ pub type Collector {
   pub readonly residual_count: Size,
   grouping: Grouping,
   step: Int? = none,
+  // The step's latest iteration, and the latest whose number could be read.
+  iteration: Counter? = none,
   latest_number: Int? = none,
   // The iteration that's still waiting for some of its figures.
   pub readonly open: Iteration? = none,
@@ -37,15 +39,25 @@ pub fn Collector.add(edit self, line: Findings) -> List<Event> {
   if line.step is some(step) and @step != step {
     @close(edit events)
     @step = step
+    @iteration = none
     @latest_number = none
     events.push(:new_step(step))
   }
 
-  if @iteration_number(line) is some(number) and @latest_number != number {
+  // Nothing shows that two unreadable counters are the same, so each begins an iteration.
+  if @iteration_counter(line) is some(counter)
+      and (counter is :unreadable or @iteration != counter) {
     @close(edit events)
-    if @latest_number is some(latest) and number < latest { events.push(:new_attempt) }
-    @latest_number = number
-    @open = Iteration { number, figures: List.filled(@residual_count, Figure.missing) }
+    @iteration = counter
+    @open = Iteration {
+      number: counter.value(),
+      figures: List.filled(@residual_count, Figure.missing),
+    }
+
+    if counter is :number(number) {
+      if @latest_number is some(latest) and number < latest { events.push(:new_attempt) }
+      @latest_number = number
+    }
   }
 
   // Figures outside an iteration, such as the tolerances in a banner, aren't residuals.
@@ -69,11 +81,11 @@ pub fn Collector.finish(edit self) -> List<Event> {
   events
 }
 
-fn Collector.iteration_number(self, line: Findings) -> Int? {
+fn Collector.iteration_counter(self, line: Findings) -> Counter? {
   match @grouping {
     :by_number => line.iteration
     :by_line if line.mentions.is_empty() => none
-    :by_line => (@latest_number else 0).checked_add(1) else panic("no step has 2^63 lines")
+    :by_line => :number((@latest_number else 0).checked_add(1) else panic("no step has 2^63 lines"))
   }
 }
 

@@ -8,7 +8,7 @@ fn events_of(lines: [Str], grouping: Grouping = :by_number) -> List<Event> {
   events + collector.finish()
 }
 
-fn row(number: Int, a: Figure, b: Figure) -> Event {
+fn row(number: Int?, a: Figure, b: Figure) -> Event {
   :iteration(Iteration { number, figures: [a, b] })
 }
 
@@ -41,7 +41,7 @@ test "a lower iteration number begins a new attempt" {
 test "an iteration is reported as soon as it has all its figures" {
   var collector = Collector(1, :by_number)
   mentions = [labels.Mention { residual: 0, figure: :not_finite }]
-  expect collector.add(Findings { iteration: 1, mentions: copy mentions[..] }).size == 1
+  expect collector.add(Findings { iteration: :number(1), mentions: copy mentions[..] }).size == 1
 }
 
 test "by line, each line that has a figure is an iteration" {
@@ -51,4 +51,19 @@ test "by line, each line that has a figure is an iteration" {
     :new_step(2),
     row(1, :value(3.0), :value(4.0)),
   ]
+}
+
+test "each unreadable counter begins an iteration" {
+  expect events_of(["iteration 99 a=1", "iteration **", "b=2", "iteration **", "iteration ** a=3"])
+    == [
+      row(99, :value(1.0), :missing),
+      row(none, :missing, :value(2.0)),
+      row(none, :missing, :missing),
+      row(none, :value(3.0), :missing),
+    ]
+}
+
+test "a retry is still seen after an unreadable counter" {
+  expect events_of(["iteration 99", "iteration **", "iteration 1"]).has(:new_attempt)
+  expect not events_of(["iteration 7", "iteration **", "iteration 9"]).has(:new_attempt)
 }

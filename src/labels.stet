@@ -11,8 +11,16 @@ pub type Labels { all: List<Label> }
 
 pub data Mention { residual: Size, figure: Figure }
 
+// What follows a step's or an iteration's label. Fortran prints stars for a number that's too wide
+// for its field.
+pub type Counter = number(Int) | unreadable
+
+pub fn Counter.value(self) -> Int? {
+  if self is :number(number) { number } else { none }
+}
+
 // What one line says.
-pub data Findings { step: Int? = none, iteration: Int? = none, mentions: List<Mention> = [] }
+pub data Findings { step: Int? = none, iteration: Counter? = none, mentions: List<Mention> = [] }
 
 // A label is blank, or can't be told from another.
 pub data BadLabel { label: Text }
@@ -44,8 +52,9 @@ pub fn Labels.read(self, line: Line) -> Findings {
     at += label.words.size
     value = value_at_start(text[at..], line.is_cut)
     match label.meaning {
+      :step | :iteration if is_banner_end(text, at) => {}
       :step => findings.step = findings.step else value.count()
-      :iteration => findings.iteration = findings.iteration else value.count()
+      :iteration => findings.iteration = findings.iteration else value.counter()
       :residual(residual) => if value.figure() is some(figure) {
         findings.mentions.push(Mention { residual, figure })
       }
@@ -121,7 +130,30 @@ fn Value.count(self) -> Int? {
   }
 }
 
+// Returns none if the word isn't meant as a counter, as in "step size" or "time per iteration 0.5".
+fn Value.counter(self) -> Counter? {
+  if @count() is some(number) { return :number(number) }
+  unsigned = @word.strip_prefix("-") else @word
+  end = unsigned.skip(0, counter_bytes)
+  if end == 0 or unsigned == "?" { return none }
+  match unsigned[end..] {
+    [] if not @is_cut => :unreadable
+    ['.'] | [':' | '/', ..] => :unreadable
+    else => none
+  }
+}
+
 const digits = ascii_set("0123456789")
+const counter_bytes = ascii_set("0123456789*?,")
+
+// Whether what's left from `at` only closes a banner, as in "*** end of iteration ***".
+fn is_banner_end(text: [u8], at: Int) -> Bool {
+  require 0 <= at <= text.size
+
+  opening_stars = text.trim_start().skip(0, "*")
+  rest = text[at..].trim()
+  0 < opening_stars <= rest.size and rest.all(byte => byte == '*')
+}
 
 // Returns none if the label is only part of a sentence, as in "force converged".
 fn Value.figure(self) -> Figure? {

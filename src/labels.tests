@@ -10,7 +10,7 @@ fn force_is(figure: Figure) -> Findings { Findings { mentions: [Mention { residu
 test "finds each label, whatever its case and spacing" {
   expect read("STEP 2/10, Iteration #5:  contact\tforce=3,FORCE : 1.5D-03 (|du|0.25)") == Findings {
     step: 2,
-    iteration: 5,
+    iteration: :number(5),
     mentions: [
       Mention { residual: 1, figure: :value(3.0) },
       Mention { residual: 0, figure: :value(0.0015) },
@@ -23,6 +23,27 @@ test "a label has to be a whole word, with a value" {
   text = each("substep 3", "sub-step 3", "steps 3", "step 0.01", "step 1e-3", "step size", "step")
   expect read(text) == Findings {}
   expect read(each("force2 = 1", "max_force = 1", "force converged", "force")) == Findings {}
+}
+
+test "a counter that has overflowed or is damaged is unreadable" {
+  counter = each("*", "**", "***:", "**/200", "**.", "??", "1*", "1,000", "-32768", "9".repeat(19))
+  expect read("iteration {counter}") == Findings { iteration: :unreadable }
+  expect read(each("iteration***", "*** iteration ** ***", "*** iteration **")).iteration
+    == :unreadable
+}
+
+test "a banner or a measurement isn't a counter" {
+  text = each(
+    "*** end of iteration ***",
+    " ** last iteration ******",
+    "-- iteration --",
+    "per iteration: 0.5",
+    "per iteration 12ms",
+    "iteration:",
+    "another iteration?",
+    "last iteration 2027-01-07",
+  )
+  expect read(text) == Findings {}
 }
 
 test "color codes are skipped" {

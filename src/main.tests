@@ -380,3 +380,37 @@ test "a stop does wait for a figure that may still settle the step" with scenari
     expect run_solver("-r move=1e-3 -n 2 --opening 1").exit_code == 0 and Exec.signals.is_empty()
   })
 }
+
+test "targets that are met on either side of an unreadable counter settle nothing" with scenarios {
+  log = "step 1\niteration 1 force=1e-9\niteration ** force=5 move=1e-9\n"
+  report = """
+    The run ended unsettled in load step 1, at an iteration whose number is unreadable.
+    Last load step that settled: none
+
+    iteration   force      move
+    1           1.000e-09  missing
+    unreadable  5.000e+00  1.000e-09
+    target      1.000e-03  1.000e-04
+
+    """
+  with_tool(() => {
+    expect replay_log("-r move=1e-4", log) == CommandResult { exit_code: 4, stderr: report }
+  })
+}
+
+// Replays a step that's on course until its counter overflows at 100. `force` gives the rest.
+fn replay_overflowed(force: fn(Int) -> Text) -> CommandResult {
+  var log = "step 1\n"
+  for n in 1..100 { log += "iteration {n} force {0.95.powi(n)}\n" }
+  for n in 1..=300 { log += "iteration ** force {force(n)}\n" }
+  replay_log("-n 200", log)
+}
+
+test "a step is still watched after its iteration counter overflows" with scenarios {
+  with_tool(() => {
+    expect headline(replay_overflowed(n => "{1.5.powi(n)}")).ends_with("force is growing.")
+    expect replay_overflowed(n => if n < 101 { "***" } else { "0" }).exit_code == 0
+    expect headline(replay_overflowed(n => if n < 102 { "***" } else { "0" }))
+      .ends_with("allowance of 200 iterations.")
+  })
+}

@@ -144,7 +144,8 @@ fn place(monitor: Monitor) -> Text {
   }
 
   latest = monitor.attempt.recent.last() else return "{step}, before any iteration"
-  "{step}, at iteration {latest.number}"
+  number = latest.number else return "{step}, at an iteration whose number is unreadable"
+  "{step}, at iteration {number}"
 }
 
 fn step_number(step: Step?) -> Text {
@@ -172,7 +173,8 @@ const usual_rows = 8
 fn figures_table(residuals: [Residual], shown: [Iteration]) -> Text {
   var rows: List<List<Text>> = [row("iteration", residuals.map(heading))]
   for iteration in shown {
-    rows.push(row("{iteration.number}", iteration.figures.map(figure_text)))
+    label = if iteration.number is some(number) { "{number}" } else { "unreadable" }
+    rows.push(row(label, iteration.figures.map(figure_text)))
   }
 
   rows.push(row("target", residuals.map(residual => scientific(residual.target))))
