@@ -7,7 +7,7 @@ pub data Iteration { number: Int?, figures: List<Figure> }
 
 // `new_attempt` means that the solver began counting iterations again within a step, as it does
 // for a substep, or to retry with a smaller load.
-pub type Event = new_step(Int) | new_attempt | iteration(Iteration)
+pub type Event = new_step(Counter) | new_attempt | iteration(Iteration)
 
 pub spec fn Event.has_figures(self, count: Int) -> Bool {
   if self is :iteration(iteration) { iteration.figures.size == count } else { true }
@@ -19,7 +19,9 @@ pub type Grouping = by_number | by_line
 pub type Collector {
   pub readonly residual_count: Size,
   grouping: Grouping,
-  step: Int? = none,
+  step: Counter? = none,
+  // An unreadable step's label has come again, on a line of its own, since the latest iteration's.
+  has_step_heading: Bool = false,
   // The step's latest iteration, and the latest whose number could be read.
   iteration: Counter? = none,
   latest_number: Int? = none,
@@ -36,12 +38,17 @@ pub fn Collector.add(edit self, line: Findings) -> List<Event> {
   claim every event in result { event.has_figures(@residual_count) }
 
   var events = List<Event>()
-  if line.step is some(step) and @step != step {
+  if @step_begun_by(line) is some(step) {
     @close(edit events)
     @step = step
     @iteration = none
     @latest_number = none
+    @has_step_heading = false
     events.push(:new_step(step))
+  } else if @iteration_counter(line) is not none {
+    @has_step_heading = false
+  } else if line.step == :unreadable {
+    @has_step_heading = true
   }
 
   // Nothing shows that two unreadable counters are the same, so each begins an iteration.
@@ -79,6 +86,22 @@ pub fn Collector.finish(edit self) -> List<Event> {
   var events = List<Event>()
   @close(edit events)
   events
+}
+
+fn Collector.step_begun_by(self, line: Findings) -> Counter? {
+  if line.step is not none and line.step != @step { return line.step }
+
+  // A second "step **" may be the next step, or this one's label again. Only the iterations can
+  // tell, by starting over.
+  latest = try @latest_number
+  starts_over = match @grouping {
+    :by_number => (@has_step_heading or line.step == :unreadable)
+      and line.iteration is some(:number(number))
+      and (number < latest or (number == latest and number <= 1))
+    :by_line => @has_step_heading and not line.mentions.is_empty()
+  }
+
+  if starts_over { :unreadable } else { none }
 }
 
 fn Collector.iteration_counter(self, line: Findings) -> Counter? {

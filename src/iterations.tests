@@ -13,7 +13,7 @@ fn row(number: Int?, a: Figure, b: Figure) -> Event {
 }
 
 test "an iteration's figures may be on one line or on several" {
-  expected: List<Event> = [:new_step(1), row(1, :value(1.0), :value(2.0))]
+  expected: List<Event> = [:new_step(:number(1)), row(1, :value(1.0), :value(2.0))]
   expect events_of(["step 1 iteration 1 a=1 b=2"]) == expected
   expect events_of(["step 1", "iteration 1", "b=2", "solving", "a=1"]) == expected
   expect events_of(["step 1 iteration 1 a=1", "step 1 iteration 1 b=2"]) == expected
@@ -21,7 +21,7 @@ test "an iteration's figures may be on one line or on several" {
 
 test "a figure isn't carried into the next iteration or step" {
   expect events_of(["iteration 1 a=1", "iteration 2 b=2", "step 2", "a=3"])
-    == [row(1, :value(1.0), :missing), row(2, :missing, :value(2.0)), :new_step(2)]
+    == [row(1, :value(1.0), :missing), row(2, :missing, :value(2.0)), :new_step(:number(2))]
 }
 
 test "an iteration with no figures still counts" {
@@ -48,7 +48,7 @@ test "by line, each line that has a figure is an iteration" {
   expect events_of(["a=1", "solving", "b=2", "step 2", "a=3 b=4"], :by_line) == [
     row(1, :value(1.0), :missing),
     row(2, :missing, :value(2.0)),
-    :new_step(2),
+    :new_step(:number(2)),
     row(1, :value(3.0), :value(4.0)),
   ]
 }
@@ -66,4 +66,30 @@ test "each unreadable counter begins an iteration" {
 test "a retry is still seen after an unreadable counter" {
   expect events_of(["iteration 99", "iteration **", "iteration 1"]).has(:new_attempt)
   expect not events_of(["iteration 7", "iteration **", "iteration 9"]).has(:new_attempt)
+}
+
+// Returns a letter for each event: S for a step, A for an attempt and i for an iteration.
+fn outline(log: Str, grouping: Grouping = :by_number) -> Text {
+  events_of(log.split('/').list(), grouping)
+    .map(event => match event {
+      :new_step(_) => "S"
+      :new_attempt => "A"
+      :iteration(_) => "i"
+    })
+    .join("")
+}
+
+test "a second unreadable step begins only where the iterations start over" {
+  expect outline("step 99/iteration 1/step **") == "SiS"
+  expect outline("step **/iteration 1/iteration 2/step **/iteration 1/step **/iteration 1")
+    == "SiiSiSi"
+  expect outline("step ** iteration 1/step ** iteration 2/step ** iteration 1") == "SiiSi"
+  expect outline("step **/iteration 0/step **/iteration 1/step **/iteration 2") == "Siii"
+  expect outline("step **/iteration 1/iteration 2/step ** iteration 2/step ** done") == "Sii"
+  expect outline("step **/iteration 1/step **/iteration 2/iteration 1") == "SiiAi"
+}
+
+test "by line, it begins after a heading of its own" {
+  expect outline("step **/a=1/a=1/step ** done/step **/a=1/step ** done", :by_line) == "SiiSi"
+  expect outline("step ** a=1/step ** a=1", :by_line) == "Sii"
 }

@@ -20,7 +20,11 @@ pub fn Counter.value(self) -> Int? {
 }
 
 // What one line says.
-pub data Findings { step: Int? = none, iteration: Counter? = none, mentions: List<Mention> = [] }
+pub data Findings {
+  step: Counter? = none,
+  iteration: Counter? = none,
+  mentions: List<Mention> = [],
+}
 
 // A label is blank, or can't be told from another.
 pub data BadLabel { label: Text }
@@ -53,7 +57,7 @@ pub fn Labels.read(self, line: Line) -> Findings {
     value = value_at_start(text[at..], line.is_cut)
     match label.meaning {
       :step | :iteration if is_banner_end(text, at) => {}
-      :step => findings.step = findings.step else value.count()
+      :step => findings.step = findings.step else value.counter()
       :iteration => findings.iteration = findings.iteration else value.counter()
       :residual(residual) => if value.figure() is some(figure) {
         findings.mentions.push(Mention { residual, figure })
@@ -120,30 +124,18 @@ fn ends_word(byte: u8, next: u8?) -> Bool {
   byte is ' ' | ';' | ')' | ']' | '}' | '|' or (byte == ',' and next is not some('0'..='9'))
 }
 
-// Reads the number of a step or an iteration, as in "3", "3:" or "3/10", but not "0.01".
-fn Value.count(self) -> Int? {
-  end = @word.skip(0, digits)
-  match @word[end..] {
-    [] if not @is_cut => @word.to_int()
-    ['.'] | [':' | '/', ..] => @word[..end].to_int()
-    else => none
-  }
-}
-
-// Returns none if the word isn't meant as a counter, as in "step size" or "time per iteration 0.5".
+// Reads the number of a step or an iteration, as in "3", "3:", "3/10" or "**". Returns none if the
+// word isn't meant as one, as in "step size" or "time per iteration 0.5".
 fn Value.counter(self) -> Counter? {
-  if @count() is some(number) { return :number(number) }
   unsigned = @word.strip_prefix("-") else @word
   end = unsigned.skip(0, counter_bytes)
   if end == 0 or unsigned == "?" { return none }
-  match unsigned[end..] {
-    [] if not @is_cut => :unreadable
-    ['.'] | [':' | '/', ..] => :unreadable
-    else => none
-  }
+  rest = unsigned[end..]
+  is_whole = if rest.is_empty() { not @is_cut } else { rest is ['.'] | [':' | '/', ..] }
+  if not is_whole { return none }
+  :number(@word[..@word.size - rest.size].parse_digits(10) else return :unreadable)
 }
 
-const digits = ascii_set("0123456789")
 const counter_bytes = ascii_set("0123456789*?,")
 
 // Whether what's left from `at` only closes a banner, as in "*** end of iteration ***".

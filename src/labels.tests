@@ -9,7 +9,7 @@ fn force_is(figure: Figure) -> Findings { Findings { mentions: [Mention { residu
 
 test "finds each label, whatever its case and spacing" {
   expect read("STEP 2/10, Iteration #5:  contact\tforce=3,FORCE : 1.5D-03 (|du|0.25)") == Findings {
-    step: 2,
+    step: :number(2),
     iteration: :number(5),
     mentions: [
       Mention { residual: 1, figure: :value(3.0) },
@@ -28,6 +28,7 @@ test "a label has to be a whole word, with a value" {
 test "a counter that has overflowed or is damaged is unreadable" {
   counter = each("*", "**", "***:", "**/200", "**.", "??", "1*", "1,000", "-32768", "9".repeat(19))
   expect read("iteration {counter}") == Findings { iteration: :unreadable }
+  expect read("step {counter}") == Findings { step: :unreadable }
   expect read(each("iteration***", "*** iteration ** ***", "*** iteration **")).iteration
     == :unreadable
 }
@@ -36,6 +37,7 @@ test "a banner or a measurement isn't a counter" {
   text = each(
     "*** end of iteration ***",
     " ** last iteration ******",
+    "*** end of step ***",
     "-- iteration --",
     "per iteration: 0.5",
     "per iteration 12ms",

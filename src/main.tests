@@ -414,3 +414,26 @@ test "a step is still watched after its iteration counter overflows" with scenar
       .ends_with("allowance of 200 iterations.")
   })
 }
+
+test "a step isn't credited with the figures of one whose number is unreadable" with scenarios {
+  log = "step 99\niteration 1 force 1\nstep **\niteration 1 force 0\n"
+  with_tool(() => {
+    expect replay_log("", log).stderr.lines()[..3] == [
+      "The run ended settled in a load step whose number is unreadable, at iteration 1.",
+      "Last load step that settled: one whose number is unreadable",
+      "Earlier steps that never settled: 1",
+    ]
+  })
+}
+
+test "each step has its own time, even after the step counter overflows" with scenarios {
+  step: List<exec.ScriptStep> = [
+    :stdout("step **\niteration 1 force 1\n"),
+    :sleep(9m),
+    :stdout("iteration 2 force 0\n"),
+  ]
+  with_tool(() => {
+    Exec.register("solver", Script { steps: step + step + step })
+    expect run_solver("--step-time 10m").exit_code == 0
+  })
+}

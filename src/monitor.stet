@@ -2,6 +2,7 @@
 // current one is hopeless. It uses no ports, so that its rules can be proved.
 import ./figure { Figure, Target }
 import ./iterations { Event, Iteration }
+import ./labels { Counter }
 import ./track { Track, Trouble }
 import ./trend { Window }
 
@@ -15,7 +16,11 @@ pub data Rules {
 } where residuals.any(residual => residual.is_required), 1 <= opening < allowance
 
 // Output that comes before any step's label belongs to an unnumbered step.
-pub type Step = unnumbered | numbered(Int)
+pub type Step = unnumbered | numbered(Int) | unreadable
+
+fn step_of(counter: Counter) -> Step {
+  if counter is :number(number) { :numbered(number) } else { :unreadable }
+}
 
 pub type Verdict = allowance_used | residual(name: Text, Trouble)
 
@@ -31,6 +36,7 @@ pub data Attempt {
 pub type Monitor {
   pub readonly rules: Rules,
   pub readonly step: Step = :unnumbered,
+  pub readonly steps_begun: Size = 0,
   pub readonly attempt: Attempt,
   // How many steps the solver worked on and then left unsettled.
   pub readonly abandoned_steps: Size = 0,
@@ -85,7 +91,11 @@ pub fn Monitor.apply(edit self, event: Event) {
   // A step stays on record as the last that settled only if it was still settled when it ended.
   claim @settled_earlier
     == if event is :new_step(_) { (old self).last_settled() } else { old @settled_earlier }
-  claim @step == if event is :new_step(number) { :numbered(number) } else { old @step }
+  claim @step == match event {
+    :new_step(:number(number)) => :numbered(number)
+    :new_step(:unreadable) => :unreadable
+    :new_attempt | :iteration(_) => old @step
+  }
 
   // The opening and the allowance start over at each step, each retry and each jump from the
   // targets.
@@ -99,10 +109,11 @@ pub fn Monitor.apply(edit self, event: Event) {
     }
 
   match event {
-    :new_step(number) => {
+    :new_step(counter) => {
       if @attempt.used > 0 and not @attempt.is_settled { @abandoned_steps += 1 }
       @settled_earlier = @last_settled()
-      @step = :numbered(number)
+      @step = step_of(counter)
+      @steps_begun += 1
       @attempt = Attempt(@rules)
     }
     :new_attempt => @attempt = Attempt(@rules)

@@ -34,11 +34,11 @@ test "targets that are met in different iterations don't settle a step" {
 test "the last step that settled is remembered past those that didn't" {
   var monitor = monitor_with(allowance: 50)
   for (step, figure) in [(1, met), (2, unmet), (3, met), (4, unmet)] {
-    monitor.apply(:new_step(step))
+    monitor.apply(:new_step(:number(step)))
     monitor.see(figure, figure)
   }
 
-  monitor.apply(:new_step(5))
+  monitor.apply(:new_step(:number(5)))
   expect monitor.last_settled() == :numbered(3) and monitor.abandoned_steps == 2
 }
 
@@ -61,7 +61,7 @@ test "a step may settle in the last iteration of its allowance" {
 test "each step and each attempt has its own allowance" {
   var monitor = monitor_with(allowance: 5)
   for _ in 0..4 { monitor.see(unmet, unmet) }
-  monitor.apply(each(Event.new_step(2), Event.new_attempt))
+  monitor.apply(each(Event.new_step(:number(2)), Event.new_attempt))
   for _ in 0..4 { monitor.see(unmet, unmet) }
   expect monitor.verdict() is none
 }
@@ -131,7 +131,7 @@ test "nothing before the end of a step's opening counts against it" (
 ) {
   var monitor = monitor_with(allowance: 50)
   for figure in earlier { monitor.see(figure, figure, figure) }
-  monitor.apply(each(Event.new_step(2), Event.new_attempt))
+  monitor.apply(each(Event.new_step(:number(2)), Event.new_attempt))
   for figure in opening {
     monitor.see(figure, unmet, figure)
     expect monitor.verdict() is none

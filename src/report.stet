@@ -141,6 +141,7 @@ fn place(monitor: Monitor) -> Text {
   step = match monitor.step {
     :numbered(number) => "in load step {number}"
     :unnumbered => "in an unnumbered load step"
+    :unreadable => "in a load step whose number is unreadable"
   }
 
   latest = monitor.attempt.recent.last() else return "{step}, before any iteration"
@@ -152,6 +153,7 @@ fn step_number(step: Step?) -> Text {
   match step {
     some(:numbered(number)) => "{number}"
     some(:unnumbered) => "the unnumbered one"
+    some(:unreadable) => "one whose number is unreadable"
     none => "none"
   }
 }

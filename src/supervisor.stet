@@ -144,9 +144,9 @@ fn Supervisor.step_time_left(self) -> Duration {
 fn Supervisor.handle_output(edit self, output: Output) {
   match output {
     :chunk(bytes) => {
-      step = @watcher.monitor.step
+      steps_begun = @watcher.monitor.steps_begun
       @watcher.feed(bytes)
-      if @watcher.monitor.step != step { @step_started = @now() }
+      if @watcher.monitor.steps_begun != steps_begun { @step_started = @now() }
       Relay.add(bytes)
     }
     :nothing_yet => {}
