@@ -29,13 +29,80 @@ pub type Collector {
   pub readonly open: Iteration? = none,
 }
   claim if @open is some(iteration) { iteration.figures.size == @residual_count }
+  claim if @iteration is some(:number(number)) { @latest_number == number }
+  claim if @has_step_heading { @step == :unreadable }
 
 pub fn Collector.new(residual_count: Size, grouping: Grouping) -> Collector {
   Collector { residual_count, grouping }
 }
 
+// Whether the iteration is `earlier` as it was, or holds only the line's figures, or holds both.
+spec fn Iteration.comes_from(self, earlier: Iteration?, line: Findings, may_join: Bool) -> Bool {
+  (every at, figure in @figures { identical(figure, line.figure(at)) })
+    or (earlier is some(before)
+      and (identical(self, before) or (may_join and @joins(before, line))))
+}
+
+// Whether it has all the figures of both, and no others.
+spec fn Iteration.joins(self, before: Iteration, line: Findings) -> Bool {
+  @figures.size == before.figures.size and every at, figure in @figures {
+    (figure == before.figures[at] and (line.figure(at) is :missing or line.figure(at) == figure))
+      or (figure == line.figure(at) and before.figures[at] is :missing)
+  }
+}
+
+spec fn iteration_count(events: [Event], open: Iteration?) -> Int {
+  events.count(event => event is :iteration(_)) + if open is none { 0 } else { 1 }
+}
+
 pub fn Collector.add(edit self, line: Findings) -> List<Event> {
+  spec changes_step = line.step is not none and line.step != old @step
+  spec begins_iteration = match old @grouping {
+    :by_number => line.iteration == :unreadable
+      or (line.iteration is not none and (changes_step or line.iteration != old @iteration))
+    :by_line => not line.mentions.is_empty()
+  }
+
   claim every event in result { event.has_figures(@residual_count) }
+
+  // No figure is made up, and none is carried across a label into another iteration or step.
+  spec may_join = not changes_step and not begins_iteration
+  claim every event in result {
+    if event is :iteration(closed) { closed.comes_from(old @open, line, may_join) }
+  }
+
+  claim if @open is some(open) { open.comes_from(old @open, line, may_join) }
+
+  // Each iteration that's printed is handed on once, whatever becomes of its figures.
+  spec held = iteration_count([], old @open)
+  claim if begins_iteration { iteration_count(result, @open) == held + 1 }
+  claim if not begins_iteration and old @step != :unreadable {
+    iteration_count(result, @open) == held
+  }
+
+  // A new step's label always begins one, after the old step's iteration and before the new one's.
+  claim if changes_step {
+    result.get(held) is some(:new_step(step)) and line.step == step
+  }
+
+  claim if changes_step and old @open is some(open) { result.first() == :iteration(open) }
+
+  // Only a step's label, or a counter that goes down, brings a new allowance.
+  claim every event in result {
+    match event {
+      :new_step(_) => changes_step or old @step == :unreadable
+      :new_attempt => line.iteration is some(:number(number))
+        and old @latest_number is some(latest)
+        and number < latest
+      :iteration(_) => true
+    }
+  }
+
+  // The labels that those claims look back at are the latest that were printed.
+  claim @step == (line.step else old @step)
+  claim if @grouping is :by_number {
+    @iteration == (line.iteration else if changes_step { none } else { old @iteration })
+  }
 
   var events = List<Event>()
   if @step_begun_by(line) is some(step) {
@@ -69,19 +136,42 @@ pub fn Collector.add(edit self, line: Findings) -> List<Event> {
 
   // Figures outside an iteration, such as the tolerances in a banner, aren't residuals.
   edit open = @open else return events
-  for mention in line.mentions {
-    edit figure =
-      open.figures.get(mention.residual) else panic("the labels name the same residuals")
-    if figure is :missing { figure = mention.figure }
-  }
-
+  fill(edit open.figures, line)
   if @grouping is :by_line or not open.figures.has(:missing) { @close(edit events) }
   events
+}
+
+// A line that differs from the figures so far is about some other moment, such as a retry under the
+// same number, or an iteration whose label was lost. So none of its figures may join them.
+fn fill(edit figures: List<Figure>, line: Findings) {
+  claim figures.size == old figures.size
+  claim if agrees(line, old figures) {
+    every at, figure in figures {
+      identical(
+        figure,
+        if (old figures)[at] is :missing { line.figure(at) } else { (old figures)[at] },
+      )
+    }
+  } else {
+    identical(figures, old figures)
+  }
+
+  if not agrees(line, figures) { return }
+  for at in 0..figures.size {
+    if figures[at] is :missing { figures[at] = line.figure(at) }
+  }
+}
+
+fn agrees(line: Findings, figures: [Figure]) -> Bool {
+  every at, figure in figures {
+    figure is :missing or line.figure(at) is :missing or line.figure(at) == figure
+  }
 }
 
 // Returns the iteration that was still open when the output ended, if there was one.
 pub fn Collector.finish(edit self) -> List<Event> {
   claim every event in result { event.has_figures(@residual_count) }
+  claim if old @open is some(open) { result == [:iteration(open)] } else { result.is_empty() }
 
   var events = List<Event>()
   @close(edit events)

@@ -93,3 +93,10 @@ test "by line, it begins after a heading of its own" {
   expect outline("step **/a=1/a=1/step ** done/step **/a=1/step ** done", :by_line) == "SiiSi"
   expect outline("step ** a=1/step ** a=1", :by_line) == "Sii"
 }
+
+test "a line that differs from an iteration's figures adds none to it" {
+  label = each("iteration 1", "iteration 2x", "itera", "")
+  expect events_of(["iteration 1 a=0", "{label} a=5 b=0"]) == [row(1, :value(0.0), :missing)]
+  expect events_of(["iteration 1 a=5", "{label} a=5 b=0"]) == [row(1, :value(5.0), :value(0.0))]
+  expect events_of(["iteration 1 a=5", "{label} a=0", "b=2"]) == [row(1, :value(5.0), :value(2.0))]
+}

@@ -26,6 +26,14 @@ pub data Findings {
   mentions: List<Mention> = [],
 }
 
+// Returns the line's first figure for the residual.
+pub fn Findings.figure(self, residual: Int) -> Figure {
+  claim result is :missing
+    or any mention in @mentions { mention.residual == residual and mention.figure == result }
+
+  @mentions.first_where(mention => mention.residual == residual)?.figure else :missing
+}
+
 // A label is blank, or can't be told from another.
 pub data BadLabel { label: Text }
 
