@@ -16,17 +16,47 @@ pub fn Figure.meets(self, target: Target) -> Bool {
   }
 }
 
+// The only words that may be read as a number, such as "-1.5e-3", ".5d+02" and "1.5-100".
+pub spec fn is_number(word: [u8]) -> Bool {
+  bare = if word is ['+' | '-', ..] { word[1..] } else { word }
+  end = bare.find_where(byte => byte is not '0'..='9' | '.') else bare.size
+  (mantissa, exponent) = (bare[..end], bare[end..])
+  points = mantissa.count(byte => byte == '.')
+  points <= 1 and points < mantissa.size and match exponent {
+    [] => true
+    ['e' | 'd', '+' | '-', ..] => are_digits(exponent[2..])
+    ['e' | 'd', ..] => are_digits(exponent[1..])
+    ['+' | '-', _, _, _] => points == 1 and are_digits(exponent[1..])
+    else => false
+  }
+}
+
+spec fn are_digits(bytes: [u8]) -> Bool {
+  bytes.size > 0 and every byte in bytes { byte is '0'..='9' }
+}
+
 // Reads one whole word, in lower case.
 pub fn parse(word: [u8]) -> Figure {
-  unsigned = word.strip_prefix("-") else word.strip_prefix("+") else word
+  claim if result is :value(_) { is_number(word) }
+  claim if is_number(word) { result is :value(_) | :not_finite }
+  claim result is not :missing
+
+  unsigned = without_sign(word)
   if is_not_finite(unsigned) { return :not_finite }
-  number = with_plain_exponent(unsigned)
-  if not is_decimal(number) { return :unreadable }
+  end = unsigned.skip(0, mantissa_bytes)
+  mantissa = unsigned[..end]
+  points = mantissa.count(byte => byte == '.')
+  if points > 1 or points == mantissa.size { return :unreadable }
+  power = power_in(unsigned[end..], has_point: points == 1) else return :unreadable
 
   // A well-formed number is only refused if it's too large for a float.
-  value = number.to_float() else return :not_finite
+  value = concat([mantissa, "e", power]).to_float() else return :not_finite
   :value(Magnitude.of(value) else return :not_finite)
 }
+
+const mantissa_bytes = ascii_set("0123456789.")
+
+fn without_sign(word: [u8]) -> [u8] { word.strip_prefix("-") else word.strip_prefix("+") else word }
 
 fn is_not_finite(word: [u8]) -> Bool {
   word == "nan" or word.starts_with("nan(") or word == "inf" or word == "infinity"
@@ -34,24 +64,14 @@ fn is_not_finite(word: [u8]) -> Bool {
 
 // Fortran writes 1.5d-3 for double precision, and drops the letter from a three-digit exponent, as
 // in 1.5-100.
-fn with_plain_exponent(word: [u8]) -> List<u8> {
-  end = word.skip(0, mantissa_bytes)
-  (mantissa, rest) = (word[..end], word[end..])
-  match rest {
-    ['d', ..] => concat([mantissa, "e", rest[1..]])
-    ['+' | '-', _, _, _] if mantissa.has('.') => concat([mantissa, "e", rest])
-    else => copy word
+fn power_in(exponent: [u8], has_point: Bool) -> [u8]? {
+  power = match exponent {
+    [] => "0".bytes
+    ['e' | 'd', ..] => exponent[1..]
+    ['+' | '-', _, _, _] if has_point => exponent
+    else => return none
   }
+
+  digits = without_sign(power)
+  if not digits.is_empty() and digits.all(byte => byte.is_digit()) { power } else { none }
 }
-
-const mantissa_bytes = ascii_set("0123456789.")
-
-fn is_decimal(word: [u8]) -> Bool {
-  (mantissa, exponent) = word.cut('e')
-  (whole, fraction) = mantissa.cut('.')
-  if not is_digits(concat([whole, fraction else ""])) { return false }
-  power = exponent else return true
-  is_digits(power.strip_prefix("-") else power.strip_prefix("+") else power)
-}
-
-fn is_digits(word: [u8]) -> Bool { not word.is_empty() and word.all(byte => byte.is_digit()) }

@@ -28,3 +28,12 @@ test "only a number can meet a target" (target: Target) {
   expect Figure.value(target).meets(target)
   expect not each(Figure.missing, Figure.unreadable, Figure.not_finite).meets(target)
 }
+
+type Power = Int where -290 <= it <= 290
+
+test "every form of exponent gives the same number" (digits: u16, power: Power) {
+  exponent = "{if power < 0 { "-" } else { "+" }}{power.abs().zero_pad(3)}"
+  expected = F64(digits) * 10.0.powi(power)
+  expect parse("{each("", "-", "+")}{digits}.0{each("e", "d", "")}{exponent}") is :value(size)
+    and size.is_near(expected, expected * 1e-12)
+}

@@ -52,23 +52,45 @@ fn Labels.add(edit self, label: Str, meaning: Meaning) {
   @all.push(Label { words, meaning })
 }
 
-pub fn Labels.read(self, line: Line) -> Findings {
-  text = simplified(line.bytes)
+pub fn Labels.read(self, line: Line) -> Findings { @find(simplified(line.bytes), line.is_cut) }
+
+// Whether the text has the residual's name, with a whole number after it.
+spec fn Labels.has_number_for(self, residual: Size, text: [u8], is_cut: Bool) -> Bool {
+  any label in @all {
+    label.meaning == :residual(residual) and any end in label.words.size..=text.size {
+      appears_at(text, label.words, end - label.words.size)
+        and starts_with_number(text[end..], is_cut)
+    }
+  }
+}
+
+fn Labels.find(self, text: [u8], is_cut: Bool) -> Findings {
+  claim every mention in result.mentions {
+    if mention.figure is :value(_) { @has_number_for(mention.residual, text, is_cut) }
+  }
+
   var findings = Findings {}, at = 0
   while at < text.size {
+    invariant every mention in findings.mentions {
+      if mention.figure is :value(_) { @has_number_for(mention.residual, text, is_cut) }
+    }
+
     label = @all.first_where(label => stands_at(text, at, label.words)) else {
       at += 1
       continue
     }
 
     at += label.words.size
-    value = value_at_start(text[at..], line.is_cut)
+    value = value_at_start(text[at..], is_cut)
     match label.meaning {
       :step | :iteration if is_banner_end(text, at) => {}
       :step => findings.step = findings.step else value.counter()
       :iteration => findings.iteration = findings.iteration else value.counter()
       :residual(residual) => if value.figure() is some(figure) {
         findings.mentions.push(Mention { residual, figure })
+
+        // Or the exponent of "1.e+00" would be a zero for a residual that's named "e".
+        if figure is :value(_) | :not_finite { at += value.end }
       }
     }
   }
@@ -112,18 +134,40 @@ fn is_in_word(byte: u8?) -> Bool {
 }
 
 // The word after a label. It's `is_announced` if there's a separator, such as "=", between the two.
-type Value { word: [u8], is_announced: Bool, is_cut: Bool }
+type Value { word: [u8], end: Size, is_announced: Bool, is_cut: Bool }
 
 const separators = ascii_set(" =:#")
 
+// Whether a whole number follows the separators, and not just a part of a word, as "0" is of "0,5".
+spec fn starts_with_number(text: [u8], is_line_cut: Bool) -> Bool {
+  start = text.find_where(byte => byte is not ' ' | '=' | ':' | '#') else text.size
+  any end in start..=text.size {
+    figure.is_number(text[start..end]) and is_after_word(text[end..], is_line_cut)
+  }
+}
+
+spec fn is_after_word(rest: [u8], is_line_cut: Bool) -> Bool {
+  match rest {
+    [] | [','] => not is_line_cut
+    [',', '0'..='9', ..] => false
+    [' ' | ',' | ';' | ')' | ']' | '}' | '|', ..] => true
+    else => false
+  }
+}
+
 fn value_at_start(text: [u8], is_line_cut: Bool) -> Value {
+  claim if figure.is_number(result.word) and not result.is_cut {
+    starts_with_number(text, is_line_cut)
+  }
+
   start = text.skip(0, separators)
   var end = start
   while end < text.size and not ends_word(text[end], text.get(end + 1)) { end += 1 }
   Value {
     word: text[start..end],
+    end,
     is_announced: not text[..start].trim().is_empty(),
-    is_cut: is_line_cut and end == text.size,
+    is_cut: is_line_cut and text[end..] is [] | [','],
   }
 }
 
@@ -159,6 +203,7 @@ fn is_banner_end(text: [u8], at: Int) -> Bool {
 fn Value.figure(self) -> Figure? {
   // What's left of a number that was cut short is never trusted, since "0.5e+03" starts with "0".
   claim if @is_cut { result is none or result is some(:unreadable) }
+  claim if result is some(:value(_)) { figure.is_number(@word) }
 
   if @is_cut { return :unreadable }
   parsed = figure.parse(@word)

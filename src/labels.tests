@@ -62,6 +62,7 @@ test "a NaN needs no separator" { expect read("force NaN") == force_is(:not_fini
 test "no part of a figure is trusted when the line is cut" {
   text = "force = 0.5E+03"
   expect read_cut(text[..each(5..=text.size)]) == force_is(:unreadable)
+  expect read_cut("force = 0,") == force_is(:unreadable)
   expect read_cut("force = 0.5 and") == force_is(:value(0.5))
   expect read_cut("step 1") == Findings {}
 }
@@ -74,4 +75,10 @@ test "labels have to differ, and can't be blank" {
 
 test "any bytes after a label can be read" (bytes: List<u8>, is_cut: Bool) {
   _ = labels().read(Line { bytes: concat([each("force ", "step ", "\u{1b}["), bytes]), is_cut })
+}
+
+test "an exponent isn't taken for another residual's figure" {
+  known = Labels("step", "iteration", ["force", "e", "d"])
+  text = each("force = 1.E+00", "force 1.D+00")
+  expect known.read(Line { bytes: copy text.bytes }) == force_is(:value(1.0))
 }
