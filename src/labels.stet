@@ -75,7 +75,7 @@ fn Labels.find(self, text: [u8], is_cut: Bool) -> Findings {
       if mention.figure is :value(_) { @has_number_for(mention.residual, text, is_cut) }
     }
 
-    label = @all.first_where(label => stands_at(text, at, label.words)) else {
+    label = @all.first_where(label => label.stands_at(text, at)) else {
       at += 1
       continue
     }
@@ -120,13 +120,17 @@ fn simplified(text: [u8]) -> List<u8> {
 
 const code_parameters = ascii_set("0123456789;:?")
 
-// Whether `words` is there, and isn't part of a longer word, as "step" is of "sub-step".
-fn stands_at(text: [u8], at: Int, words: [u8]) -> Bool {
+// Whether the label is there, and isn't part of a longer word, as "step" is of "sub-step".
+fn Label.stands_at(self, text: [u8], at: Int) -> Bool {
   require 0 <= at <= text.size
 
-  text[at..].starts_with(words)
-    and not (is_in_word(text.get(at - 1)) and is_in_word(words.first()))
-    and not (is_in_word(text.get(at + words.size)) and is_in_word(words.last()))
+  if not text[at..].starts_with(@words) { return false }
+  if is_in_word(text.get(at - 1)) and is_in_word(@words.first()) { return false }
+  next = text.get(at + @words.size)
+
+  // A counter touches its label once it fills its field, as in "iteration100".
+  if @meaning is :iteration and next is some('1'..='9') { return true }
+  not (is_in_word(next) and is_in_word(@words.last()))
 }
 
 fn is_in_word(byte: u8?) -> Bool {

@@ -33,6 +33,11 @@ test "a counter that has overflowed or is damaged is unreadable" {
     == :unreadable
 }
 
+test "an iteration's number may fill its field" {
+  expect read("iteration100") == Findings { iteration: :number(100) }
+  expect read(each("iteration100.vtk", "iteration0100", "iterations100", "step100")) == Findings {}
+}
+
 test "a banner or a measurement isn't a counter" {
   text = each(
     "*** end of iteration ***",
