@@ -35,6 +35,8 @@ pub fn Escalation.next(edit self, now: Duration, is_hurried: Bool = false) -> Ac
     == (old @latest == :ask_to_save and (waited >= @graces.save or is_cut_short))
   claim (result == some(:kill))
     == (old @latest == :terminate and (waited >= @graces.terminate or is_cut_short))
+  claim (result == some(:abandon))
+    == (old @latest is some(:kill | :abandon) and (waited >= 10s or is_cut_short))
   claim if result is none { self == old self } else { @latest == result and @latest_at == now }
   claim @graces == old @graces
 

@@ -11,11 +11,16 @@ import system
 import ./monitor { Monitor }
 import ./options { Options }
 import ./report { ExitCode }
+import ./solver { Solver }
 import ./supervisor { Outcome, Plan }
 import ./watcher { Watcher }
 
 // So the claims on a Watcher hold after each event, and not only after each line or chunk.
 claim never uses Monitor.apply except [Watcher.apply]
+
+// So the claims on the event loop cover every signal that we send.
+claim never uses Exec.signal except [Solver.signal]
+claim never uses Solver.signal except [supervisor.Supervisor.watch]
 
 fn run(program: Setting, arguments: [Text], plan: Plan, take watcher: Watcher) -> u8 {
   plan.request.rehearse() catch e {

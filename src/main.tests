@@ -437,3 +437,46 @@ test "each step has its own time, even after the step counter overflows" with sc
     expect run_solver("--step-time 10m").exit_code == 0
   })
 }
+
+type Tenths = Int where 0 <= it <= 400
+
+table Interruption | kind: unix.SignalKind {
+  int              | :int
+  term             | :term
+  hup              | :hup
+  quit             | :quit
+}
+
+type Interruptions = List<(Tenths, Interruption)> where it.size <= 4
+
+test "whatever signals we get, a deaf solver has its time to save and is then killed" (
+  interruptions: Interruptions,
+) with scenarios {
+  with_tool(() => {
+    // It goes on printing, and even settles, but the decision is final.
+    var steps: List<exec.ScriptStep> = [:stdout(diverging())]
+    for _ in 0..10 { steps += [:sleep(50s), :stdout(settling)] }
+    Exec.register("solver", Script { steps, ignores_signals: true })
+    tool = start_command("-r force=1e-3 --save-grace 200s --term-grace 100s run solver")
+    expect tool.wait_for_exit(10ms) is none
+    var now = 10ms, term_due = 200s
+    for (tenths, interruption) in interruptions {
+      expect tool.wait_for_exit(100ms * tenths + 1ms) is none and Exec.signals == [:usr1, :cont]
+      now += 100ms * tenths + 1ms
+      tool.signal(interruption.kind)
+      if interruption is :int and now >= 1s {
+        term_due = now
+        break
+      }
+    }
+
+    if now < term_due {
+      expect tool.wait_for_exit(term_due - now - 1s) is none and Exec.signals == [:usr1, :cont]
+      now = term_due - 1s
+    }
+
+    expect tool.wait_for_exit(term_due + 99s - now) is none
+      and Exec.signals == [:usr1, :cont, :term]
+    expect tool.wait_for_exit(2s) is not none and Exec.signals == [:usr1, :cont, :term, :kill]
+  })
+}

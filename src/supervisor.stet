@@ -87,7 +87,34 @@ fn Supervisor.now(self) -> Duration { Clock.monotonic() - @started }
 fn Supervisor.is_stopping(self) -> Bool { @escalation.latest is not none }
 
 fn Supervisor.watch(edit self, solver: Solver, signals: SignalQueue) -> End {
+  proved require @escalation.latest is none
+
+  // The solver is asked to stop if the watcher says that it must, and only then.
+  claim before Escalation.next(_, _, _) { Watcher.must_stop returned true }
+  claim after Watcher.must_stop(_) returned true { Supervisor.ask_to_save called }
+
+  // Apart from the request itself, nothing that ends a solver is sent until it's been asked to
+  // save, and the escalation has found that its time is up.
+  claim before Solver.signal(_, kind) {
+    kind is :cont | :usr1 | :usr2
+      or (last Escalation.next returned some(:ask_to_save)
+        and (old @plan).request is :signal(chosen)
+        and kind == chosen)
+      or (Supervisor.ask_to_save called and match kind {
+        :term => last Escalation.next returned some(:terminate)
+        :kill => last Escalation.next returned some(:kill)
+        else => false
+      })
+  }
+
+  // A solver that's still running is never left before SIGKILL has been tried.
+  claim if result is :stuck { Solver.signal(kind: :kill) called }
+
   loop {
+    invariant @is_stopping() == (Watcher.must_stop returned true)
+    invariant if @is_stopping() { Supervisor.ask_to_save called }
+    invariant if @escalation.latest is some(:kill | :abandon) { Solver.signal(kind: :kill) called }
+
     // A slow reader slows the solver, as it would without us, but never one that has to save.
     is_held_up = @is_output_open and not @is_stopping() and Relay.is_crowded()
     pause = if is_held_up { forever } else { @time_until_due() }
@@ -176,6 +203,11 @@ fn Supervisor.escalate(edit self, solver: Solver, is_hurried: Bool) {
 const saving_notice = "giveup: asked the solver to save and stop. Ctrl-C cuts the wait short."
 
 fn Supervisor.ask_to_save(edit self, solver: Solver) {
+  claim match (old @plan).request {
+    :signal(chosen) => Solver.signal(kind: chosen) called
+    :file(_) => io.create_new called
+  }
+
   match copy @plan.request {
     :signal(kind) => @send(kind, solver)
     :file(path) => {
