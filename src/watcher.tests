@@ -1,0 +1,152 @@
+// These tests print a made-up run, and check what the watcher makes of the bytes.
+import printf
+import ./monitor { Residual, Step }
+import ./trend { Window }
+
+// It requires a and b, but not c. Their targets are all 1.
+fn watcher_with(allowance: Int, opening: Int, window: Window) -> Watcher {
+  names: List<Text> = ["a", "b", "c"]
+  residuals = names.map(name => Residual { name, target: 1.0, is_required: name != "c" })
+  labels = Labels("step", "iteration", names) catch _ { panic("the labels differ") }
+  Watcher(Rules { residuals, allowance, opening, window }, labels, :by_number)
+}
+
+table Cell  | text: Str {
+  zero      | "0.0"
+  at_target | "0.1D+01"
+  high      | "0.5E+03"
+  nan       | "NaN"
+  damaged   | "0,5"
+  absent    | ""
+}
+
+data Row { a: Cell, b: Cell, c: Cell }
+
+// Counters above `last_readable` are printed as stars.
+data Layout { is_line_per_figure: Bool, repeats_step: Bool, last_readable: Small }
+type Small = Int where 1 <= it <= 9
+
+fn printed(steps: [List<Row>], layout: Layout) -> Text {
+  var log = "targets: a = 1, b = 1\n"
+  for step, rows in steps {
+    log += "Load step {step}\n"
+    for at, row in rows {
+      if layout.repeats_step { log += "step {step}, " }
+      log += if at < layout.last_readable { "iteration {at + 1}" } else { "iteration **" }
+      for (name, cell) in [("a", row.a), ("b", row.b), ("c", row.c)] {
+        if cell is :absent { continue }
+        log += "{if layout.is_line_per_figure { "\r\n" } else { ", " }}{name} = {cell.text}"
+      }
+
+      log += "\n*** end of iteration ***\n"
+    }
+  }
+
+  log
+}
+
+const short_allowance = 5
+
+// `stop` has the step, and how many iterations its attempt had used.
+data Expected { stop: (Step, Int)? = none, last_settled: Step? = none }
+
+// The rules in README.md and NOTES.md, for an opening of 1 and an allowance too short for a trend.
+fn modeled(steps: [List<Row>]) -> Expected {
+  var expected = Expected {}
+  for step, rows in steps {
+    var is_settled = false, start = 0
+    for at, row in rows {
+      was_settled = is_settled
+      is_settled = row.a is :zero | :at_target and row.b is :zero | :at_target
+      if is_settled { continue }
+      if was_settled { start = at }
+      (used, judged) = (at + 1 - start, rows[start + 1..at + 1])
+      if used >= short_allowance
+          or ends_in_nans(judged.map(it => it.a))
+          or ends_in_nans(judged.map(it => it.b)) {
+        expected.stop = expected.stop else (Step.numbered(step), used)
+      }
+    }
+
+    if is_settled { expected.last_settled = :numbered(step) }
+  }
+
+  expected
+}
+
+fn ends_in_nans(cells: [Cell]) -> Bool {
+  cells.filter(cell => cell is not :damaged | :absent).last_items(3) is [:nan, :nan, :nan]
+}
+
+fn expect_as_modeled(steps: [List<Row>], layout: Layout, chunk_size: Small) {
+  var watcher = watcher_with(short_allowance, opening: 1, window: 6), was_stopped = false
+  for chunk in printed(steps, layout).bytes.chunks(chunk_size) {
+    watcher.feed(chunk)
+    expect watcher.must_stop() or not was_stopped
+    was_stopped = watcher.must_stop()
+  }
+
+  watcher.finish()
+  expect watcher.decision is not none or not was_stopped
+  stop =
+    watcher.decision.map(decision => (decision.evidence.step, Int(decision.evidence.attempt.used)))
+  expect Expected { stop, last_settled: watcher.monitor.last_settled() } == modeled(steps)
+}
+
+test "agrees with a plain model, however a run is printed and split up" (
+  steps: List<List<Row>>,
+  layout: Layout,
+  chunk_size: Small,
+) {
+  expect_as_modeled(steps, layout, chunk_size)
+}
+
+test "agrees on every pair of figures, in a step that's near a limit" {
+  earlier = Row { a: each(Cell.high, Cell.nan), b: :absent, c: :absent }
+  last = Row { a: each(Cell.all), b: each(Cell.all), c: :absent }
+  good = Row { a: :zero, b: :zero, c: :absent }
+  layout = Layout { is_line_per_figure: true, repeats_step: false, last_readable: 3 }
+  expect_as_modeled([List.filled(each(3, 4), earlier) + [last], [good]], layout, chunk_size: 1)
+}
+
+// Whether a is stopped as it falls steadily by that many decades, to meet its target in the last
+// iteration of its allowance. It's printed to four digits, in one iteration out of each `gap`.
+fn Watcher.stops_steady_fall(edit self, decades: F64, gap: Small) -> Bool {
+  allowance = @monitor.rules.allowance
+  for n in 1..=allowance {
+    size = 10.0.pow(decades * F64(allowance - n) / F64(allowance))
+    figure = if (allowance - n) % gap == 0 { printf.format("a = %.3E", [:float(size)]) } else { "" }
+    @feed("iteration {n} b = 0 {figure}\n")
+    if @must_stop() { return true }
+  }
+
+  @finish()
+  @must_stop()
+}
+
+type Allowance = Int where 10 <= it <= 300
+type ShortWindow = Int where 6 <= it <= 40
+
+test "a steady fall that arrives just in time is left alone, under any settings" (
+  allowance: Allowance,
+  opening: Small,
+  window: ShortWindow,
+  gap: Small,
+) {
+  var watcher = watcher_with(allowance, opening, window)
+  expect not watcher.stops_steady_fall(each(0.1, 4.0, 200.0), gap)
+  expect watcher.is_settled()
+}
+
+test "a jump at a new load is left alone, however its label is printed" {
+  label = each("step 2", "step **", "stp 2")
+  var watcher = watcher_with(allowance: 50, opening: 3, window: 8)
+
+  // The step before is one iteration short of being stopped for a surge.
+  watcher.feed("step 1\n")
+  for n in 1..=10 { watcher.feed("iteration {n} a = 1e{n}\n") }
+  watcher.feed("{label}\n")
+  for n in 1..=3 { watcher.feed("iteration {n} a = 1e{10 + n}\n") }
+  for n in 4..=16 { watcher.feed("iteration {n} a = 1e{16 - n} b = 0\n") }
+  expect watcher.is_settled() and not watcher.must_stop()
+}
