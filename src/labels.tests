@@ -87,3 +87,8 @@ test "an exponent isn't taken for another residual's figure" {
   text = each("force = 1.E+00", "force 1.D+00")
   expect known.read(Line { bytes: copy text.bytes }) == force_is(:value(1.0))
 }
+
+test "only a line's first counter of each kind counts" {
+  expect read("step 2 iteration 5 (best was step 1 iteration 3) step size 0.1")
+    == Findings { step: :number(2), iteration: :number(5) }
+}

@@ -300,6 +300,7 @@ test "only Ctrl-C cuts a save short" with scenarios {
 }
 
 test "a scheduler's warning is passed on" with scenarios {
+  warning = each(unix.SignalKind.usr1, unix.SignalKind.usr2)
   with_tool(() => {
     Exec.register("solver", Script {
       steps: [:stdout(settling), :sleep(30s)],
@@ -308,8 +309,8 @@ test "a scheduler's warning is passed on" with scenarios {
 
     tool = start_command("-r force=1e-3 run solver")
     expect tool.wait_for_exit(1s) is none
-    tool.signal(:usr2)
-    expect tool.wait_for_exit(1m) == 0 and Exec.signals == [:usr2]
+    tool.signal(warning)
+    expect tool.wait_for_exit(1m) == 0 and Exec.signals == [warning]
   })
 }
 
@@ -478,5 +479,31 @@ test "whatever signals we get, a deaf solver has its time to save and is then ki
     expect tool.wait_for_exit(term_due + 99s - now) is none
       and Exec.signals == [:usr1, :cont, :term]
     expect tool.wait_for_exit(2s) is not none and Exec.signals == [:usr1, :cont, :term, :kill]
+  })
+}
+
+test "the solver is asked to save by the signal that was named" with scenarios {
+  name = each("usr1", "usr2", "int", "term", "hup", "quit", "xcpu")
+  with_tool(() => {
+    Exec.register("solver", Script {
+      steps: [:stdout(diverging()), :sleep(1s)],
+      ignores_signals: true,
+    })
+
+    expect run_solver("--save-signal {name}").exit_code == 1
+    expect Exec.signals is [sent, :cont] and sent.name == name
+  })
+}
+
+test "the window grows with the allowance" with scenarios {
+  with_tool(() => {
+    expect headline(replay_log("-n 200 --line-per-iteration", "force 1\n".repeat(50)))
+      .ends_with("at iteration 42: force is stuck on a plateau.")
+  })
+}
+
+test "a last line with no ending is read, up to its last word" with scenarios {
+  with_tool(() => {
+    expect replay_log("", "iteration 1 force 0 converged").exit_code == 0
   })
 }

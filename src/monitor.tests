@@ -72,7 +72,10 @@ fn Monitor.follow(edit self, height: fn(F64) -> F64) -> (Size, Verdict)? {
   require @rules.residuals.size == 3
 
   while not @attempt.is_settled {
-    @see(figure_at(height(F64(@attempt.used + 1))), met)
+    next = figure_at(height(F64(@attempt.used + 1)))
+    is_doomed = @is_doomed_by([next, :missing, :missing])
+    @see(next, met)
+    expect is_doomed == (@verdict() is not none)
     if @verdict() is some(verdict) { return (@attempt.used, verdict) }
   }
 
@@ -97,6 +100,10 @@ test "a surge is stopped once the window is full, and the rest after a second wi
   expect stop_of(n => 6.0 - 0.02 * n) == (18, :falling)
 }
 
+test "a plateau that breaks at the last moment is left alone" {
+  expect stop_of(n => if n < 18.0 { 2.0 } else { 0.5 * (19.0 - n) }) is none
+}
+
 test "a third overflow in a row stops the run" {
   var monitor = monitor_with(allowance: 50)
   overflow_at = [1.0, 2.0, 3.0, 4.0, 5.0, 7.0, 8.0, 9.0]
@@ -108,7 +115,7 @@ test "only a surge counts against an optional residual" {
   var monitor = monitor_with(allowance: 50)
   stuck = each(unmet, Figure.not_finite)
   for _ in 0..30 { monitor.see(:missing, met, optional: stuck) }
-  expect monitor.verdict() is none
+  expect monitor.verdict() is none and not monitor.is_doomed_by([:unreadable, :missing, stuck])
   for height in 1..=8 { monitor.see(:missing, met, optional: figure_at(F64(height))) }
   expect monitor.verdict()
     is some(:residual("optional", :trend(trend.Trend { shape: :surging, .. })))
@@ -222,4 +229,11 @@ test "an unfinished iteration dooms a run exactly when any ending would bring a 
   }
 
   expect monitor.is_doomed_by([a, b, :missing]) == is_sure
+}
+
+test "a long attempt keeps its latest iterations for the report" {
+  var monitor = monitor_with(allowance: 2 * kept_iterations)
+  for _ in 0..=kept_iterations { monitor.see(:missing, :missing) }
+  recent = monitor.attempt.recent
+  expect recent.size == kept_iterations and recent.last()?.number == kept_iterations + 1
 }

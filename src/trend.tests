@@ -90,3 +90,12 @@ test "a swing is judged by its drift" {
   trend = trend_of(repeated([7.4, 8.4], drift: -0.1))  // Its troughs have 4 decades to go.
   expect trend.is_hopeless(19) and not trend.is_hopeless(21)
 }
+
+test "a fall that has just paused is still judged by its whole window" {
+  expect not trend_of([8.0, 7.0, 6.0, 5.0, 4.0, 4.0, 4.0, 4.0]).is_hopeless(10)
+}
+
+test "a damped swing is judged by its peaks" {
+  trend = trend_of([2.0, 4.0, 2.0, 3.8, 2.0, 3.6, 2.0, 3.4])
+  expect trend.shape is :swinging(_) and trend.is_hopeless(9) and not trend.is_hopeless(11)
+}
