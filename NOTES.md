@@ -5,6 +5,11 @@
   `step 2 iteration 5 force = 1.2e-3`, and let the user choose the labels. A table with
   names only in its heading can't be read, nor can output that prints a step's or an iteration's
   number after its figures.
+- **What does it print when a counter outgrows its field?** We expect stars, and take each
+  `iteration **` as a new iteration, since rule 2 comes first. So a solver that repeats that label
+  for each residual can't settle from then on, and uses up its allowance early. A counter that wraps
+  to 0 looks like a retry, and one that sticks looks like one long iteration. For those, only
+  `--step-time` keeps rule 5.
 - **How is the solver asked to save?** We assume a signal or a stop file, of the user's choice.
 - **What is the allowance?** We take it to be a number of iterations for each load step, and
   optionally a length of time. Only iterations are forecast. The time is a plain deadline.
@@ -21,19 +26,28 @@
    still stopped, along with all that it started.
 
 ## Other rules
-- Names and labels match whole words, whatever their case and spacing. Color codes are skipped.
+- Names and labels match whole words, whatever their case and spacing. Color codes are skipped. Only an
+  iteration's number may touch its label, as in `iteration100`.
+- A step's or an iteration's number is unreadable if it has stars, question marks, commas or a minus
+  sign, or is too large. Stars that close a banner, as in `*** end of step ***`, aren't a number.
+- An unreadable step number begins a step. A second one in a row does only once the iteration number
+  starts over, or if each line is an iteration, at the first figure after a heading of its own.
 - Any line with the step label and a different whole number begins a step, even a line of prose.
-- A figure's sign is ignored. If a name appears twice in an iteration, the first figure counts.
+- A figure's sign is ignored. If a name appears twice in an iteration, the first figure counts. If a
+  later line gives it a different one, none of that line's figures count.
 - Figures before a step's first iteration are ignored, unless each line is an iteration.
 - Only a line's first MiB is read for figures, though all of it is passed on.
-- The allowance counts the iterations that are printed, whatever their numbers.
+- The allowance counts the iterations that are printed, whatever their numbers. The same number twice
+  in a row is one iteration.
+- A stop waits for a missing figure only if that could still settle the step.
 - The opening and the iteration allowance start over when the iteration number goes down, as in a
   retry or a substep, and when a settled step leaves its targets. The time allowance doesn't.
 - No forecast counts against a residual that has lately met its target, or whose fall has just
   doubled in pace. So residuals that take turns at their targets run to the allowance.
 - The exit code looks only at the last step. The report counts earlier ones that never settled.
-- A decision to give up is final. The report shows the figures as they were then, and says if the
-  last settled step changed afterward. The exit code is 1 even if the solver had already ended.
+- A decision to give up is final. The report shows the figures up to the deciding iteration, and
+  says if the last settled step changed afterward. The exit code is 1 even if the solver had already
+  ended.
 - The solver prints to a pseudo-terminal, so that it doesn't buffer, or to a pipe if there's none.
   It gets giveup's standard input, unless that's a terminal.
 - A run lasts until every process that it started has ended, including any left in the background.

@@ -87,7 +87,8 @@ pub fn Collector.add(edit self, line: Findings) -> List<Event> {
 
   claim if changes_step and old @open is some(open) { result.first() == :iteration(open) }
 
-  // Only a step's label, or a counter that goes down, brings a new allowance.
+  // While steps' numbers are readable, only a new one begins a step. Only a counter that goes down
+  // begins an attempt.
   claim every event in result {
     match event {
       :new_step(_) => changes_step or old @step == :unreadable
