@@ -71,6 +71,12 @@ def test_a_solver_saves_even_though_its_launcher_dies():
     assert os.path.exists("saved") and "SIGTERM" not in report, report
 
 
+def test_a_solver_saves_even_though_timeout_moved_it_to_another_group():
+    command = solver("signal.signal(signal.SIGUSR1, save); diverge(); time.sleep(60)")
+    _, report = finish(start(under_shell(["timeout", "60", *command]), "--save-grace 10s"), 1)
+    assert os.path.exists("saved") and "SIGTERM" not in report, report
+
+
 def test_a_solver_sees_its_save_file():
     command = solver("""
 diverge()
