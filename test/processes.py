@@ -77,6 +77,48 @@ def test_a_solver_saves_even_though_timeout_moved_it_to_another_group():
     assert os.path.exists("saved") and "SIGTERM" not in report, report
 
 
+def test_every_save_signal_reaches_every_worker_once():
+    # Each worker begins in a place of its own, and the last is suspended.
+    places = ["pass", "os.setpgid(0, 0)", "os.setsid()", "os.setsid(); os.fork() and os._exit(0)",
+              "os.setsid()"]
+    for name in "usr1", "usr2", "int", "term", "hup", "quit", "xcpu":
+        command = solver(f"""
+ready, announce = os.pipe()
+for number, place in enumerate({places}):
+    if (worker := os.fork()) == 0:
+        exec(place)
+        signal.alarm(60)
+        heard = []
+        signal.signal(signal.SIG{name.upper()}, lambda *_: heard.append(1))
+        os.close(announce)
+        while not heard:
+            time.sleep(0.02)
+        time.sleep(0.3)
+        os.write(1, f"worker {{number}} heard {{len(heard)}}\\n".encode())
+        os._exit(0)
+os.close(announce)
+os.read(ready, 1)
+os.kill(worker, signal.SIGSTOP)
+diverge()
+""")
+        output, _ = finish(start(command, f"--save-signal {name} --save-grace 10s"), 1)
+        heard = sorted(line for line in output.decode().splitlines() if line.startswith("worker"))
+        assert heard == [f"worker {number} heard 1" for number in range(len(places))], (name, heard)
+
+
+def test_the_request_spares_a_helper_that_left_the_group_and_would_die_of_it():
+    command = solver("""
+import subprocess
+helper = "until test -e saved; do sleep 0.1; done; touch copied"
+subprocess.Popen(["timeout", "60", "sh", "-c", helper], start_new_session=True)
+signal.signal(signal.SIGUSR1, save)
+diverge()
+time.sleep(60)
+""")
+    finish(start(command), 1)
+    assert os.path.exists("copied")
+
+
 def test_a_solver_sees_its_save_file():
     command = solver("""
 diverge()
