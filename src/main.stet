@@ -20,6 +20,7 @@ claim never uses Monitor.apply except [Watcher.apply]
 
 // So the claims on the event loop cover every signal that we send.
 claim never uses Exec.signal except [Solver.signal]
+claim never uses ProcessControl except [Solver.signal]
 claim never uses Solver.signal except [supervisor.Supervisor.watch]
 
 fn run(program: Setting, arguments: [Text], plan: Plan, take watcher: Watcher) -> u8 {

@@ -3,6 +3,7 @@ import exec
 import net
 import system
 import unix
+import ./processes { Entry }
 
 // Dropping it kills the solver, and all that the solver started.
 pub type Solver { child: exec.Child, output: net.ConnId }
@@ -74,7 +75,26 @@ pub fn Solver.wait(self) -> End? {
   }
 }
 
-// Signals the solver's process group. SIGTERM and SIGKILL also reach processes that have left it.
+// Signals the command's process group, and those of its processes that have left the group, as a
+// solver under `timeout` has. One that has left is spared a mere request that it would die of.
 pub fn Solver.signal(self, kind: unix.SignalKind) {
   if Exec.signal(@child, kind, true) is :failed(e) { fail e }
+
+  // These have reached the whole tree already.
+  if kind is :int | :term | :hup | :quit | :kill { return }
+  for stray in @strays() {
+    if kind is not :cont and not stray.handles(kind) { continue }
+    if ProcessControl.signal_exact(stray.pid, stray.start_time, kind) is :failed(e)
+        and e is not :missing {
+      fail e
+    }
+  }
+}
+
+// The command's parent is the process that tracks the tree, and that adopts its orphans.
+fn Solver.strays(self) -> List<Entry> {
+  entries = processes.list()
+  pid = Exec.pid(@child)
+  command = entries.first_where(entry => entry.pid == pid) else return []
+  processes.descendants(entries, command.parent).filter(entry => entry.group != pid)
 }
