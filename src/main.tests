@@ -264,6 +264,22 @@ test "a step that has settled isn't hurried" with scenarios {
   })
 }
 
+test "a jump isn't stopped for the time that the step spent settled" with scenarios {
+  with_tool(() => {
+    Exec.register("solver", Script {
+      steps: [
+        :stdout(settling),
+        :sleep(1h),
+        :stdout("iteration 1 force 5\n"),
+        :sleep(1s),
+        :stdout("iteration 2 force 0\n"),
+      ],
+    })
+
+    expect run_solver("--step-time 10m").exit_code == 0
+  })
+}
+
 test "a signal to stop asks the solver to save first" with scenarios {
   (signal, exit_code) =
     each((unix.SignalKind.int, 130), (unix.SignalKind.term, 143), (unix.SignalKind.hup, 129))
