@@ -280,6 +280,43 @@ test "a jump isn't stopped for the time that the step spent settled" with scenar
   })
 }
 
+type Move = new_step | retry | label_only | miss | settle
+type Minutes = Int where 1 <= it <= 12
+type Moves = List<(Move, Minutes)> where it.size <= 8
+
+test "a step is stopped exactly when it has been unsettled for its allowance of time" (moves: Moves)
+    with scenarios {
+  allowance = 570s
+  var steps = List<exec.ScriptStep>(), now = 0s, left = allowance
+  var due: Duration? = none
+  for n, (move, minutes) in moves {
+    line = match move {
+      :new_step => "step {n}\n"
+      :retry => "iteration {n + 1} force 1\niteration 0 force 1\n"
+      :label_only => "iteration {n + 1}\n"
+      :miss => "iteration {n + 1} force 1\n"
+      :settle => "iteration {n + 1} force 0\n"
+    }
+
+    pause = 1m * minutes
+    steps += [:stdout(line), :sleep(pause)]
+    if move is :new_step { left = allowance }
+    if move is not :settle {
+      if pause > left { due = due else (now + left) }
+      left -= pause
+    }
+
+    now += pause
+  }
+
+  with_tool(() => {
+    Exec.register("solver", Script { steps })
+    tool = start_command("-r force=1e-3 --step-time {allowance} run solver")
+    expect tool.wait_for_exit(max((due else now) - 1s, 0s)) != 1 and Exec.signals.is_empty()
+    expect tool.wait_for_exit(2s) is some(code) and (code == 1) == (due is not none)
+  })
+}
+
 test "a signal to stop asks the solver to save first" with scenarios {
   (signal, exit_code) =
     each((unix.SignalKind.int, 130), (unix.SignalKind.term, 143), (unix.SignalKind.hup, 129))
