@@ -42,6 +42,7 @@
 - A stop waits for a missing figure only if that could still settle the step.
 - The opening and the iteration allowance start over when the iteration number goes down, as in a
   retry or a substep, and when a settled step leaves its targets. The time allowance doesn't.
+- A step's clock stands still while it's settled, until the next iteration's label is printed.
 - No forecast counts against a residual that has lately met its target, or whose fall has just
   doubled in pace. So residuals that take turns at their targets run to the allowance.
 - The exit code looks only at the last step. The report counts earlier ones that never settled.

@@ -35,7 +35,9 @@ type Supervisor {
   escalation: Escalation,
   outcome: Outcome,
   started: MonotonicTime,
-  step_started: Duration = 0s,
+  // How much of its allowance the step had used when the loop last woke, and when that was.
+  step_time_used: Duration = 0s,
+  woke_at: Duration = 0s,
   is_output_open: Bool = true,
   created_file: Path? = none,
 }
@@ -118,15 +120,13 @@ fn Supervisor.watch(edit self, solver: Solver, signals: SignalQueue) -> End {
     // A slow reader slows the solver, as it would without us, but never one that has to save.
     is_held_up = @is_output_open and not @is_stopping() and Relay.is_crowded()
     pause = if is_held_up { forever } else { @time_until_due() }
-    round_started = @now()
     (output, end, signal) = tasks.race(
       () => next_output(solver, @is_output_open, is_held_up),
       () => solver.wait(),
       () => signals.next(wait: pause),
     )
 
-    // That delay isn't the step's fault.
-    if is_held_up { @step_started += @now() - round_started }
+    @charge_time(is_held_up)
     @handle_output(output)
     if end is some(how) { return how }
     if signal is some(kind) { @handle_signal(kind, solver) }
@@ -162,10 +162,17 @@ fn Supervisor.time_until_due(self) -> Duration {
   if @is_stopping() { @escalation.time_left(@now()) } else { @step_time_left() }
 }
 
-// A step that has settled may take as long as it likes to write its results.
+// A slow reader isn't the step's fault, and a step that has settled may take as long as it likes to
+// write its results.
+fn Supervisor.charge_time(edit self, was_held_up: Bool) {
+  now = @now()
+  if not was_held_up and not @watcher.is_settled() { @step_time_used += now - @woke_at }
+  @woke_at = now
+}
+
 fn Supervisor.step_time_left(self) -> Duration {
   allowance = @plan.step_time else return forever
-  if @watcher.is_settled() { forever } else { allowance - (@now() - @step_started) }
+  if @watcher.is_settled() { forever } else { allowance - @step_time_used }
 }
 
 fn Supervisor.handle_output(edit self, output: Output) {
@@ -173,7 +180,7 @@ fn Supervisor.handle_output(edit self, output: Output) {
     :chunk(bytes) => {
       steps_begun = @watcher.monitor.steps_begun
       @watcher.feed(bytes)
-      if @watcher.monitor.steps_begun != steps_begun { @step_started = @now() }
+      if @watcher.monitor.steps_begun != steps_begun { @step_time_used = 0s }
       Relay.add(bytes)
     }
     :nothing_yet => {}
