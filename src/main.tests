@@ -257,6 +257,19 @@ test "a step that goes silent or keeps retrying is stopped when its time is up" 
   })
 }
 
+test "a time-out's report has the iteration that still lacks a figure" with scenarios {
+  with_tool(() => {
+    output = "step 1\niteration 1 force 0\niteration 2 force 500\n"
+    Exec.register("solver", Script { steps: [:stdout(output), :sleep(1h)] })
+    report = run_solver("--step-time 10m --optional absent=1").stderr
+    expect report.lines()[..2] == [
+      "Gave up in load step 1, at iteration 2: it didn't settle in its allowance of 600s.",
+      "Last load step that settled: none",
+    ]
+    expect report.contains("5.000e+02")
+  })
+}
+
 test "a step that has settled isn't hurried" with scenarios {
   with_tool(() => {
     Exec.register("solver", Script { steps: [:stdout(settling), :sleep(1h)] })
