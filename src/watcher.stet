@@ -86,5 +86,10 @@ pub fn Watcher.decide(edit self, cause: Cause) {
   proved require cause is not :hopeless(_)
   claim @decision is not none
 
+  // The report tells of the same step as the watcher does, and agrees on whether it has settled.
+  claim if old @decision is none and @decision is some(made) {
+    made.evidence.step == @monitor.step and made.evidence.attempt.is_settled == @is_settled()
+  }
+
   if @decision is none { @decision = Decision { cause, evidence: @monitor } }
 }
