@@ -16,7 +16,8 @@ import ./supervisor { Outcome, Plan }
 import ./watcher { Watcher }
 
 // So the claims on a Watcher hold after each event, and not only after each line or chunk.
-claim never uses Monitor.apply except [Watcher.apply]
+claim never uses Monitor.apply except [Watcher.apply, Monitor.after]
+claim never uses Monitor.after except [Watcher.decide]
 
 // So the claims on the event loop cover every signal that we send.
 claim never uses Exec.signal except [Solver.signal]

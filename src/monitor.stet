@@ -128,6 +128,15 @@ pub fn Monitor.apply(edit self, event: Event) {
   }
 }
 
+// Returns how things would stand after one more iteration.
+pub fn Monitor.after(self, iteration: Iteration) -> Monitor {
+  proved require iteration.figures.size == @rules.residuals.size
+
+  var later = copy self
+  later.apply(:iteration(iteration))
+  later
+}
+
 fn Attempt.add(edit self, iteration: Iteration, rules: Rules) {
   proved require iteration.figures.size == rules.residuals.size == @tracks.size
 

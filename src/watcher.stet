@@ -84,12 +84,14 @@ pub fn Watcher.must_stop(self) -> Bool {
 
 pub fn Watcher.decide(edit self, cause: Cause) {
   proved require cause is not :hopeless(_)
-  claim @decision is not none
+  claim @decision is not none and identical(@monitor, old @monitor)
 
   // The report tells of the same step as the watcher does, and agrees on whether it has settled.
   claim if old @decision is none and @decision is some(made) {
     made.evidence.step == @monitor.step and made.evidence.attempt.is_settled == @is_settled()
   }
 
-  if @decision is none { @decision = Decision { cause, evidence: @monitor } }
+  if @decision is not none { return }
+  evidence = if @collector.open is some(open) { @monitor.after(open) } else { copy @monitor }
+  @decision = Decision { cause, evidence }
 }
