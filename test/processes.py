@@ -1,10 +1,12 @@
 #!/usr/bin/env python3
 """Runs the built program on real processes, for what a simulated machine can't show."""
+import contextlib
 import os
 import shlex
 import signal
 import subprocess
 import sys
+import termios
 import time
 
 # Every solver below begins with this. None of them flushes its output, and none outlasts a minute.
@@ -57,6 +59,14 @@ def is_running(pid):
             return stat.read().rpartition(") ")[2][0] != "Z"
     except (FileNotFoundError, ProcessLookupError):
         return False
+
+
+def read_screen(screen):
+    shown = b""
+    with contextlib.suppress(OSError):  # That's how a terminal says that it has closed.
+        while chunk := os.read(screen, 4096):
+            shown += chunk
+    return shown
 
 
 def test_bytes_pass_through_unchanged():
@@ -212,6 +222,29 @@ save()
     tool.wait(timeout=30)
     _, report = finish(tool, -signal.SIGTERM)
     assert os.path.exists("saved") and "its reader stalled" in report, report
+
+
+def test_a_frozen_terminal_does_not_hold_up_a_stop():
+    command = solver("""
+signal.signal(signal.SIGUSR1, signal.SIG_IGN)
+signal.signal(signal.SIGTERM, save)
+diverge()
+time.sleep(60)
+""")
+    screen, terminal = os.openpty()
+    termios.tcflow(terminal, termios.TCOOFF)  # as Ctrl-S does
+    tool = start(command, "--save-grace 500ms", stdout=terminal, stderr=terminal)
+    wait_until(lambda: os.path.exists("saved"))
+    termios.tcflow(terminal, termios.TCOON)
+    os.close(terminal)
+    assert b"so it was sent SIGTERM" in read_screen(screen) and tool.wait(timeout=30) == 1
+
+
+def test_a_terminal_is_told_of_the_wait():
+    screen, terminal = os.openpty()
+    tool = start(solver("diverge(); time.sleep(60)"), stderr=terminal)
+    os.close(terminal)
+    assert b"cuts the wait short.\r\nGave up" in read_screen(screen) and tool.wait(timeout=30) == 1
 
 
 def test_a_full_disk_does_not_stop_the_run():
