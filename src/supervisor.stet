@@ -49,6 +49,10 @@ pub fn run(
   plan: Plan,
   take watcher: Watcher,
 ) -> (Watcher, Outcome) {
+  // An ordinary print blocks every task until it's read, and a frozen terminal never reads it.
+  claim never uses Log
+  claim never uses Stdout except [io.write_stdout]
+
   with Relay = relay.Backlog() {
     tasks.cancel_when(() => {
       var (watched, outcome) = sockets.receive_signals(caught_signals, signals => {
