@@ -201,9 +201,7 @@ fn Supervisor.escalate(edit self, solver: Solver, is_hurried: Bool) {
     :ask_to_save => {
       @ask_to_save(solver)
       @send(:cont, solver)  // A suspended solver can't save.
-
-      // Anything but a terminal may have a stalled reader, and a print would then stall this loop.
-      if Terminal.is_terminal(:error) { io.print_error(saving_notice) }
+      tell_terminal("giveup: asked the solver to save and stop. Ctrl-C cuts the wait short.")
     }
     :terminate => @send(:term, solver)
     :kill => @send(:kill, solver)
@@ -211,7 +209,12 @@ fn Supervisor.escalate(edit self, solver: Solver, is_hurried: Bool) {
   }
 }
 
-const saving_notice = "giveup: asked the solver to save and stop. Ctrl-C cuts the wait short."
+// The notice is dropped if the terminal doesn't take it promptly.
+fn tell_terminal(notice: Str) {
+  if not Terminal.is_terminal(:error) { return }
+  :ok(terminal) = Exec.standard_stream(:error) else return
+  _ = tasks.limit_waits(100ms, () => Net.write(terminal, "{notice}\n"))
+}
 
 fn Supervisor.ask_to_save(edit self, solver: Solver) {
   claim match (old @plan).request {
