@@ -224,6 +224,23 @@ save()
     assert os.path.exists("saved") and "its reader stalled" in report, report
 
 
+def start_and_outlive_solver():
+    """Returns once the solver has ended, and some of its output is still waiting for us."""
+    tool = start(solver("print(os.getpid(), 'x' * 500_000); print('step 1 iteration 1 force 0')"))
+    pid = int(os.read(tool.stdout.fileno(), 100).split()[0])
+    wait_until(lambda: not is_running(pid))
+    time.sleep(0.2)
+    return tool
+
+
+def test_a_signal_after_the_solver_has_ended_still_brings_the_report():
+    tool = start_and_outlive_solver()
+    tool.terminate()
+    tool.wait(timeout=30)
+    _, report = finish(tool, -signal.SIGTERM)
+    assert "settled: 1" in report and "its reader stalled" in report, report
+
+
 def test_a_frozen_terminal_does_not_hold_up_a_stop():
     command = solver("""
 signal.signal(signal.SIGUSR1, signal.SIG_IGN)
