@@ -234,11 +234,20 @@ def start_and_outlive_solver():
 
 
 def test_a_signal_after_the_solver_has_ended_still_brings_the_report():
-    tool = start_and_outlive_solver()
-    tool.terminate()
-    tool.wait(timeout=30)
-    _, report = finish(tool, -signal.SIGTERM)
-    assert "settled: 1" in report and "its reader stalled" in report, report
+    for kind in signal.SIGINT, signal.SIGTERM:
+        tool = start_and_outlive_solver()
+        tool.send_signal(kind)
+        tool.wait(timeout=30)
+        _, report = finish(tool, -kind)
+        assert "settled: 1" in report and "its reader stalled" in report, report
+
+
+def test_a_warning_after_the_solver_has_ended_loses_nothing():
+    for kind in signal.SIGUSR1, signal.SIGUSR2:
+        tool = start_and_outlive_solver()
+        tool.send_signal(kind)
+        output, report = finish(tool, 0)
+        assert "settled: 1" in report and output.endswith(b"force 0\n"), report
 
 
 def test_a_frozen_terminal_does_not_hold_up_a_stop():
