@@ -55,16 +55,9 @@ pub fn run(
 
   with Relay = relay.Backlog() {
     tasks.cancel_when(() => {
-      var (watched, outcome) = sockets.receive_signals(caught_signals, signals => {
+      sockets.receive_signals(caught_signals, signals => {
         supervise(Solver.start(program, arguments), signals, plan, watcher)
       })
-
-      // Signals have their usual effect again by now, but one that came earlier has been used up.
-      if relay.drain(if outcome.interruption is none { forever } else { 2s }) is some(reason) {
-        outcome.problems.push("Some of the solver's output was lost: {reason}")
-      }
-
-      (watched, outcome)
     }, relay.deliver)
   }
 }
@@ -86,6 +79,7 @@ fn supervise(
   supervisor.outcome.end = supervisor.watch(solver, signals)
   supervisor.withdraw_request()
   supervisor.read_the_rest(solver)
+  supervisor.wait_for_reader(signals)
   (supervisor.watcher, supervisor.outcome)
 }
 
@@ -144,11 +138,13 @@ fn Supervisor.watch(edit self, solver: Solver, signals: SignalQueue) -> End {
 }
 
 fn Supervisor.handle_signal(edit self, kind: unix.SignalKind, solver: Solver) {
-  // A batch scheduler sends these to the job, as a warning that's meant for the solver.
-  if kind is :usr1 | :usr2 { return @send(kind, solver) }
+  if is_warning(kind) { return @send(kind, solver) }
   @outcome.interruption = @outcome.interruption else kind
   @watcher.decide(:interrupted(kind))
 }
+
+// A batch scheduler sends these to the job, as a warning that's meant for the solver.
+fn is_warning(kind: unix.SignalKind) -> Bool { kind is :usr1 | :usr2 }
 
 fn next_output(solver: Solver, is_open: Bool, is_held_up: Bool) -> Output {
   if is_held_up {
@@ -266,4 +262,16 @@ fn Supervisor.read_the_rest(edit self, solver: Solver) {
   }
 
   @watcher.finish()
+}
+
+// The reader may take as long as it likes over the last of the output, unless we're told to stop.
+fn Supervisor.wait_for_reader(edit self, signals: SignalQueue) {
+  while @outcome.interruption is none and not Relay.is_drained() {
+    (_, signal) = tasks.race(() => relay.drain(forever), () => signals.next())
+    if signal is some(kind) and not is_warning(kind) { @outcome.interruption = kind }
+  }
+
+  if relay.drain(2s) is some(reason) {
+    @outcome.problems.push("Some of the solver's output was lost: {reason}")
+  }
 }
