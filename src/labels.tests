@@ -57,6 +57,15 @@ test "color codes are skipped" {
   expect read("\u{1b}[1;31mforce\u{1b}[0m = \u{1b}[32m0.5\u{1b}[m") == force_is(:value(0.5))
 }
 
+test "the codes that terminfo gives for plain text are skipped" {
+  plain = each("\u{1b}(B\u{1b}[m", "\u{1b}[m\u{f}")
+  expect read("force = \u{1b}[32m0.5{plain}") == force_is(:value(0.5))
+}
+
+test "a broken color code doesn't turn a figure into zero" {
+  expect read(each("force = \u{1b}[5.0", "force = 0\u{1b}[5")) == force_is(:unreadable)
+}
+
 test "a figure that's announced but damaged is unreadable" {
   expect read(each("force =", "force: n/a", "force ******", "force 0,5", "force = 0.0e"))
     == force_is(:unreadable)
