@@ -66,6 +66,37 @@ test "a broken color code doesn't turn a figure into zero" {
   expect read(each("force = \u{1b}[5.0", "force = 0\u{1b}[5")) == force_is(:unreadable)
 }
 
+table Code    | text: Str {
+  reset       | "\u{1b}[m"
+  true_color  | "\u{1b}[1;38:2:0:90:255m"
+  erase_line  | "\u{1b}[K"
+  hide_cursor | "\u{1b}[?25l"
+  ascii       | "\u{1b}(B"
+  shift_in    | "\u{f}"
+}
+
+test "a line reads the same with codes anywhere in it" (codes: List<(u8, Code)>) {
+  text = "step 12 iteration 3 force = 1.5e-3"
+  var colored: Text = ""
+  for at in 0..=text.size {
+    for (place, code) in codes {
+      if place % (text.size + 1) == at { colored += code.text }
+    }
+
+    colored += text[at..].first_bytes(1)
+  }
+
+  expect read(colored) == read(text)
+}
+
+test "a code that's cut short never changes a figure" (code: Code, size: u16) {
+  number = "{size}.25"
+  at = each(0..=number.size)
+  broken = code.text[..each(0..code.text.size)]
+  figure = read("force = {number[..at]}{broken}{number[at..]}").figure(0)
+  expect figure is :unreadable or figure == :value(F64(size) + 0.25)
+}
+
 test "a figure that's announced but damaged is unreadable" {
   expect read(each("force =", "force: n/a", "force ******", "force 0,5", "force = 0.0e"))
     == force_is(:unreadable)
