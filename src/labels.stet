@@ -98,17 +98,18 @@ fn Labels.find(self, text: [u8], is_cut: Bool) -> Findings {
   findings
 }
 
-const escape: u8 = 0x1b
-
 // Returns the text in lower case, with one space for each run of blanks, and without color codes.
 fn simplified(text: [u8]) -> List<u8> {
   var simple = List<u8>(), at = 0
   while at < text.size {
+    if code_size(text[at..]) is some(size) {
+      at += size
+      continue
+    }
+
     byte = text[at]
     at += 1
-    if byte == escape and text.get(at) == '[' {
-      at = text.skip(at + 1, code_parameters) + 1
-    } else if not byte.is_space() {
+    if not byte.is_space() {
       simple.push(byte.lower_ascii())
     } else if simple.last() != ' ' {
       simple.push(' ')
@@ -116,6 +117,16 @@ fn simplified(text: [u8]) -> List<u8> {
   }
 
   simple
+}
+
+// Returns the size of the color code that the text starts with, if it starts with a whole one. A
+// terminal's code for plain text may also choose the usual character set, in one of two ways.
+fn code_size(text: [u8]) -> Size? {
+  if text.starts_with("\u{f}") { return 1 }
+  if text.starts_with("\u{1b}(B") { return 3 }
+  if not text.starts_with("\u{1b}[") { return none }
+  end = text.skip(2, code_parameters)
+  if text.get(end) is some(last) and last.is_letter() { end + 1 } else { none }
 }
 
 const code_parameters = ascii_set("0123456789;:?")
