@@ -573,3 +573,14 @@ test "a last line with no ending is read, up to its last word" with scenarios {
     expect replay_log("", "iteration 1 force 0 converged").exit_code == 0
   })
 }
+
+test "a run is watched when its counters end in dots" with scenarios {
+  var log = "Starting step 1...\niteration 1... force 0\nStarting step 2...\n"
+  for n in 1..=11 { log += "iteration {n}... force 1e{n}\n" }
+  with_tool(() => {
+    expect replay_log("", log).stderr.lines()[..2] == [
+      "Gave up in load step 2, at iteration 11: force is growing.",
+      "Last load step that settled: 1",
+    ]
+  })
+}
