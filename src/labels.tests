@@ -33,6 +33,18 @@ test "a counter that has overflowed or is damaged is unreadable" {
     == :unreadable
 }
 
+test "a counter is read whatever punctuation follows it" (number: u16) {
+  ending =
+    each(".", "!", "=", "-", "#", ">", "~", "…", ":", "/9", "(of 9)", "[9]").repeat(each(1, 3))
+  expect read("step {number}{ending} iteration {number}{ending}")
+    == Findings { step: :number(number), iteration: :number(number) }
+}
+
+test "no counter is read from the start of a longer word" (number: u16) {
+  ending = each(".5", ".e-3", "e3", "-01-07", "..9", ".vtk", "ms", "%", "µs")
+  expect read("step {number}{ending} iteration {number}{ending}...") == Findings {}
+}
+
 test "an iteration's number may fill its field" {
   expect read("iteration100") == Findings { iteration: :number(100) }
   expect read(each("iteration100.vtk", "iteration0100", "iterations100", "step100")) == Findings {}
