@@ -191,19 +191,26 @@ fn ends_word(byte: u8, next: u8?) -> Bool {
   byte is ' ' | ';' | ')' | ']' | '}' | '|' or (byte == ',' and next is not some('0'..='9'))
 }
 
-// Reads the number of a step or an iteration, as in "3", "3:", "3/10" or "**". Returns none if the
-// word isn't meant as one, as in "step size" or "time per iteration 0.5".
+// Reads the number of a step or an iteration, as in "3", "3...", "3/10" or "**". Returns none if
+// the word isn't meant as one, as in "step size" or "time per iteration 0.5".
 fn Value.counter(self) -> Counter? {
   unsigned = @word.strip_prefix("-") else @word
   end = unsigned.skip(0, counter_bytes)
   if end == 0 or unsigned == "?" { return none }
   rest = unsigned[end..]
-  is_whole = if rest.is_empty() { not @is_cut } else { rest is ['.'] | [':' | '/', ..] }
+  is_whole = if rest.is_empty() { not @is_cut } else { may_follow_counter(rest) }
   if not is_whole { return none }
   :number(@word[..@word.size - rest.size].parse_digits(10) else return :unreadable)
 }
 
 const counter_bytes = ascii_set("0123456789*?,")
+const punctuation = ascii_set(".!=-#>~")
+
+fn may_follow_counter(rest: [u8]) -> Bool {
+  rest is [':' | '/' | '(' | '[', ..]
+    or rest.starts_with("…")
+    or rest.all(byte => punctuation.has(byte))
+}
 
 // Whether what's left from `at` only closes a banner, as in "*** end of iteration ***".
 fn is_banner_end(text: [u8], at: Int) -> Bool {
