@@ -584,3 +584,14 @@ test "a run is watched when its counters end in dots" with scenarios {
     ]
   })
 }
+
+test "a banner with a time stamp doesn't use up the allowance" with scenarios {
+  var log = "step 1\n"
+  for n in 1..=30 {
+    log += "[12:00:01] iteration {n} force 1e{27 - n}\n[12:00:01] *** end of iteration ***\n"
+  }
+
+  with_tool(() => {
+    expect headline(replay_log("", log)) == "The run ended settled in load step 1, at iteration 30."
+  })
+}
