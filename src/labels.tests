@@ -65,6 +65,15 @@ test "a banner or a measurement isn't a counter" {
   expect read(text) == Findings {}
 }
 
+test "a banner's stars are never a counter, and an overflowed figure's never open a banner" {
+  stamp = each("", "  ", "[12:00:01] ", "0: ", "# ", "2027-01-07 12:00:01.5 | ")
+  stars = "*".repeat(each(1..=4))
+  border = each(stars, "* {stars} *")
+  expect read("{stamp}{border} end of {each("step", "iteration")} {border}") == Findings {}
+  expect read("{stamp}{each("substep", "force =")} {stars} iteration {stars}").iteration
+    == :unreadable
+}
+
 test "color codes are skipped" {
   expect read("\u{1b}[1;31mforce\u{1b}[0m = \u{1b}[32m0.5\u{1b}[m") == force_is(:value(0.5))
 }
