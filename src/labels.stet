@@ -212,14 +212,18 @@ fn may_follow_counter(rest: [u8]) -> Bool {
     or rest.all(byte => punctuation.has(byte))
 }
 
-// Whether what's left from `at` only closes a banner, as in "*** end of iteration ***".
+// Whether what's left from `at` only closes a banner, as in "*** end of iteration ***". The
+// opening stars come before any word, though they may follow a time stamp.
 fn is_banner_end(text: [u8], at: Int) -> Bool {
   require 0 <= at <= text.size
 
-  opening_stars = text.trim_start().skip(0, "*")
-  rest = text[at..].trim()
-  0 < opening_stars <= rest.size and rest.all(byte => byte == '*')
+  start = text[..at].find_where(byte => byte == '*' or byte.is_letter()) else return false
+  opening = text[start..text.skip(start, border_bytes)].trim()
+  extra = text[at..].trim().strip_prefix(opening) else return false
+  not opening.is_empty() and extra.all(byte => byte == '*')
 }
+
+const border_bytes = ascii_set("* ")
 
 // Returns none if the label is only part of a sentence, as in "force converged".
 fn Value.figure(self) -> Figure? {
