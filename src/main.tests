@@ -595,3 +595,24 @@ test "a banner with a time stamp doesn't use up the allowance" with scenarios {
     expect headline(replay_log("", log)) == "The run ended settled in load step 1, at iteration 30."
   })
 }
+
+// Returns the report on a residual that falls and then overflows, printed once in each `gap`.
+fn report_of_overflow(readings: Int, gap: Int) -> Text {
+  var log = "step 1\n"
+  for n in 1..=(readings + 3) * gap {
+    log += "iteration {n}\n"
+    if n % gap == 0 {
+      log += if n <= readings * gap { "force 1e{99 - n}\n" } else { "force nan\n" }
+    }
+  }
+
+  replay_log("-n 200 --window 8", log).stderr
+}
+
+test "the report of an overflow shows all that decided it, and no forecast" with scenarios {
+  with_tool(() => {
+    report = report_of_overflow(readings: 12, gap: 5)
+    expect report.contains("no longer a finite number") and report.count("not finite") == 3
+    expect not report.contains("to reach its target")
+  })
+}
