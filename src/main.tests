@@ -596,8 +596,9 @@ test "a banner with a time stamp doesn't use up the allowance" with scenarios {
   })
 }
 
-// Returns the report on a residual that falls and then overflows, printed once in each `gap`.
-fn report_of_overflow(readings: Int, gap: Int) -> Text {
+test "the report of an overflow shows all that decided it, and no forecast" with scenarios {
+  // The residual is printed once in each `gap`, and falls until it overflows.
+  (readings, gap) = (each(3, 8, 12), each(1..=6))
   var log = "step 1\n"
   for n in 1..=(readings + 3) * gap {
     log += "iteration {n}\n"
@@ -606,12 +607,8 @@ fn report_of_overflow(readings: Int, gap: Int) -> Text {
     }
   }
 
-  replay_log("-n 200 --window 8", log).stderr
-}
-
-test "the report of an overflow shows all that decided it, and no forecast" with scenarios {
   with_tool(() => {
-    report = report_of_overflow(readings: 12, gap: 5)
+    report = replay_log("-n 200 --window 8", log).stderr
     expect report.contains("no longer a finite number") and report.count("not finite") == 3
     expect not report.contains("to reach its target")
   })
