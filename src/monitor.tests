@@ -108,7 +108,7 @@ test "a third overflow in a row stops the run" {
   var monitor = monitor_with(allowance: 50)
   overflow_at = [1.0, 2.0, 3.0, 4.0, 5.0, 7.0, 8.0, 9.0]
   expect monitor.follow(n => if overflow_at.has(n) { 999.0 } else { 2.0 })
-    == (9, :residual("a", :not_finite))
+    == (9, :residual("a", :not_finite(7)))
 }
 
 test "only a surge counts against an optional residual" {

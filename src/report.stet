@@ -50,7 +50,8 @@ pub fn text(run: Watcher, outcome: Outcome?) -> Text {
   }
 
   for at, residual in evidence.rules.residuals {
-    if evidence.attempt.tracks[at].trend is some(trend) {
+    track = evidence.attempt.tracks[at]
+    if track.trend is some(trend) and track.overflows == 0 {
       lines.push("Trend of {residual.name}: {outlook(trend)}")
     }
   }
@@ -164,6 +165,7 @@ fn shown_iterations(run: Watcher) -> List<Iteration> {
   count = match run.decision?.cause {
     some(:hopeless(:residual(_, :trend(trend)))) =>
       Size.of(attempt.used - trend.since + 1) else panic("a trend lies within its attempt")
+    some(:hopeless(:residual(_, :not_finite(since)))) => max(attempt.used - since + 1, usual_rows)
     else => usual_rows
   }
 

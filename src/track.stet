@@ -2,14 +2,16 @@
 import ./figure { Figure, Target }
 import ./trend { Point, Trend, Window }
 
-pub type Trouble = not_finite | trend(Trend)
+// `since` is the `at` of the first reading that wasn't finite.
+pub type Trouble = not_finite(since: Size) | trend(Trend)
 
 pub type Track {
   points: List<Point> = [],
   pub readonly trend: Trend? = none,
   // How many of the latest readings in a row weren't finite, and how many looked hopeless.
-  overflows: Size = 0,
+  pub readonly overflows: Size = 0,
   strikes: Size = 0,
+  first_overflow_at: Size = 0,
 }
 
 // A solver may recover from a NaN or two.
@@ -36,7 +38,10 @@ pub fn Track.add(
 
   match figure {
     :missing | :unreadable => {}
-    :not_finite => @overflows += 1
+    :not_finite => {
+      if @overflows == 0 { @first_overflow_at = at }
+      @overflows += 1
+    }
     :value(size) => {
       @overflows = 0
       @points.push(Point(at, size, target))
@@ -54,7 +59,7 @@ pub fn Track.add(
 // An optional residual needn't reach its target, and may be a ratio of two zeros, so only a surge
 // counts against it.
 pub fn Track.trouble(self, is_required: Bool, window: Window) -> Trouble? {
-  if is_required and @overflows >= max_overflows { return :not_finite }
+  if is_required and @overflows >= max_overflows { return :not_finite(@first_overflow_at) }
   now = try @trend
 
   // A jump spoils a fit only while it's inside the window, so it can't earn this many strikes.
