@@ -78,6 +78,10 @@ pub fn Solver.wait(self) -> End? {
 // Signals the command's process group, and those of its processes that have left the group, as a
 // solver under `timeout` has. One that has left is spared a mere request that it would die of.
 pub fn Solver.signal(self, kind: unix.SignalKind) {
+  claim Exec.signal(group: true) called
+  claim before Exec.signal(_, sent, _) { sent == kind }
+  claim before ProcessControl.signal_exact(_, _, sent) { sent == kind }
+
   if Exec.signal(@child, kind, true) is :failed(e) { fail e }
 
   // These have reached the whole tree already.

@@ -102,9 +102,14 @@ fn Supervisor.watch(edit self, solver: Solver, signals: SignalQueue) -> End {
         and kind == chosen)
       or (Supervisor.ask_to_save called and match kind {
         :term => last Escalation.next returned some(:terminate)
-        :kill => last Escalation.next returned some(:kill)
+        :kill => last Escalation.next returned some(:kill) and Solver.signal(kind: :term) called
         else => false
       })
+  }
+
+  // No grace is cut short unless Ctrl-C has been pressed.
+  claim before Escalation.next(_, _, is_hurried) {
+    if is_hurried { Supervisor.handle_signal(kind: :int) called }
   }
 
   // A solver that's still running is never left before SIGKILL has been tried.
@@ -113,6 +118,7 @@ fn Supervisor.watch(edit self, solver: Solver, signals: SignalQueue) -> End {
   loop {
     invariant @is_stopping() == (Watcher.must_stop returned true)
     invariant if @is_stopping() { Supervisor.ask_to_save called }
+    invariant if @escalation.latest == :terminate { Solver.signal(kind: :term) called }
     invariant if @escalation.latest is some(:kill | :abandon) { Solver.signal(kind: :kill) called }
 
     // A slow reader slows the solver, as it would without us, but never one that has to save.
