@@ -4,17 +4,34 @@
 - **What does the solver print?** SPEC.md gives no format. We assume labeled figures, as in
   `step 2 iteration 5 force = 1.2e-3`, and let the user choose the labels. A table with
   names only in its heading can't be read, nor can output that prints a step's or an iteration's
-  number after its figures.
+  number after its figures. Nor are `Step [2/3]`, `---Step 2` and `step100` seen as steps, and a
+  figure with a full stop after it is unreadable.
+- **Does it use those words for anything else?** We take every label at its word. So a closing
+  summary (`Step 1 took 3 s`) or `time per iteration: 2 s` makes a good run exit with 4. Worse,
+  `contact force = 0, force = 500` meets `-r force` unless `contact force` is named too, and with
+  `--line-per-iteration` so does `tolerance force = 1e-3`. The alternative is a pattern for each kind
+  of line, which needs a real log.
 - **What does it print when a counter outgrows its field?** We expect stars, and take each
   `iteration **` as a new iteration, since rule 2 comes first. So a solver that repeats that label
   for each residual can't settle from then on, and uses up its allowance early. A counter that wraps
   to 0 looks like a retry, and one that sticks looks like one long iteration. For those, only
-  `--step-time` keeps rule 5.
-- **How is the solver asked to save?** We assume a signal or a stop file, of the user's choice.
+  `--step-time` keeps rule 5. A banner with a word before it, as in `INFO *** end of iteration ***`,
+  or with fewer stars at its end, looks like an overflow and uses up an iteration.
+- **How is the solver asked to save?** We assume a signal or a stop file, of the user's choice. The
+  signal goes to every process that handles it, so a solver hears it twice if its launcher passes it
+  on too, as mpirun does. The alternative is an option to signal only the command.
 - **What is the allowance?** We take it to be a number of iterations for each load step, and
   optionally a length of time. Only iterations are forecast. The time is a plain deadline.
+- **Should retries and swings across the target have a limit?** Each starts the iterations over, since
+  rule 1 comes first. So without `--step-time`, a step that keeps meeting its targets and leaving them
+  is never stopped, even if its peaks grow. Nothing stops a solver that hangs in a settled step. The
+  alternatives are a limit on attempts, and one on silence.
+- **What should Ctrl-Z and SIGXCPU do?** Ctrl-Z suspends only giveup, and the step's clock runs on.
+  SIGXCPU kills giveup, and so the solver, unsaved. The alternative is to pass both on.
 - **Are the thresholds right for the real solver?** They were tried only on made-up runs, and lean
-  toward letting a run go on.
+  toward letting a run go on. Yet a run on course can be stopped if its figures have too few digits
+  to change for two windows, or if it swings with a period of over about 25 readings. A wider
+  `--window` avoids both, and stops bad runs later.
 
 ## Rules that must always hold
 1. The normal jump at the start of a load step never gets my run stopped.
@@ -26,8 +43,9 @@
    still stopped, along with all that it started.
 
 ## Other rules
-- Names and labels match whole words, whatever their case and spacing. Color codes are skipped. Only an
-  iteration's number may touch its label, as in `iteration100`.
+- Names and labels match whole words, whatever their case and spacing. Color codes are skipped, and a
+  broken one spoils its word. Only an iteration's number may touch its label, as in `iteration100`.
+  Punctuation may follow a step's or an iteration's number, as in `step 2...`.
 - A step's or an iteration's number is unreadable if it has stars, question marks, commas or a minus
   sign, or is too large. Stars that close a banner, as in `*** end of step ***`, aren't a number.
 - An unreadable step number begins a step. A second one in a row does only once the iteration number
@@ -49,6 +67,8 @@
 - A decision to give up is final. The report shows the figures up to the deciding iteration, and
   says if the last settled step changed afterward. The exit code is 1 even if the solver had already
   ended.
+- After a time-out or an interruption, the report counts an iteration that still lacks figures.
+- The report gives no trend for a residual whose latest reading isn't finite.
 - The solver prints to a pseudo-terminal, so that it doesn't buffer, or to a pipe if there's none.
   It gets giveup's standard input, unless that's a terminal.
 - A run lasts until every process that it started has ended, including any left in the background.
