@@ -97,7 +97,7 @@ pub fn Solver.signal(self, kind: unix.SignalKind) {
 
 // The command's parent is the process that tracks the tree, and that adopts its orphans.
 fn Solver.strays(self) -> List<Entry> {
-  entries = processes.list()
+  entries = processes.descendants(processes.list(), Process.pid())
   pid = Exec.pid(@child)
   command = entries.first_where(entry => entry.pid == pid) else return []
   processes.descendants(entries, command.parent).filter(entry => entry.group != pid)

@@ -129,6 +129,15 @@ time.sleep(60)
     assert os.path.exists("copied")
 
 
+def test_another_run_is_not_asked_to_save():
+    command = solver("signal.signal(signal.SIGUSR1, save); print(flush=True); sys.stdin.read()")
+    other = start(command)
+    other.stdout.readline()
+    finish(start(solver("diverge(); time.sleep(60)")), 1)
+    finish(other, 4)
+    assert not os.path.exists("saved")
+
+
 def test_a_solver_sees_its_save_file():
     command = solver("""
 diverge()
