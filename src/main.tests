@@ -613,3 +613,23 @@ test "the report of an overflow shows all that decided it, and no forecast" with
     expect not report.contains("to reach its target")
   })
 }
+
+test "figures under a repeated iteration number replace those that had settled" with scenarios {
+  with_tool(() => {
+    expect replay_log("", "step 1\niteration 1 force=1e-9\niteration 1 force=5\n").exit_code == 4
+
+    log = "step 1\niteration 1 force=1e-9 move=1e-9\niteration 1\nforce=5\nmove=7\n"
+    result = replay_log("-r move=1e-4", log)
+    expect result.exit_code == 4 and result.stderr.contains("7.000e+00")
+  })
+}
+
+test "a run is still watched when its counter sticks" with scenarios {
+  var log = "step 1\n"
+  for n in 0..12 { log += "iteration 99 force={2.pow(n)}\n" }
+  with_tool(() => {
+    result = replay_log("", log)
+    expect result.exit_code == 1
+    expect headline(result) == "Gave up in load step 1, at iteration 99: force is growing."
+  })
+}
