@@ -100,3 +100,32 @@ test "a line that differs from an iteration's figures adds none to it" {
   expect events_of(["iteration 1 a=5", "{label} a=5 b=0"]) == [row(1, :value(5.0), :value(0.0))]
   expect events_of(["iteration 1 a=5", "{label} a=0", "b=2"]) == [row(1, :value(5.0), :value(2.0))]
 }
+
+table Reading | text: Str | figure: Figure {
+  low         | "1e-9"    | :value(1e-9)
+  high        | "5"       | :value(5.0)
+  nan         | "NaN"     | :not_finite
+  stars       | "***"     | :unreadable
+}
+
+type Number = Int where 1 <= it <= 3
+
+test "every iteration whose figures change is handed on, however it's numbered and laid out" (
+  printed: List<(Number, Reading, Reading)>,
+) {
+  after_label = each(" ", "/", "/solving/")
+  (is_split, repeats_label) = (each(true, false), each(true, false))
+  var log = "", expected = List<Event>(), previous: (Number, Reading)? = none
+  for (number, a, b) in printed {
+    // Nothing on its first line would tell this one from a summary of the one before.
+    if previous == (number, a) { continue }
+    label = "iteration {number}{after_label}"
+    between = "{if is_split { "/" } else { " " }}{if repeats_label { label } else { "" }}"
+    log += "{label}a={a.text}{between}b={b.text}/".repeat(2)
+    if previous is some((before, _)) and number < before { expected.push(:new_attempt) }
+    expected.push(row(number, a.figure, b.figure))
+    previous = (number, a)
+  }
+
+  expect events_of(log.split('/').list()) == expected
+}

@@ -150,3 +150,22 @@ test "a jump at a new load is left alone, however its label is printed" {
   for n in 4..=16 { watcher.feed("iteration {n} a = 1e{16 - n} b = 0\n") }
   expect watcher.is_settled() and not watcher.must_stop()
 }
+
+fn Row.text(self) -> Text {
+  [("a", @a), ("b", @b), ("c", @c)]
+    .filter(((_, cell)) => cell is not :absent)
+    .map(((name, cell)) => "{name} = {cell.text}")
+    .join(", ")
+}
+
+test "no step stays settled once its iteration's number comes again with a miss" (earlier: Row) {
+  miss = each(Cell.high, Cell.nan, Cell.damaged)
+  later = Row { a: each(Cell.zero, Cell.absent), b: miss, c: earlier.c }
+  var watcher = watcher_with(allowance: 50, opening: 3, window: 8)
+  watcher.feed("iteration 1 {earlier.text()}\niteration 1 a = 0, b = 0\n")
+  expect watcher.is_settled()
+  watcher.feed("iteration 1{each(" ", "\n", "\nsolving\n")}{later.text()}\n")
+  expect not watcher.is_settled()
+  watcher.finish()
+  expect watcher.monitor.last_settled() is none
+}
