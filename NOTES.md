@@ -14,9 +14,9 @@
 - **What does it print when a counter outgrows its field?** We expect stars, and take each
   `iteration **` as a new iteration, since rule 2 comes first. So a solver that repeats that label
   for each residual can't settle from then on, and uses up its allowance early. A counter that wraps
-  to 0 looks like a retry, and one that sticks looks like one long iteration. For those, only
-  `--step-time` keeps rule 5. A banner with a word before it, as in `INFO *** end of iteration ***`,
-  or with fewer stars at its end, looks like an overflow and uses up an iteration.
+  to 0 looks like a retry, so only `--step-time` keeps rule 5. A banner with a word before it, as in
+  `INFO *** end of iteration ***`, or with fewer stars at its end, looks like an overflow and uses up
+  an iteration.
 - **How is the solver asked to save?** We assume a signal or a stop file, of the user's choice. The
   signal goes to every process that handles it, so a solver hears it twice if its launcher passes it
   on too, as mpirun does. The alternative is an option to signal only the command.
@@ -41,6 +41,7 @@
 5. A step doesn't go on unsettled past its allowance.
 6. My solver is asked to save, and given time to, before anything harsher. If it ignores that, it's
    still stopped, along with all that it started.
+7. A step is never called settled on a figure that a repeat of its iteration's number has replaced.
 
 ## Other rules
 - Names and labels match whole words, whatever their case and spacing. Color codes are skipped, and a
@@ -55,12 +56,11 @@
   later line gives it a different one, none of that line's figures count.
 - Figures before a step's first iteration are ignored, unless each line is an iteration.
 - Only a line's first MiB is read for figures, though all of it is passed on.
-- The allowance counts the iterations that are printed, whatever their numbers. The same number twice
-  in a row is one iteration.
+- The allowance counts the iterations that are printed, whatever their numbers.
 - A stop waits for a missing figure only if that could still settle the step.
 - The opening and the iteration allowance start over when the iteration number goes down, as in a
   retry or a substep, and when a settled step leaves its targets. The time allowance doesn't.
-- A step's clock stands still while it's settled, until the next iteration's label is printed.
+- A step's clock stands still while it's settled, until the next iteration begins.
 - No forecast counts against a residual that has lately met its target, or whose fall has just
   doubled in pace. So residuals that take turns at their targets run to the allowance.
 - The exit code looks only at the last step. The report counts earlier ones that never settled.

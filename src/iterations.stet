@@ -25,15 +25,31 @@ pub type Collector {
   // The step's latest iteration, and the latest whose number could be read.
   iteration: Counter? = none,
   latest_number: Int? = none,
-  // The iteration that's still waiting for some of its figures.
-  pub readonly open: Iteration? = none,
+  // The latest iteration's figures, which are kept after it's been handed on.
+  figures: List<Figure>,
+  // An iteration's label has come, perhaps for a second time, and no figure has come since.
+  has_iteration_heading: Bool = false,
 }
-  claim if @open is some(iteration) { iteration.figures.size == @residual_count }
+  claim @figures.size == @residual_count
+  claim if @has_iteration_heading { @grouping is :by_number and @iteration is not none }
   claim if @iteration is some(:number(number)) { @latest_number == number }
   claim if @has_step_heading { @step == :unreadable }
 
 pub fn Collector.new(residual_count: Size, grouping: Grouping) -> Collector {
-  Collector { residual_count, grouping }
+  Collector { residual_count, grouping, figures: List.filled(residual_count, Figure.missing) }
+}
+
+// Returns the iteration that's still waiting for some of its figures.
+pub fn Collector.open(self) -> Iteration? {
+  if @is_open() { @latest() } else { none }
+}
+
+fn Collector.is_open(self) -> Bool {
+  @grouping is :by_number and @iteration is not none and @figures.has(:missing)
+}
+
+fn Collector.latest(self) -> Iteration {
+  Iteration { number: @iteration?.value(), figures: @figures }
 }
 
 // Whether the iteration is `earlier` as it was, or holds only the line's figures, or holds both.
@@ -57,9 +73,11 @@ spec fn iteration_count(events: [Event], open: Iteration?) -> Int {
 
 pub fn Collector.add(edit self, line: Findings) -> List<Event> {
   spec changes_step = line.step is not none and line.step != old @step
+  spec is_labeled = line.iteration is not none or (old @has_iteration_heading and not changes_step)
   spec begins_iteration = match old @grouping {
     :by_number => line.iteration == :unreadable
       or (line.iteration is not none and (changes_step or line.iteration != old @iteration))
+      or (is_labeled and not agrees(line, old @figures))
     :by_line => not line.mentions.is_empty()
   }
 
@@ -68,16 +86,30 @@ pub fn Collector.add(edit self, line: Findings) -> List<Event> {
   // No figure is made up, and none is carried across a label into another iteration or step.
   spec may_join = not changes_step and not begins_iteration
   claim every event in result {
-    if event is :iteration(closed) { closed.comes_from(old @open, line, may_join) }
+    if event is :iteration(closed) { closed.comes_from((old self).open(), line, may_join) }
   }
 
-  claim if @open is some(open) { open.comes_from(old @open, line, may_join) }
+  claim if @open() is some(open) { open.comes_from((old self).open(), line, may_join) }
+
+  // No earlier figure hides one on the first line of figures from an iteration's label on.
+  claim if @grouping is :by_number and is_labeled {
+    every at, figure in @figures { line.figure(at) is :missing or line.figure(at) == figure }
+  }
+
+  // Those are the figures of the open iteration, or else of the last one that was handed on.
+  claim if @iteration is not none and not @is_open() {
+    if result.last() is some(event) {
+      event is :iteration(closed) and closed.figures == @figures
+    } else {
+      not (old self).is_open() and @figures == old @figures
+    }
+  }
 
   // Each iteration that's printed is handed on once, whatever becomes of its figures.
-  spec held = iteration_count([], old @open)
-  claim if begins_iteration { iteration_count(result, @open) == held + 1 }
+  spec held = iteration_count([], (old self).open())
+  claim if begins_iteration { iteration_count(result, @open()) == held + 1 }
   claim if not begins_iteration and old @step != :unreadable {
-    iteration_count(result, @open) == held
+    iteration_count(result, @open()) == held
   }
 
   // A new step's label always begins one, after the old step's iteration and before the new one's.
@@ -85,7 +117,7 @@ pub fn Collector.add(edit self, line: Findings) -> List<Event> {
     result.get(held) is some(:new_step(step)) and line.step == step
   }
 
-  claim if changes_step and old @open is some(open) { result.first() == :iteration(open) }
+  claim if changes_step and (old self).open() is some(open) { result.first() == :iteration(open) }
 
   // While steps' numbers are readable, only a new one begins a step. Only a counter that goes down
   // begins an attempt.
@@ -103,13 +135,13 @@ pub fn Collector.add(edit self, line: Findings) -> List<Event> {
   claim @step == (line.step else old @step)
   claim if @grouping is :by_number {
     @iteration == (line.iteration else if changes_step { none } else { old @iteration })
+      and @has_iteration_heading == (is_labeled and line.mentions.is_empty())
   }
 
   var events = List<Event>()
   if @step_begun_by(line) is some(step) {
     @close(edit events)
     @step = step
-    @iteration = none
     @latest_number = none
     @has_step_heading = false
     events.push(:new_step(step))
@@ -119,31 +151,29 @@ pub fn Collector.add(edit self, line: Findings) -> List<Event> {
     @has_step_heading = true
   }
 
-  // Nothing shows that two unreadable counters are the same, so each begins an iteration.
-  if @iteration_counter(line) is some(counter)
-      and (counter is :unreadable or @iteration != counter) {
+  begun = @iteration_begun_by(line)
+  if begun is some(counter) {
     @close(edit events)
     @iteration = counter
-    @open = Iteration {
-      number: counter.value(),
-      figures: List.filled(@residual_count, Figure.missing),
-    }
-
+    @figures.fill(:missing)
     if counter is :number(number) {
       if @latest_number is some(latest) and number < latest { events.push(:new_attempt) }
       @latest_number = number
     }
   }
 
+  @has_iteration_heading =
+    line.mentions.is_empty() and (@has_iteration_heading or @iteration_counter(line) is not none)
+
   // Figures outside an iteration, such as the tolerances in a banner, aren't residuals.
-  edit open = @open else return events
-  fill(edit open.figures, line)
-  if @grouping is :by_line or not open.figures.has(:missing) { @close(edit events) }
+  if begun is none and not @is_open() { return events }
+  fill(edit @figures, line)
+  if not @is_open() { events.push(:iteration(@latest())) }
   events
 }
 
-// A line that differs from the figures so far is about some other moment, such as a retry under the
-// same number, or an iteration whose label was lost. So none of its figures may join them.
+// A line that differs from the figures so far is about some other moment, such as an iteration
+// whose label was lost. So none of its figures may join them.
 fn fill(edit figures: List<Figure>, line: Findings) {
   claim figures.size == old figures.size
   claim if agrees(line, old figures) {
@@ -172,7 +202,11 @@ fn agrees(line: Findings, figures: [Figure]) -> Bool {
 // Returns the iteration that was still open when the output ended, if there was one.
 pub fn Collector.finish(edit self) -> List<Event> {
   claim every event in result { event.has_figures(@residual_count) }
-  claim if old @open is some(open) { result == [:iteration(open)] } else { result.is_empty() }
+  claim if (old self).open() is some(open) {
+    result == [:iteration(open)]
+  } else {
+    result.is_empty()
+  }
 
   var events = List<Event>()
   @close(edit events)
@@ -195,6 +229,16 @@ fn Collector.step_begun_by(self, line: Findings) -> Counter? {
   if starts_over { :unreadable } else { none }
 }
 
+fn Collector.iteration_begun_by(self, line: Findings) -> Counter? {
+  // Nothing shows that two unreadable counters are the same, so each begins an iteration.
+  counter = @iteration_counter(line)
+  if counter is not none and (counter == :unreadable or counter != @iteration) { return counter }
+
+  // The same number again may be a summary, or a counter that has stuck. Only the figures can tell.
+  is_labeled = counter is not none or @has_iteration_heading
+  if is_labeled and not agrees(line, @figures) { @iteration } else { none }
+}
+
 fn Collector.iteration_counter(self, line: Findings) -> Counter? {
   match @grouping {
     :by_number => line.iteration
@@ -204,5 +248,7 @@ fn Collector.iteration_counter(self, line: Findings) -> Counter? {
 }
 
 fn Collector.close(edit self, edit events: List<Event>) {
-  if @open.take() is some(iteration) { events.push(:iteration(iteration)) }
+  if @open() is some(iteration) { events.push(:iteration(iteration)) }
+  @iteration = none
+  @has_iteration_heading = false
 }

@@ -95,10 +95,29 @@ test "by line, it begins after a heading of its own" {
 }
 
 test "a line that differs from an iteration's figures adds none to it" {
-  label = each("iteration 1", "iteration 2x", "itera", "")
+  label = each("iteration 2x", "itera", "")
   expect events_of(["iteration 1 a=0", "{label} a=5 b=0"]) == [row(1, :value(0.0), :missing)]
   expect events_of(["iteration 1 a=5", "{label} a=5 b=0"]) == [row(1, :value(5.0), :value(0.0))]
   expect events_of(["iteration 1 a=5", "{label} a=0", "b=2"]) == [row(1, :value(5.0), :value(2.0))]
+}
+
+test "under the same number again, it begins an iteration that takes nothing from the last" {
+  expect events_of(["iteration 1 a=0", "iteration 1 a=5 b=0"])
+    == [row(1, :value(0.0), :missing), row(1, :value(5.0), :value(0.0))]
+  expect events_of(["iteration 1 a=5", "iteration 1 a=5 b=0"]) == [row(1, :value(5.0), :value(0.0))]
+  expect events_of(["iteration 1 a=5", "iteration 1 a=0", "b=2"])
+    == [row(1, :value(5.0), :missing), row(1, :value(0.0), :value(2.0))]
+  expect events_of(["iteration 1 a=5 b=0", "iteration 1 a=0"])
+    == [row(1, :value(5.0), :value(0.0)), row(1, :value(0.0), :missing)]
+}
+
+test "only the first line of figures after a repeated number can begin an iteration" {
+  expect outline("iteration 1 a=1 b=1/iteration 1/iteration 1/solving/b=2") == "ii"
+  expect outline("iteration 1 a=1 b=1/iteration 1") == "i"
+  expect outline("iteration 1 a=1 b=1/iteration 1/a=1/b=2") == "i"
+  expect outline("iteration 1 a=1/iteration 1 b=1/a=2") == "i"
+  expect outline("iteration 1 a=1 b=1/iteration 1/step 2/a=2") == "iS"
+  expect outline("iteration 1 a=1 b=1/iteration 1/iteration 2/a=2") == "ii"
 }
 
 table Reading | text: Str | figure: Figure {

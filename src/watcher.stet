@@ -67,7 +67,7 @@ fn Watcher.apply(edit self, event: Event) {
 
 // An iteration that only lacks an optional figure may stay open for long, so it counts too.
 pub fn Watcher.is_settled(self) -> Bool {
-  open = @collector.open else return @monitor.attempt.is_settled
+  open = @collector.open() else return @monitor.attempt.is_settled
   @monitor.rules.are_met_by(open.figures)
 }
 
@@ -79,7 +79,7 @@ pub fn Watcher.must_stop(self) -> Bool {
     @monitor.attempt.used >= @monitor.rules.opening and not @is_settled()
   }
 
-  @decision is not none or (@collector.open is some(open) and @monitor.is_doomed_by(open.figures))
+  @decision is not none or (@collector.open() is some(open) and @monitor.is_doomed_by(open.figures))
 }
 
 pub fn Watcher.decide(edit self, cause: Cause) {
@@ -92,6 +92,6 @@ pub fn Watcher.decide(edit self, cause: Cause) {
   }
 
   if @decision is not none { return }
-  evidence = if @collector.open is some(open) { @monitor.after(open) } else { copy @monitor }
+  evidence = if @collector.open() is some(open) { @monitor.after(open) } else { copy @monitor }
   @decision = Decision { cause, evidence }
 }
