@@ -633,3 +633,24 @@ test "a run is still watched when its counter sticks" with scenarios {
     expect headline(result) == "Gave up in load step 1, at iteration 99: force is growing."
   })
 }
+
+test "a figure that its own line contradicts settles nothing" with scenarios {
+  with_tool(() => {
+    result = replay_log("", "step 1\niteration 1 contact force = 0, force = 500\n")
+    expect result.exit_code == 4 and result.stderr.contains("unreadable")
+  })
+}
+
+test "figures that agree, or that have names of their own, still settle a step" with scenarios {
+  log = """
+    step 1
+    iteration 1 contact force = 500, force = 1e-9 (force = -1.0E-09)
+    iteration 1 move=2e-9
+    Converged at iteration 1: force = 1.0e-9
+
+    """
+  with_tool(() => {
+    result = replay_log("-r move=1e-4 --optional 'contact force=1'", log)
+    expect result.exit_code == 0 and result.stderr.contains("Last load step that settled: 1\n")
+  })
+}
