@@ -31,6 +31,11 @@ pub fn Findings.figure(self, residual: Int) -> Figure {
   claim result is :missing
     or any mention in @mentions { mention.residual == residual and mention.figure == result }
 
+  // No figure is believed, and none is called missing, if the line says otherwise anywhere.
+  claim result is :unreadable or every mention in @mentions {
+    if mention.residual == residual { mention.figure == result }
+  }
+
   @mentions.first_where(mention => mention.residual == residual)?.figure else :missing
 }
 

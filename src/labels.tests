@@ -153,3 +153,27 @@ test "only a line's first counter of each kind counts" {
   expect read("step 2 iteration 5 (best was step 1 iteration 3) step size 0.1")
     == Findings { step: :number(2), iteration: :number(5) }
 }
+
+// Ways to print each of several figures.
+table Printed | figure: Figure | forms: Str {
+  zero        | :value(0.0)    | "0 -0.0 0.0E+00"
+  small       | :value(1e-9)   | "1e-9 -0.1D-08 .000000001"
+  large       | :value(500.0)  | "500 +5.0E2 -0.5+003"
+  overflow    | :not_finite    | "NaN -nan Inf"
+  damaged     | :unreadable    | "*** 0,5 n/a"
+}
+
+type Form = Int where 0 <= it <= 2
+
+test "a line has a figure for a residual only if all that it prints for it agree" (
+  first: Printed,
+  others: List<(Printed, Form)>,
+) {
+  var text = "force = {first.forms.words().list()[each(0..=2)]}"
+  for (other, form) in others {
+    text += ", contact force = 7, max force = {other.forms.words().list()[form]}"
+  }
+
+  all_agree = others.all(((other, _)) => other == first)
+  expect read(text).figure(0) == if all_agree { first.figure } else { :unreadable }
+}
