@@ -41,7 +41,8 @@
 5. A step doesn't go on unsettled past its allowance.
 6. My solver is asked to save, and given time to, before anything harsher. If it ignores that, it's
    still stopped, along with all that it started.
-7. A step is never called settled on a figure that a repeat of its iteration's number has replaced.
+7. A step is never called settled on a figure that its own line contradicts, or that a repeat of its
+   iteration's number has replaced.
 
 ## Other rules
 - Names and labels match whole words, whatever their case and spacing. Color codes are skipped, and a
@@ -52,8 +53,10 @@
 - An unreadable step number begins a step. A second one in a row does only once the iteration number
   starts over, or if each line is an iteration, at the first figure after a heading of its own.
 - Any line with the step label and a different whole number begins a step, even a line of prose.
-- A figure's sign is ignored. If a name appears twice in an iteration, the first figure counts. If a
-  later line gives it a different one, none of that line's figures count.
+- A figure's sign is ignored. NaNs and infinities all agree with each other, and so do unreadable
+  figures. An unreadable one, even `force: ok` or one that's cut off, differs from every number.
+- If a later line of an iteration gives a residual a different figure, and doesn't begin an iteration
+  under a repeated number, none of that line's figures count.
 - Figures before a step's first iteration are ignored, unless each line is an iteration.
 - Only a line's first MiB is read for figures, though all of it is passed on.
 - The allowance counts the iterations that are printed, whatever their numbers.

@@ -26,17 +26,28 @@ pub data Findings {
   mentions: List<Mention> = [],
 }
 
-// Returns the line's first figure for the residual.
+// Returns the line's figure for the residual, which is unreadable if it gives several that differ.
 pub fn Findings.figure(self, residual: Int) -> Figure {
   claim result is :missing
-    or any mention in @mentions { mention.residual == residual and mention.figure == result }
+    or (any mention in @mentions { mention.residual == residual and mention.figure == result })
+    or (result is :unreadable and @contradicts_itself(residual))
 
   // No figure is believed, and none is called missing, if the line says otherwise anywhere.
   claim result is :unreadable or every mention in @mentions {
     if mention.residual == residual { mention.figure == result }
   }
 
-  @mentions.first_where(mention => mention.residual == residual)?.figure else :missing
+  first = @mentions.first_where(mention => mention.residual == residual) else return :missing
+  differs = @mentions.any(other => other.residual == residual and other.figure != first.figure)
+  if differs { :unreadable } else { first.figure }
+}
+
+spec fn Findings.contradicts_itself(self, residual: Int) -> Bool {
+  any one in @mentions {
+    any other in @mentions {
+      one.residual == residual and other.residual == residual and one.figure != other.figure
+    }
+  }
 }
 
 // A label is blank, or can't be told from another.
