@@ -654,3 +654,15 @@ test "figures that agree, or that have names of their own, still settle a step" 
     expect result.exit_code == 0 and result.stderr.contains("Last load step that settled: 1\n")
   })
 }
+
+const failed_attempt =
+  "iteration 1 force=5\niteration 2 force=6\niteration 3 force=7\niteration 4 force=8\n"
+
+test "a step that keeps retrying is given up on" with scenarios {
+  with_tool(() => {
+    result = replay_log("-n 6", "step 1\n{failed_attempt.repeat(8)}")
+    expect result.exit_code == 1
+    expect headline(result)
+      == "Gave up in load step 1, at iteration 2: it didn't settle in its overall allowance of 30 iterations."
+  })
+}
