@@ -13,7 +13,12 @@ pub data Rules {
   allowance: Int,  // how many iterations an attempt at a step may take
   opening: Int,    // how many of those, at its start, are left out of every trend
   window: Window,
-} where residuals.any(residual => residual.is_required), 1 <= opening < allowance
+  // How many in a row a step may go unsettled, over all its attempts. A multiple of any allowance
+  // fits.
+  overall_allowance: i128,
+}
+  where residuals.any(residual => residual.is_required),
+    1 <= opening < allowance <= overall_allowance
 
 // Output that comes before any step's label belongs to an unnumbered step.
 pub type Step = unnumbered | numbered(Int) | unreadable
@@ -38,6 +43,8 @@ pub type Monitor {
   pub readonly step: Step = :unnumbered,
   pub readonly steps_begun: Size = 0,
   pub readonly attempt: Attempt,
+  // How many of the step's latest iterations in a row were unsettled, over all its attempts.
+  pub readonly unsettled_iterations: Size = 0,
   // How many steps the solver worked on and then left unsettled.
   pub readonly abandoned_steps: Size = 0,
   settled_earlier: Step? = none,
@@ -108,12 +115,20 @@ pub fn Monitor.apply(edit self, event: Event) {
       old @attempt.used + 1
     }
 
+  // The overall allowance starts over only at a new step or a settled iteration.
+  claim @unsettled_iterations == match event {
+    :new_step(_) => 0
+    :new_attempt => old @unsettled_iterations
+    :iteration(_) => if @attempt.is_settled { 0 } else { old @unsettled_iterations + 1 }
+  }
+
   match event {
     :new_step(counter) => {
       if @attempt.used > 0 and not @attempt.is_settled { @abandoned_steps += 1 }
       @settled_earlier = @last_settled()
       @step = step_of(counter)
       @steps_begun += 1
+      @unsettled_iterations = 0
       @attempt = Attempt(@rules)
     }
     :new_attempt => @attempt = Attempt(@rules)
@@ -124,6 +139,7 @@ pub fn Monitor.apply(edit self, event: Event) {
       }
 
       @attempt.add(iteration, @rules)
+      if @attempt.is_settled { @unsettled_iterations = 0 } else { @unsettled_iterations += 1 }
     }
   }
 }

@@ -9,7 +9,7 @@ fn monitor_with(allowance: Size) -> Monitor {
     Residual { name: "optional", target: 1.0, is_required: false },
   ]
 
-  Monitor(Rules { residuals, allowance, opening: 3, window: 8 })
+  Monitor(Rules { residuals, allowance, opening: 3, window: 8, overall_allowance: 5 * allowance })
 }
 
 fn Monitor.see(edit self, a: Figure, b: Figure, optional: Figure = :missing) {

@@ -68,7 +68,8 @@ pub fn Options.watcher(self) -> Watcher {
   // A solver that's allowed many iterations gains little in each, so its trend takes longer to
   // show.
   window = @window else (@iterations / 10).clamp(8, 1000)
-  rules = Rules { residuals, allowance: @iterations, opening: @opening, window }
+  overall_allowance = 5 * i128(@iterations)
+  rules = Rules { residuals, allowance: @iterations, opening: @opening, window, overall_allowance }
   Watcher(rules, labels, if @line_per_iteration { :by_line } else { :by_number })
 }
 

@@ -30,6 +30,9 @@ pub type Watcher {
     or @monitor.attempt.is_settled
     or @monitor.attempt.used < @monitor.rules.allowance
 
+  // Nor past its overall allowance, however often it retries.
+  claim @decision is not none or @monitor.unsettled_iterations < @monitor.rules.overall_allowance
+
   // No run is found hopeless in a step's opening, or while the step is settled.
   claim if @decision is some(Decision { cause: :hopeless(_), evidence }) {
     evidence.attempt.used > evidence.rules.opening and not evidence.attempt.is_settled

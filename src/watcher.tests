@@ -4,11 +4,12 @@ import ./monitor { Residual, Step }
 import ./trend { Window }
 
 // It requires a and b, but not c. Their targets are all 1.
-fn watcher_with(allowance: Int, opening: Int, window: Window) -> Watcher {
+fn watcher_with(allowance: Int, opening: Int, window: Window, for_retries: Int = 0) -> Watcher {
   names: List<Text> = ["a", "b", "c"]
   residuals = names.map(name => Residual { name, target: 1.0, is_required: name != "c" })
   labels = Labels("step", "iteration", names) catch _ { panic("the labels differ") }
-  Watcher(Rules { residuals, allowance, opening, window }, labels, :by_number)
+  overall_allowance = allowance + for_retries
+  Watcher(Rules { residuals, allowance, opening, window, overall_allowance }, labels, :by_number)
 }
 
 table Cell  | text: Str {
@@ -22,23 +23,29 @@ table Cell  | text: Str {
 
 data Row { a: Cell, b: Cell, c: Cell }
 
-// Counters above `last_readable` are printed as stars.
+// An attempt's counters after its `last_readable` iteration are printed as stars.
 data Layout { is_line_per_figure: Bool, repeats_step: Bool, last_readable: Small }
 type Small = Int where 1 <= it <= 9
 
-fn printed(steps: [List<Row>], layout: Layout) -> Text {
-  var log = "targets: a = 1, b = 1\n"
-  for step, rows in steps {
-    log += "Load step {step}\n"
-    for at, row in rows {
-      if layout.repeats_step { log += "step {step}, " }
-      log += if at < layout.last_readable { "iteration {at + 1}" } else { "iteration **" }
-      for (name, cell) in [("a", row.a), ("b", row.b), ("c", row.c)] {
-        if cell is :absent { continue }
-        log += "{if layout.is_line_per_figure { "\r\n" } else { ", " }}{name} = {cell.text}"
-      }
+type Attempts = List<List<Row>>
 
-      log += "\n*** end of iteration ***\n"
+fn printed(steps: [Attempts], layout: Layout) -> Text {
+  var log = "targets: a = 1, b = 1\n"
+  for step, attempts in steps {
+    log += "Load step {step}\n"
+    for attempt, rows in attempts {
+      // So the counter goes down at each retry, even after an attempt of one iteration.
+      first = attempts.size - attempt
+      for at, row in rows {
+        if layout.repeats_step { log += "step {step}, " }
+        log += if at < layout.last_readable { "iteration {first + at}" } else { "iteration **" }
+        for (name, cell) in [("a", row.a), ("b", row.b), ("c", row.c)] {
+          if cell is :absent { continue }
+          log += "{if layout.is_line_per_figure { "\r\n" } else { ", " }}{name} = {cell.text}"
+        }
+
+        log += "\n*** end of iteration ***\n"
+      }
     }
   }
 
@@ -51,20 +58,25 @@ const short_allowance = 5
 data Expected { stop: (Step, Int)? = none, last_settled: Step? = none }
 
 // The rules in README.md and NOTES.md, for an opening of 1 and an allowance too short for a trend.
-fn modeled(steps: [List<Row>]) -> Expected {
+fn modeled(steps: [Attempts], overall_allowance: Int) -> Expected {
   var expected = Expected {}
-  for step, rows in steps {
-    var is_settled = false, start = 0
-    for at, row in rows {
-      was_settled = is_settled
-      is_settled = row.a is :zero | :at_target and row.b is :zero | :at_target
-      if is_settled { continue }
-      if was_settled { start = at }
-      (used, judged) = (at + 1 - start, rows[start + 1..at + 1])
-      if used >= short_allowance
-          or ends_in_nans(judged.map(it => it.a))
-          or ends_in_nans(judged.map(it => it.b)) {
-        expected.stop = expected.stop else (Step.numbered(step), used)
+  for step, attempts in steps {
+    var is_settled = false, unsettled = 0
+    for rows in attempts {
+      var start = 0
+      for at, row in rows {
+        was_settled = is_settled
+        is_settled = row.a is :zero | :at_target and row.b is :zero | :at_target
+        unsettled = if is_settled { 0 } else { unsettled + 1 }
+        if is_settled { continue }
+        if was_settled { start = at }
+        (used, judged) = (at + 1 - start, rows[start + 1..at + 1])
+        if used >= short_allowance
+            or unsettled >= overall_allowance
+            or ends_in_nans(judged.map(it => it.a))
+            or ends_in_nans(judged.map(it => it.b)) {
+          expected.stop = expected.stop else (Step.numbered(step), used)
+        }
       }
     }
 
@@ -78,8 +90,9 @@ fn ends_in_nans(cells: [Cell]) -> Bool {
   cells.filter(cell => cell is not :damaged | :absent).last_items(3) is [:nan, :nan, :nan]
 }
 
-fn expect_as_modeled(steps: [List<Row>], layout: Layout, chunk_size: Small) {
-  var watcher = watcher_with(short_allowance, opening: 1, window: 6), was_stopped = false
+fn expect_as_modeled(steps: [Attempts], layout: Layout, chunk_size: Small, for_retries: Int = 20) {
+  var watcher = watcher_with(short_allowance, opening: 1, window: 6, for_retries)
+  var was_stopped = false
   for chunk in printed(steps, layout).bytes.chunks(chunk_size) {
     watcher.feed(chunk)
     expect watcher.must_stop() or not was_stopped
@@ -90,7 +103,8 @@ fn expect_as_modeled(steps: [List<Row>], layout: Layout, chunk_size: Small) {
   expect watcher.decision is not none or not was_stopped
   stop =
     watcher.decision.map(decision => (decision.evidence.step, Int(decision.evidence.attempt.used)))
-  expect Expected { stop, last_settled: watcher.monitor.last_settled() } == modeled(steps)
+  expect Expected { stop, last_settled: watcher.monitor.last_settled() }
+    == modeled(steps, short_allowance + for_retries)
 }
 
 test "agrees with a plain model, however a run is printed and split up" (
@@ -98,7 +112,15 @@ test "agrees with a plain model, however a run is printed and split up" (
   layout: Layout,
   chunk_size: Small,
 ) {
-  expect_as_modeled(steps, layout, chunk_size)
+  expect_as_modeled(steps.map(rows => List.filled(1, rows)), layout, chunk_size)
+}
+
+test "agrees however often its steps are retried" (
+  steps: List<Attempts>,
+  layout: Layout,
+  chunk_size: Small,
+) {
+  expect_as_modeled(steps, layout, chunk_size, for_retries: each(0, 3))
 }
 
 test "agrees on every pair of figures, in a step that's near a limit" {
@@ -106,7 +128,7 @@ test "agrees on every pair of figures, in a step that's near a limit" {
   last = Row { a: each(Cell.all), b: each(Cell.all), c: :absent }
   good = Row { a: :zero, b: :zero, c: :absent }
   layout = Layout { is_line_per_figure: true, repeats_step: false, last_readable: 3 }
-  expect_as_modeled([List.filled(each(3, 4), earlier) + [last], [good]], layout, chunk_size: 1)
+  expect_as_modeled([[List.filled(each(3, 4), earlier) + [last]], [[good]]], layout, chunk_size: 1)
 }
 
 // Whether a is stopped as it falls steadily by that many decades, to meet its target in the last
