@@ -14,7 +14,7 @@
 - **What does it print when a counter outgrows its field?** We expect stars, and take each
   `iteration **` as a new iteration, since rule 2 comes first. So a solver that repeats that label
   for each residual can't settle from then on, and uses up its allowance early. A counter that wraps
-  to 0 looks like a retry, so only `--step-time` keeps rule 5. A banner with a word before it, as in
+  to 0 looks like a retry. A banner with a word before it, as in
   `INFO *** end of iteration ***`, or with fewer stars at its end, looks like an overflow and uses up
   an iteration.
 - **How is the solver asked to save?** We assume a signal or a stop file, of the user's choice. The
@@ -22,7 +22,7 @@
   on too, as mpirun does. The alternative is an option to signal only the command.
 - **What is the allowance?** We take it to be a number of iterations for each load step, and
   optionally a length of time. Only iterations are forecast. The time is a plain deadline.
-- **Should retries and swings across the target have a limit?** Each starts the iterations over, since
+- **Should swings across the target have a limit?** Each starts the iterations over, since
   rule 1 comes first. So without `--step-time`, a step that keeps meeting its targets and leaving them
   is never stopped, even if its peaks grow. Nothing stops a solver that hangs in a settled step. The
   alternatives are a limit on attempts, and one on silence.
@@ -37,8 +37,9 @@
 1. The normal jump at the start of a load step never gets my run stopped.
 2. A step is called settled only if all my required residuals met their targets in one iteration.
 3. A figure that's missing or unreadable is never taken as zero, or as any other number.
-4. A run that's steadily on course to settle within its allowance is left alone.
-5. A step doesn't go on unsettled past its allowance.
+4. A run that's steadily on course to settle within its allowances is left alone.
+5. A step doesn't go on unsettled past its allowance. However often it retries, it doesn't go on
+   unsettled past its overall allowance.
 6. My solver is asked to save, and given time to, before anything harsher. If it ignores that, it's
    still stopped, along with all that it started.
 7. A step is never called settled on a figure that its own line contradicts, or that a repeat of its

@@ -666,3 +666,49 @@ test "a step that keeps retrying is given up on" with scenarios {
       == "Gave up in load step 1, at iteration 2: it didn't settle in its overall allowance of 30 iterations."
   })
 }
+
+test "the overall allowance starts over at a settled iteration or a new step" with scenarios {
+  recovery =
+    "iteration 1 force=5\niteration 2 force=1\niteration 3 force=1e-2\niteration 4 force=1e-9\n"
+  options = "-n 6 --step-iterations 8"
+  with_tool(() => {
+    result = replay_log(options, "step 1\n{"{failed_attempt}{recovery}".repeat(2)}")
+    expect result.exit_code == 0 and result.stderr.contains("Last load step that settled: 1\n")
+    expect replay_log(options, "step 1\n{failed_attempt}step 2\n{failed_attempt}").exit_code == 4
+    expect replay_log(options, "step 1\n{failed_attempt}step 1\n{failed_attempt}").exit_code == 1
+  })
+}
+
+test "another reason is reported in place of the overall allowance" with scenarios {
+  with_tool(() => {
+    expect headline(replay_log("-n 4 --step-iterations 4", failed_attempt))
+      .ends_with("at iteration 4: it didn't settle in its allowance of 4 iterations.")
+    log = "{failed_attempt}iteration 3\n{overflowing}"
+    expect headline(replay_log("-n 6 --opening 1 --step-iterations 8", log))
+      .ends_with("at iteration 6: force is no longer a finite number.")
+  })
+}
+
+test "the overall allowance can be anything from the allowance up" with scenarios {
+  with_tool(() => {
+    refused = replay_log("--step-iterations {each("49", "0", "many")}", "")
+    expect refused.exit_code == 2 and refused.stderr.contains("--step-iterations")
+    for options in ["--step-iterations 50", "-n {Int.max_value()}"] {
+      expect replay_log(options, settling).exit_code == 0
+    }
+  })
+}
+
+test "the overall allowance waits only for a figure that may settle the step" with scenarios {
+  may_settle = each(true, false)
+  output = "{failed_attempt}iteration 1 force={if may_settle { 0 } else { 5 }}\n"
+  with_tool(() => {
+    steps: List<exec.ScriptStep> = [:stdout(output), :sleep(30s), :stdout("move=0\n")]
+    Exec.register("solver", Script { steps, ignores_signals: true })
+    tool = start_command("-r force=1e-3 -r move=1e-3 -n 5 --step-iterations 5 run solver")
+    expect tool.wait_for_exit(1s) is none
+    expect if may_settle { Exec.signals.is_empty() } else { Exec.signals == [:usr1, :cont] }
+    expect tool.wait_for_exit(1m) == if may_settle { 0 } else { 1 }
+    expect may_settle or tool.stderr().contains("overall allowance of 5 iterations")
+  })
+}

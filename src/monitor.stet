@@ -27,7 +27,7 @@ fn step_of(counter: Counter) -> Step {
   if counter is :number(number) { :numbered(number) } else { :unreadable }
 }
 
-pub type Verdict = allowance_used | residual(name: Text, Trouble)
+pub type Verdict = allowance_used | overall_allowance_used | residual(name: Text, Trouble)
 
 // One try at a step. A step has several if the solver begins counting its iterations again, or
 // leaves its targets after it has met them.
@@ -50,6 +50,7 @@ pub type Monitor {
   settled_earlier: Step? = none,
 }
   claim @attempt.tracks.size == @rules.residuals.size
+  claim if @attempt.is_settled { @unsettled_iterations == 0 }
 
   // Every trend is still empty at the end of an opening, so neither the opening's figures nor any
   // from before it can ever count against the run.
@@ -177,9 +178,19 @@ pub fn Monitor.last_settled(self) -> Step? {
 
 // Returns why the run should be stopped now, or none if it should go on.
 pub fn Monitor.verdict(self) -> Verdict? {
-  claim if @attempt.is_settled or @attempt.used <= @rules.opening { result is none }
-  claim if not @attempt.is_settled and @attempt.used >= @rules.allowance { result is not none }
+  spec is_spent = @unsettled_iterations >= @rules.overall_allowance
+  claim if @attempt.is_settled { result is none }
+  claim if @attempt.used <= @rules.opening { result is none or result == :overall_allowance_used }
+  claim if is_spent { result is not none } else { result != :overall_allowance_used }
+  claim if not @attempt.is_settled and @attempt.used >= @rules.allowance {
+    result is some(:allowance_used | :residual(_, _))
+  }
 
+  if @attempt_verdict() is some(verdict) { return verdict }
+  if @unsettled_iterations >= @rules.overall_allowance { :overall_allowance_used } else { none }
+}
+
+fn Monitor.attempt_verdict(self) -> Verdict? {
   if @attempt.is_settled or @attempt.used <= @rules.opening { return none }
   for at, residual in @rules.residuals {
     if @attempt.tracks[at].trouble(residual.is_required, @rules.window) is some(trouble) {
@@ -194,17 +205,19 @@ pub fn Monitor.verdict(self) -> Verdict? {
 // missing ones turn out to be. They may never come, so a stop can't wait for them.
 pub fn Monitor.is_doomed_by(self, figures: [Figure]) -> Bool {
   require figures.size == @rules.residuals.size
+  spec is_last_overall = @unsettled_iterations + 1 >= @rules.overall_allowance
   claim if result {
-    @attempt.used >= @rules.opening and not @rules.are_met_by(figures)
+    (@attempt.used >= @rules.opening or is_last_overall) and not @rules.are_met_by(figures)
   }
 
-  claim if not @attempt.is_settled and @attempt.used + 1 >= @rules.allowance {
+  claim if is_last_overall or (not @attempt.is_settled and @attempt.used + 1 >= @rules.allowance) {
     result == @rules.are_missed_by(figures)
   }
 
+  if not @rules.are_missed_by(figures) { return false }
+  if @unsettled_iterations + 1 >= @rules.overall_allowance { return true }
   used = Size.of(@attempt.used + 1) else panic("no step has 2^56 iterations")
   if @attempt.is_settled or used <= @rules.opening { return false }
-  if not @rules.are_missed_by(figures) { return false }
   if used >= @rules.allowance { return true }
   for at, residual in @rules.residuals {
     var track = copy @attempt.tracks[at]

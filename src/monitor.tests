@@ -2,14 +2,15 @@ import math
 import random
 
 // It follows two required residuals and an optional one, whose targets are all 1.
-fn monitor_with(allowance: Size) -> Monitor {
+fn monitor_with(allowance: Size, for_retries: Size = 20) -> Monitor {
   residuals: List<Residual> = [
     Residual { name: "a", target: 1.0 },
     Residual { name: "b", target: 1.0 },
     Residual { name: "optional", target: 1.0, is_required: false },
   ]
 
-  Monitor(Rules { residuals, allowance, opening: 3, window: 8, overall_allowance: 5 * allowance })
+  overall_allowance = allowance + for_retries
+  Monitor(Rules { residuals, allowance, opening: 3, window: 8, overall_allowance })
 }
 
 fn Monitor.see(edit self, a: Figure, b: Figure, optional: Figure = :missing) {
@@ -64,6 +65,13 @@ test "each step and each attempt has its own allowance" {
   monitor.apply(each(Event.new_step(:number(2)), Event.new_attempt))
   for _ in 0..4 { monitor.see(unmet, unmet) }
   expect monitor.verdict() is none
+}
+
+test "the overall allowance stops even a retry that's on course" {
+  var monitor = monitor_with(allowance: 50, for_retries: 200)
+  for _ in 0..201 { monitor.see(:missing, :missing) }
+  monitor.apply(:new_attempt)
+  expect monitor.follow(n => 5.0 - 0.1 * n) == (49, :overall_allowance_used)
 }
 
 // Gives residual a the height, in decades above its target, that `height` returns for iterations 1,
@@ -136,7 +144,7 @@ test "nothing before the end of a step's opening counts against it" (
   earlier: List<Figure>,
   opening: [Figure; 3],
 ) {
-  var monitor = monitor_with(allowance: 50)
+  var monitor = monitor_with(allowance: 50, for_retries: earlier.size)
   for figure in earlier { monitor.see(figure, figure, figure) }
   monitor.apply(each(Event.new_step(:number(2)), Event.new_attempt))
   for figure in opening {

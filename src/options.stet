@@ -14,6 +14,7 @@ pub data Options {
   required: List<(Text, Target)>,  // a residual that has to meet its target
   optional: List<(Text, Target)>,  // one that doesn't have to
   iterations: Positive = 50,  // the allowance for each load step
+  step_iterations: Int?,  // its overall allowance, across retries (default: 5 times --iterations)
   step_time: Wait?,  // an allowance of time for each load step, such as 10m
   opening: Positive = 3,  // how many iterations to ignore at the start of a step
   window: Window?,  // readings in a trend (default: a tenth of the allowance, from 8 to 1000)
@@ -28,12 +29,15 @@ pub data Options {
 }
   where not required.is_empty(), "--residual is needed",
     opening < iterations, "--opening has to be below --iterations",
+    (step_iterations else iterations) >= iterations,
+    "--step-iterations can't be below --iterations",
     save_signal is none or save_file is none, "--save-signal and --save-file can't both be used"
 
 pub Options is cli.Cli {
   required as "-r --residual NAME=TARGET"
   optional as "--optional NAME=TARGET"
   iterations as "-n --iterations N"
+  step_iterations as "--step-iterations N"
   step_label as "--step-label WORDS"
   iteration_label as "--iteration-label WORDS"
   save_signal as "--save-signal"
@@ -68,7 +72,12 @@ pub fn Options.watcher(self) -> Watcher {
   // A solver that's allowed many iterations gains little in each, so its trend takes longer to
   // show.
   window = @window else (@iterations / 10).clamp(8, 1000)
-  overall_allowance = 5 * i128(@iterations)
+  overall_allowance = if @step_iterations is some(given) {
+    i128(given)
+  } else {
+    5 * i128(@iterations)
+  }
+
   rules = Rules { residuals, allowance: @iterations, opening: @opening, window, overall_allowance }
   Watcher(rules, labels, if @line_per_iteration { :by_line } else { :by_number })
 }

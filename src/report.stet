@@ -78,6 +78,8 @@ fn why_stopped(decision: Decision) -> Text {
 fn why_hopeless(verdict: Verdict, evidence: Monitor) -> Text {
   match verdict {
     :allowance_used => "it didn't settle in its allowance of {evidence.rules.allowance} iterations"
+    :overall_allowance_used =>
+      "it didn't settle in its overall allowance of {evidence.rules.overall_allowance} iterations"
     :residual(name, trouble) => {
       :trend(trend) = trouble else return "{name} is no longer a finite number"
       left = evidence.rules.allowance - evidence.attempt.used

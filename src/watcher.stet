@@ -33,9 +33,16 @@ pub type Watcher {
   // Nor past its overall allowance, however often it retries.
   claim @decision is not none or @monitor.unsettled_iterations < @monitor.rules.overall_allowance
 
-  // No run is found hopeless in a step's opening, or while the step is settled.
-  claim if @decision is some(Decision { cause: :hopeless(_), evidence }) {
-    evidence.attempt.used > evidence.rules.opening and not evidence.attempt.is_settled
+  // No run is found hopeless while its step is settled. Only the overall allowance can stop it in
+  // an opening, and that outlasts the opening at the start of a step.
+  claim if @decision is some(Decision { cause: :hopeless(verdict), evidence }) {
+    not evidence.attempt.is_settled
+      and if verdict is :overall_allowance_used {
+        evidence.unsettled_iterations == evidence.rules.overall_allowance
+          and evidence.unsettled_iterations > evidence.rules.opening
+      } else {
+        evidence.attempt.used > evidence.rules.opening
+      }
   }
 
 pub fn Watcher.new(rules: Rules, labels: Labels, grouping: Grouping) -> Watcher {
@@ -79,7 +86,9 @@ pub fn Watcher.is_settled(self) -> Bool {
 pub fn Watcher.must_stop(self) -> Bool {
   claim if @decision is not none { result }
   claim if result and @decision is none {
-    @monitor.attempt.used >= @monitor.rules.opening and not @is_settled()
+    not @is_settled()
+      and (@monitor.attempt.used >= @monitor.rules.opening
+        or @monitor.unsettled_iterations + 1 == @monitor.rules.overall_allowance)
   }
 
   @decision is not none or (@collector.open() is some(open) and @monitor.is_doomed_by(open.figures))
