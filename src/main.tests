@@ -347,6 +347,22 @@ test "a signal to stop asks the solver to save first" with scenarios {
   })
 }
 
+test "SIGXCPU asks the solver to save, escalates, and is reported" with scenarios {
+  with_tool(() => {
+    Exec.register("solver", Script {
+      steps: [:stdout(settling), :sleep(1h)],
+      ignores_signals: true,
+    })
+
+    tool = start_command("-r force=1e-3 run solver")
+    expect tool.wait_for_exit(1s) is none
+    tool.signal(:xcpu)
+    expect tool.wait_for_exit(59s) is none and Exec.signals == [:usr1, :cont]
+    expect tool.wait_for_exit(12s) == 152 and Exec.signals == [:usr1, :cont, :term, :kill]
+    expect tool.stderr().contains("interrupted by SIGXCPU.\nLast load step that settled: 1\n")
+  })
+}
+
 test "only Ctrl-C cuts a save short" with scenarios {
   with_tool(() => {
     Exec.register("solver", Script {
