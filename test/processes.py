@@ -2,6 +2,7 @@
 """Runs the built program on real processes, for what a simulated machine can't show."""
 import contextlib
 import os
+import resource
 import shlex
 import signal
 import subprocess
@@ -199,6 +200,30 @@ while True:
     tool.terminate()
     finish(tool, -signal.SIGTERM)
     assert os.path.exists("saved")
+
+
+def test_no_signal_that_would_end_us_loses_the_solvers_work():
+    # These can't be received, or mean a fault of our own, or don't end a program.
+    left_out = ("KILL STKFLT PIPE XFSZ ILL TRAP ABRT BUS FPE SEGV SYS "
+                "STOP TSTP TTIN TTOU CONT CHLD URG WINCH")
+    kinds = signal.valid_signals() - {signal.Signals[f"SIG{name}"] for name in left_out.split()}
+    command = solver("""
+for kind in signal.SIGUSR1, signal.SIGUSR2:
+    signal.signal(kind, save)
+print(flush=True)
+time.sleep(60)
+""")
+    for send in os.kill, os.killpg:
+        tools = {kind: start(command, start_new_session=True) for kind in kinds}
+        for kind, tool in tools.items():
+            tool.stdout.readline()
+            resource.prlimit(tool.pid, resource.RLIMIT_CORE, (0, 0))
+            send(tool.pid, kind)
+        for kind, tool in tools.items():
+            is_warning = kind in (signal.SIGUSR1, signal.SIGUSR2)
+            _, report = finish(tool, 4 if is_warning else -kind)
+            assert "exited with code 0" in report, (kind, report)
+            assert is_warning or "interrupted by SIG" in report, (kind, report)
 
 
 def test_a_stalled_reader_holds_the_solver_up_but_loses_nothing():
