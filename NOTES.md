@@ -26,8 +26,7 @@
   rule 1 comes first. So without `--step-time`, a step that keeps meeting its targets and leaving them
   is never stopped, even if its peaks grow. Nothing stops a solver that hangs in a settled step. The
   alternatives are a limit on attempts, and one on silence.
-- **What should Ctrl-Z and SIGXCPU do?** Ctrl-Z suspends only giveup, and the step's clock runs on.
-  SIGXCPU kills giveup, and so the solver, unsaved. The alternative is to pass both on.
+- **What should Ctrl-Z do?** It suspends only giveup, and the step's clock runs on.
 - **Are the thresholds right for the real solver?** They were tried only on made-up runs, and lean
   toward letting a run go on. Yet a run on course can be stopped if its figures have too few digits
   to change for two windows, or if it swings with a period of over about 25 readings. A wider

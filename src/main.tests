@@ -396,6 +396,17 @@ test "a scheduler's warning is passed on" with scenarios {
   })
 }
 
+test "a signal that wouldn't end us doesn't stop the run" with scenarios {
+  harmless = each(unix.SignalKind.winch, unix.SignalKind.cont, unix.SignalKind.chld)
+  with_tool(() => {
+    Exec.register("solver", Script { steps: [:stdout(settling), :sleep(30s)] })
+    tool = start_command("-r force=1e-3 run solver")
+    expect tool.wait_for_exit(1s) is none
+    tool.signal(harmless)
+    expect tool.wait_for_exit(1m) == 0 and Exec.signals.is_empty()
+  })
+}
+
 test "a save file takes the signal's place, and is removed afterward" with scenarios {
   with_tool(() => {
     Exec.register("solver", Script { steps: [:sleep(10s), :stdout(diverging()), :sleep(10s)] })
@@ -528,6 +539,7 @@ table Interruption | kind: unix.SignalKind {
   term             | :term
   hup              | :hup
   quit             | :quit
+  xcpu             | :xcpu
 }
 
 type Interruptions = List<(Tenths, Interruption)> where it.size <= 4

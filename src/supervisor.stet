@@ -27,7 +27,9 @@ pub data Outcome {
 }
 
 // These would otherwise end this program, and so kill the solver unsaved.
-const caught_signals: List<unix.SignalKind> = [:int, :term, :hup, :quit, :usr1, :usr2]
+const caught_signals: List<unix.SignalKind> = unix.SignalKind.all.filter(kind => {
+  kind.can_be_received and kind is not :chld | :cont | :tstp | :winch
+})
 
 type Supervisor {
   plan: Plan,
