@@ -740,3 +740,28 @@ test "the overall allowance waits only for a figure that may settle the step" wi
     expect may_settle or tool.stderr().contains("overall allowance of 5 iterations")
   })
 }
+
+test "the last settled step is right when headings are crowded or decorated" with scenarios {
+  log = """
+    step 99
+    iteration 1 force=1e-9
+    step100
+    sub-step 2
+    Reading step1.inp
+    iteration 1 force=1e-9
+    Step [101/102]
+    iteration 1 force=5
+    ---Step 102
+    iteration 1 force=6
+
+    """
+  with_tool(() => {
+    result = replay_log("", log)
+    expect result.exit_code == 4
+    expect result.stderr.lines()[..3] == [
+      "The run ended unsettled in load step 102, at iteration 1.",
+      "Last load step that settled: 100",
+      "Earlier steps that never settled: 1",
+    ]
+  })
+}
