@@ -177,3 +177,41 @@ test "a line has a figure for a residual only if all that it prints for it agree
   all_agree = others.all(((other, _)) => other == first)
   expect read(text).figure(0) == if all_agree { first.figure } else { :unreadable }
 }
+
+type StepNumber = Int where it >= 1
+
+// Each of the ways to print a step's label and its number.
+fn heading(number: StepNumber) -> Text {
+  label = each("Step", "Step ", "STEP: ")
+  (before, after) = each(
+    ("", ""),
+    ("", "/300"),
+    ("[", "]"),
+    ("[", "/300]"),
+    ("[  ", " / 300 ]"),
+    ("[", " of 300]"),
+    ("[", "/**]"),
+  )
+  "{label}{before}{number}{after}"
+}
+
+test "a step's heading is read however it's spaced, bracketed or ruled" (number: StepNumber) {
+  border = each("", "-", "---", "===", " *** ")
+  expect read("{each("", "[12:00:01] ")}{border}{heading(number)}{border}")
+    == Findings { step: :number(number) }
+}
+
+test "no heading is read from the end of a longer word" (number: StepNumber) {
+  expect read("{each("sub", "sub-", "---sub-", "time_", "2-")}{heading(number)}") == Findings {}
+}
+
+test "no heading is read from a file's name" (number: StepNumber) {
+  (before, after) =
+    each(("", ".inp"), ("", "_a"), ("", "/mesh.inp"), ("", "/1.vtk"), ("out/", ""), ("hinge.", ""))
+  expect read("Reading {before}step{number}{after}") == Findings {}
+}
+
+test "brackets after a step's label may hold something else" (number: StepNumber) {
+  rest = each(":00:01]", " iterations]", ".5]", "/01/2027]", " s]", "")
+  expect read("end of step [{number}{rest}") == Findings {}
+}
