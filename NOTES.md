@@ -4,8 +4,7 @@
 - **What does the solver print?** SPEC.md gives no format. We assume labeled figures, as in
   `step 2 iteration 5 force = 1.2e-3`, and let the user choose the labels. A table with
   names only in its heading can't be read, nor can output that prints a step's or an iteration's
-  number after its figures. Nor are `Step [2/3]`, `---Step 2` and `step100` seen as steps, and a
-  figure with a full stop after it is unreadable.
+  number after its figures. A figure with a full stop after it is unreadable.
 - **Does it use those words for anything else?** We take every label at its word. So a closing
   summary (`Step 1 took 3 s`) or `time per iteration: 2 s` makes a good run exit with 4. Worse,
   `contact force = 0, force = 500` meets `-r force` unless `contact force` is named too, and with
@@ -46,8 +45,12 @@
 
 ## Other rules
 - Names and labels match whole words, whatever their case and spacing. Color codes are skipped, and a
-  broken one spoils its word. Only an iteration's number may touch its label, as in `iteration100`.
-  Punctuation may follow a step's or an iteration's number, as in `step 2...`.
+  broken one spoils its word.
+- A step's or an iteration's number may touch its label, unless it starts with 0, or is a step's in a
+  file's name, such as `out/step1`, `step1/mesh` or `hinge.step1`. Punctuation may follow either
+  number, as in `step 2...`.
+- Only a step's label may touch dashes before it, apart from a single hyphen after a word. Only its
+  number may be in brackets, as `[2]`, `[2/3]` or `[2 of 3]`.
 - A step's or an iteration's number is unreadable if it has stars, question marks, commas or a minus
   sign, or is too large. Stars that close a banner, as in `*** end of step ***`, aren't a number.
 - An unreadable step number begins a step. A second one in a row does only once the iteration number

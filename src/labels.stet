@@ -97,12 +97,15 @@ fn Labels.find(self, text: [u8], is_cut: Bool) -> Findings {
     }
 
     at += label.words.size
-    value = value_at_start(text[at..], is_cut)
+    rest = text[at..]
     match label.meaning {
       :step | :iteration if is_banner_end(text, at) => {}
-      :step => findings.step = findings.step else value.counter()
-      :iteration => findings.iteration = findings.iteration else value.counter()
-      :residual(residual) => if value.figure() is some(figure) {
+      :step => findings.step =
+        findings.step else counter_at_start(rest, is_cut) else bracketed_counter(rest)
+      :iteration => findings.iteration = findings.iteration else counter_at_start(rest, is_cut)
+      :residual(residual) => {
+        value = value_at_start(rest, is_cut)
+        figure = value.figure() else continue
         findings.mentions.push(Mention { residual, figure })
 
         // Or the exponent of "1.e+00" would be a zero for a residual that's named "e".
@@ -152,12 +155,33 @@ fn Label.stands_at(self, text: [u8], at: Int) -> Bool {
   require 0 <= at <= text.size
 
   if not text[at..].starts_with(@words) { return false }
-  if is_in_word(text.get(at - 1)) and is_in_word(@words.first()) { return false }
-  next = text.get(at + @words.size)
+  (before, after) = (text[..at], text[at + @words.size..])
+  is_joined = is_in_word(before.last()) and not (@meaning is :step and ends_in_dashes(before))
+  if is_joined and is_in_word(@words.first()) { return false }
 
   // A counter touches its label once it fills its field, as in "iteration100".
-  if @meaning is :iteration and next is some('1'..='9') { return true }
-  not (is_in_word(next) and is_in_word(@words.last()))
+  touches_counter = after is ['1'..='9', ..] and match @meaning {
+    :step => not is_in_path(before, after)
+    :iteration => true
+    :residual(_) => false
+  }
+
+  touches_counter or not (is_in_word(after.first()) and is_in_word(@words.last()))
+}
+
+// A single one after a word is a hyphen, and doesn't count.
+fn ends_in_dashes(text: [u8]) -> Bool {
+  rest = text.strip_suffix("-") else return false
+  rest.ends_with("-") or not is_in_word(rest.last())
+}
+
+// Whether a label and the digits after it are part of a file's name, as in "out/step1",
+// "hinge.step1" and "step1/mesh", but not "step1/3".
+fn is_in_path(before: [u8], after: [u8]) -> Bool {
+  if before.ends_with("/") { return true }
+  if before.strip_suffix(".") is some(stem) and is_in_word(stem.last()) { return true }
+  below = after[after.skip(0, counter_bytes)..].strip_prefix("/") else return false
+  counter_at_start(below) is none
 }
 
 fn is_in_word(byte: u8?) -> Bool {
@@ -207,6 +231,13 @@ fn ends_word(byte: u8, next: u8?) -> Bool {
   byte is ' ' | ';' | ')' | ']' | '}' | '|' or (byte == ',' and next is not some('0'..='9'))
 }
 
+// One character past the digits and punctuation settles it. Reading to the end of the word would
+// take minutes on a long line that has many labels and no spaces.
+fn counter_at_start(text: [u8], is_line_cut: Bool = false) -> Counter? {
+  end = text.skip(text.skip(0, separators), counter_or_punctuation)
+  value_at_start(text.first_items(end + "…".size), is_line_cut).counter()
+}
+
 // Reads the number of a step or an iteration, as in "3", "3...", "3/10" or "**". Returns none if
 // the word isn't meant as one, as in "step size" or "time per iteration 0.5".
 fn Value.counter(self) -> Counter? {
@@ -222,11 +253,30 @@ fn Value.counter(self) -> Counter? {
 const counter_bytes = ascii_set("0123456789*?,")
 const punctuation = ascii_set(".!=-#>~")
 
+const counter_or_punctuation =
+  ascii_set_where(byte => counter_bytes.has(byte) or punctuation.has(byte))
+
 fn may_follow_counter(rest: [u8]) -> Bool {
   rest is [':' | '/' | '(' | '[', ..]
     or rest.starts_with("…")
     or rest.all(byte => punctuation.has(byte))
 }
+
+// Reads "[2]", "[2/3]" or "[2 of 3]", but not a time stamp or a remark, such as "[12 iterations]".
+fn bracketed_counter(text: [u8]) -> Counter? {
+  rest = try text[text.skip(0, separators)..].strip_prefix("[")
+  end = rest.skip(0, bracketed_bytes)
+  if rest.get(end) != ']' { return none }
+  inside = rest[..end].replace(" of ", "/")
+  (number, total) = inside.cut('/')
+  if total is some(part) and not is_counter(part.trim()) { return none }
+  if not is_counter(number.trim()) { return none }
+  counter_at_start(number)
+}
+
+const bracketed_bytes = ascii_set("0123456789*?,/ of")
+
+fn is_counter(word: [u8]) -> Bool { word.all(byte => counter_bytes.has(byte)) }
 
 // Whether what's left from `at` only closes a banner, as in "*** end of iteration ***". The
 // opening stars come before any word, though they may follow a time stamp.

@@ -47,7 +47,17 @@ test "no counter is read from the start of a longer word" (number: u16) {
 
 test "an iteration's number may fill its field" {
   expect read("iteration100") == Findings { iteration: :number(100) }
-  expect read(each("iteration100.vtk", "iteration0100", "iterations100", "step100")) == Findings {}
+  expect read(each("iteration100.vtk", "iteration0100", "iterations100")) == Findings {}
+}
+
+test "a step's number may be unreadable in brackets, or follow a word and dashes" {
+  expect read("Step [**/300]") == Findings { step: :unreadable }
+  expect read(each("done---Step 2", "done...step2")) == Findings { step: :number(2) }
+}
+
+test "dashes and brackets don't make a figure, or an iteration's number" {
+  expect read(each("--force 0", "force1", "--iteration 2", "iteration [2]")) == Findings {}
+  expect read("force [0]") == force_is(:unreadable)
 }
 
 test "a banner or a measurement isn't a counter" {
@@ -130,7 +140,7 @@ test "no part of a figure is trusted when the line is cut" {
   expect read_cut(text[..each(5..=text.size)]) == force_is(:unreadable)
   expect read_cut("force = 0,") == force_is(:unreadable)
   expect read_cut("force = 0.5 and") == force_is(:value(0.5))
-  expect read_cut("step 1") == Findings {}
+  expect read_cut(each("step 1", "step1", "step [1")) == Findings {}
 }
 
 test "labels have to differ, and can't be blank" {

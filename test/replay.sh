@@ -10,3 +10,7 @@ awk 'BEGIN {
 }' > log
 "$PROGRAM" -r force=1e-3 -r gap=1e-6 replay log 2> report
 grep -qx 'Last load step that settled: 50000' report
+
+# The longest line that's read, with a label every few bytes and no spaces.
+awk 'BEGIN { for (i = 0; i < 131072; i++) printf "---step1"; print "\niteration 1 force 0" }' > log
+timeout 20 "$PROGRAM" -r force=1e-3 replay log 2> report
