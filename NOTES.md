@@ -1,35 +1,7 @@
 # Notes
 
 ## Open questions
-- **What does the solver print?** SPEC.md gives no format. We assume labeled figures, as in
-  `step 2 iteration 5 force = 1.2e-3`, and let the user choose the labels. A table with
-  names only in its heading can't be read, nor can output that prints a step's or an iteration's
-  number after its figures. A figure with a full stop after it is unreadable.
-- **Does it use those words for anything else?** We take every label at its word. So a closing
-  summary (`Step 1 took 3 s`) or `time per iteration: 2 s` makes a good run exit with 4. Worse,
-  `contact force = 0, force = 500` meets `-r force` unless `contact force` is named too, and with
-  `--line-per-iteration` so does `tolerance force = 1e-3`. The alternative is a pattern for each kind
-  of line, which needs a real log.
-- **What does it print when a counter outgrows its field?** We expect stars, and take each
-  `iteration **` as a new iteration, since rule 2 comes first. So a solver that repeats that label
-  for each residual can't settle from then on, and uses up its allowance early. A counter that wraps
-  to 0 looks like a retry. A banner with a word before it, as in
-  `INFO *** end of iteration ***`, or with fewer stars at its end, looks like an overflow and uses up
-  an iteration.
-- **How is the solver asked to save?** We assume a signal or a stop file, of the user's choice. The
-  signal goes to every process that handles it, so a solver hears it twice if its launcher passes it
-  on too, as mpirun does. The alternative is an option to signal only the command.
-- **What is the allowance?** We take it to be a number of iterations for each load step, and
-  optionally a length of time. Only iterations are forecast. The time is a plain deadline.
-- **Should swings across the target have a limit?** Each starts the iterations over, since
-  rule 1 comes first. So without `--step-time`, a step that keeps meeting its targets and leaving them
-  is never stopped, even if its peaks grow. Nothing stops a solver that hangs in a settled step. The
-  alternatives are a limit on attempts, and one on silence.
-- **What should Ctrl-Z do?** It suspends only giveup, and the step's clock runs on.
-- **Are the thresholds right for the real solver?** They were tried only on made-up runs, and lean
-  toward letting a run go on. Yet a run on course can be stopped if its figures have too few digits
-  to change for two windows, or if it swings with a period of over about 25 readings. A wider
-  `--window` avoids both, and stops bad runs later.
+None.
 
 ## Rules that must always hold
 1. The normal jump at the start of a load step never gets my run stopped.
@@ -53,9 +25,14 @@
   number may be in brackets, as `[2]`, `[2/3]` or `[2 of 3]`.
 - A step's or an iteration's number is unreadable if it has stars, question marks, commas or a minus
   sign, or is too large. Stars that close a banner, as in `*** end of step ***`, aren't a number.
+  But they're an unreadable one if a word comes before the banner, or if it ends with fewer stars.
+- Each unreadable iteration number begins an iteration, so a solver that repeats `iteration **` for
+  each residual can't settle. A counter that wraps to 0 is a retry.
 - An unreadable step number begins a step. A second one in a row does only once the iteration number
   starts over, or if each line is an iteration, at the first figure after a heading of its own.
-- Any line with the step label and a different whole number begins a step, even a line of prose.
+- Any line with the step label and a different whole number begins a step, even a line of prose. So a
+  closing `Step 1 took 3 s` can make a good run exit with 4, and so can `time per iteration: 2 s`.
+- A figure with a full stop after it is unreadable.
 - A figure's sign is ignored. NaNs and infinities all agree with each other, and so do unreadable
   figures. An unreadable one, even `force: ok` or one that's cut off, differs from every number.
 - If a later line of an iteration gives a residual a different figure, and doesn't begin an iteration
@@ -65,7 +42,8 @@
 - The allowance counts the iterations that are printed, whatever their numbers.
 - A stop waits for a missing figure only if that could still settle the step.
 - The opening and the iteration allowance start over when the iteration number goes down, as in a
-  retry or a substep, and when a settled step leaves its targets. The time allowance doesn't.
+  retry or a substep, and when a settled step leaves its targets. The time allowance doesn't, and
+  it's a plain deadline, with no forecast.
 - A step's clock stands still while it's settled, until the next iteration begins.
 - No forecast counts against a residual that has lately met its target, or whose fall has just
   doubled in pace. So residuals that take turns at their targets run to the allowance.
@@ -73,6 +51,7 @@
 - A decision to give up is final. The report shows the figures up to the deciding iteration, and
   says if the last settled step changed afterward. The exit code is 1 even if the solver had already
   ended.
+- The report shows only the latest retry's figures, even at the overall allowance.
 - After a time-out or an interruption, the report counts an iteration that still lacks figures.
 - The report gives no trend for a residual whose latest reading isn't finite.
 - The solver prints to a pseudo-terminal, so that it doesn't buffer, or to a pipe if there's none.
@@ -80,6 +59,7 @@
 - A run lasts until every process that it started has ended, including any left in the background.
   The report's exit code or signal is that of the command itself, which may be only a launcher.
 - SIGUSR1 and SIGUSR2 are passed on to the solver. If giveup is killed outright, so is the solver.
+- Ctrl-Z suspends only giveup, and the step's clock runs on.
 - A process that outlasts SIGKILL is given up on after 10 s.
 - The save file mustn't exist at the start, when it's created and removed as a trial. It's empty, and
   is removed again after the run.
