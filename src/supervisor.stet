@@ -118,6 +118,7 @@ fn Supervisor.watch(edit self, solver: Solver, signals: SignalQueue) -> End {
   claim if result is :stuck { Solver.signal(kind: :kill) called }
 
   loop {
+    // How far the escalation has got tells which calls have been made.
     invariant @is_stopping() == (Watcher.must_stop returned true)
     invariant if @is_stopping() { Supervisor.ask_to_save called }
     invariant if @escalation.latest == :terminate { Solver.signal(kind: :term) called }
