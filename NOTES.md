@@ -1,7 +1,10 @@
 # Notes
 
 ## Open questions
-None.
+- Should a table's row be able to start with NaN or Inf? The ticket says a number or stars, so it
+  can't. If a residual is the first column, its rows stop being read once it overflows.
+- Should iteration 0 or 1 go on with the table after a new step's line and some other text, such as
+  `Applying load`? The ticket allows that only after a heading, so such a step's rows are ignored.
 
 ## Rules that must always hold
 1. The normal jump at the start of a load step never gets my run stopped.
@@ -14,6 +17,9 @@ None.
    still stopped, along with all that it started.
 7. A step is never called settled on a figure that its own line contradicts, or that a repeat of its
    iteration's number has replaced.
+8. With `--table`, a figure is only ever taken from the column that the latest heading names for it,
+   in a row that fits that heading.
+9. Rules 1 to 7 hold for tables too. Without `--table`, no heading or row means anything.
 
 ## Other rules
 - Names and labels match whole words, whatever their case and spacing. Color codes are skipped, and a
@@ -38,6 +44,18 @@ None.
 - If a later line of an iteration gives a residual a different figure, and doesn't begin an iteration
   under a repeated number, none of that line's figures count.
 - Figures before a step's first iteration are ignored, unless each line is an iteration.
+- In a table, a column's name is its whole cell, apart from one unit in round or square brackets. So
+  `Force:` and `Force/Ref` aren't `force`. A unit is dropped after a name that I didn't give, too.
+- Only one bar at each end of a line is its frame, and it's one even if the heading has none.
+- A row may start with a number that has run into stars or a signed figure, as in `2-1.0E-03`. It may
+  not start with a time or a date.
+- A step's or an iteration's cell is readable only if it's all digits. A cell that's cut off is
+  unreadable.
+- If a heading names a residual twice, its cells have to agree, as on a labeled line. Of two columns
+  for the step or the iteration, the first counts.
+- A line that repeats the current step's number interrupts a table, like any other text. But a second
+  `step **` may begin a step, so it resumes the table if a row for iteration 0 or 1 comes next.
+- `--column` matters only in headings. Giving the same one twice is a usage error.
 - Only a line's first MiB is read for figures, though all of it is passed on.
 - The allowance counts the iterations that are printed, whatever their numbers.
 - A stop waits for a missing figure only if that could still settle the step.
