@@ -54,6 +54,11 @@ pub fn parse(word: [u8]) -> Figure {
   :value(Magnitude.of(value) else return :not_finite)
 }
 
+// Whether the word is a number in digits, even one that's too large for a float.
+pub fn is_numeral(word: [u8]) -> Bool {
+  parse(word) is not :unreadable and not is_not_finite(without_sign(word))
+}
+
 const mantissa_bytes = ascii_set("0123456789.")
 
 fn without_sign(word: [u8]) -> [u8] { word.strip_prefix("-") else word.strip_prefix("+") else word }

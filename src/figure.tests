@@ -37,3 +37,8 @@ test "every form of exponent gives the same number" (digits: u16, power: Power) 
   expect parse("{each("", "-", "+")}{digits}.0{each("e", "d", "")}{exponent}") is :value(size)
     and size.is_near(expected, expected * 1e-12)
 }
+
+test "a numeral is any number in digits, however large" {
+  expect is_numeral(each("0", "-1.5e-3", "1e999"))
+  expect not is_numeral(each("", "nan", "-inf", "***", "0,5"))
+}

@@ -1,0 +1,56 @@
+// Splits a line of a table into cells, and tells a row from other text. Lines come in lower case,
+// with one space for each run of blanks.
+import ./figure
+
+// `is_cut` says that the line was cut off in this cell, so that it may be only part of a number.
+pub data Cell { text: [u8], is_cut: Bool = false }
+
+pub fn split(line: [u8], is_cut: Bool = false) -> List<Cell> {
+  var cells = if line.has('|') {
+    without_frame(line.trim()).split('|').map(text => Cell { text: text.trim() })
+  } else {
+    line.words().map(text => Cell { text })
+  }
+
+  if is_cut and line.last() is not some(' ' | '|') and edit cells.last() is some(last) {
+    last.is_cut = true
+  }
+
+  cells
+}
+
+// Any further bar closes an empty cell.
+fn without_frame(line: [u8]) -> [u8] {
+  rest = line.strip_prefix("|") else line
+  rest.strip_suffix("|") else rest
+}
+
+pub fn is_blank_or_border(line: [u8]) -> Bool {
+  line.all(byte => byte is ' ' | '-' | '=' | '+' | '|')
+}
+
+pub fn form_row(cells: [Cell]) -> Bool {
+  first = cells.first_where(cell => not cell.text.is_empty()) else return false
+  if not (figure.is_numeral(first.text) or first.is_stars() or first.is_run_together()) {
+    return false
+  }
+
+  2 * cells.count(cell => cell.is_numeric())
+    > cells.count(cell => not cell.text.is_empty() and not cell.is_stars())
+}
+
+fn Cell.is_stars(self) -> Bool { not @text.is_empty() and @text.all(byte => byte == '*') }
+
+fn Cell.is_numeric(self) -> Bool {
+  @text.any(byte => byte.is_digit()) or figure.parse(@text) is :not_finite
+}
+
+// Whether a counter has run into the next cell, as in "2-1.0e-03" and "2*****", but not in a date.
+fn Cell.is_run_together(self) -> Bool {
+  end = @text.skip(0, digits_or_stars)
+  end > 0
+    and @text.all(byte => digits_or_stars.has(byte) or byte is '.' | '+' | '-' | 'e' | 'd')
+    and (@text.has('*') or (@text[end..] is ['+' | '-', ..] and @text.has('.')))
+}
+
+const digits_or_stars = ascii_set("0123456789*")

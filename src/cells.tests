@@ -1,0 +1,46 @@
+// Returns the line's cells with a slash after each, and a question mark on one that's cut.
+fn shown(line: Str, is_cut: Bool = false) -> Text {
+  split(line.bytes, is_cut)
+    .map(cell => "{cell.text.utf8_lossy()}{if cell.is_cut { "?" } else { "" }}/")
+    .join("")
+}
+
+fn is_row(line: Str) -> Bool { form_row(split(line.bytes)) }
+
+test "a line is split at its bars, or else at its blanks" {
+  expect shown(" 1 4.1e+02 - ") == "1/4.1e+02/-/"
+  expect shown("1 | cpu time||2") == "1/cpu time//2/"
+}
+
+test "a bar at either end is only a frame" {
+  expect shown("{each("", "|", " | ")}1 | 2{each("", "|", " | ")}") == "1/2/"
+  expect shown(each("| | 2 | |", "||2||")) == "/2//"
+}
+
+test "a cut spoils only a cell that it may have shortened" {
+  expect shown(each("1 0.5", "| 1 | 0.5"), is_cut: true) == "1/0.5?/"
+  expect shown(each("1 0.5 ", "| 1 | 0.5 ", "| 1 | 0.5|"), is_cut: true) == "1/0.5/"
+  expect shown("", is_cut: true) == ""
+}
+
+test "a border has nothing but its own characters" {
+  expect is_blank_or_border(each("", " ", " ---- ----", "+==+==+", "| | |"))
+  expect not is_blank_or_border(each("****", "____", "-- 1 --", "- results -"))
+}
+
+test "a row starts with a number or stars" {
+  expect is_row("{each("1", "-2.5", ".5d+02", "1e999", "*", "***")} 5.0 1.0")
+  expect is_row("| | | 2 | 5.0 |")
+  expect not is_row("{each("n1", "-", "nan", "inf", "3rd", "***error", "**end**")} 5.0 1.0 2.0")
+  expect not is_row("{each("12:00:01", "2027-01-07", "07.01.2027")} 5.0 1.0")
+}
+
+test "its first cell may have run into the next" {
+  expect is_row("{each("2-1.0e-03", "2-1.0e-03-2.0e-05", "2*****", "**1.0e-03", "**-.1d+01")} 1.0")
+}
+
+test "more than half of a row's cells are numeric, apart from empty ones and stars" {
+  expect is_row(each("1", "1 nan -inf", "1 5.0 -", "1 0,5 ok", "1 *** ***", "| 1 | | | |"))
+  expect not is_row(each("1 -", "1 5.0 - -", "3 elements are distorted", "| 1 | | ok |"))
+  expect not is_row(each("", "| |", "*** warning ***", "*****", "** *** ***"))
+}
