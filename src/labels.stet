@@ -2,12 +2,13 @@
 import ./figure { Figure }
 import ./lines { Line }
 
-// What a label stands for. A residual is known by its position on the command line.
-type Meaning = step | iteration | residual(Size)
-type Label { words: List<u8>, meaning: Meaning }
+// What a label stands for. A residual is known by its position on the command line. Only a table's
+// column can be `unwatched`.
+pub type Meaning = step | iteration | residual(Size) | unwatched
+pub data Label { words: List<u8>, meaning: Meaning }
 
 // The longest comes first, so that "force ratio" isn't taken for "force".
-pub type Labels { all: List<Label> }
+pub type Labels { pub readonly all: List<Label> }
 
 pub data Mention { residual: Size, figure: Figure }
 
@@ -62,6 +63,13 @@ pub fn Labels.new(step: Str, iteration: Str, residuals: [Text]) -> Labels {
   labels
 }
 
+pub fn Labels.with_unwatched(self, columns: [Text]) -> Labels {
+  var labels = copy self
+  for column in columns { labels.add(column, :unwatched) }
+  labels.all.sort_by(label => -label.words.size)
+  labels
+}
+
 fn Labels.add(edit self, label: Str, meaning: Meaning) {
   words = copy simplified(label.bytes).trim()
   if words.is_empty() or @all.any(other => other.words == words) { fail BadLabel { label } }
@@ -111,6 +119,7 @@ fn Labels.find(self, text: [u8], is_cut: Bool) -> Findings {
         // Or the exponent of "1.e+00" would be a zero for a residual that's named "e".
         if figure is :value(_) | :not_finite { at += value.end }
       }
+      :unwatched => {}
     }
   }
 
@@ -118,7 +127,7 @@ fn Labels.find(self, text: [u8], is_cut: Bool) -> Findings {
 }
 
 // Returns the text in lower case, with one space for each run of blanks, and without color codes.
-fn simplified(text: [u8]) -> List<u8> {
+pub fn simplified(text: [u8]) -> List<u8> {
   var simple = List<u8>(), at = 0
   while at < text.size {
     if code_size(text[at..]) is some(size) {
@@ -163,7 +172,7 @@ fn Label.stands_at(self, text: [u8], at: Int) -> Bool {
   touches_counter = after is ['1'..='9', ..] and match @meaning {
     :step => not is_in_path(before, after)
     :iteration => true
-    :residual(_) => false
+    :residual(_) | :unwatched => false
   }
 
   touches_counter or not (is_in_word(after.first()) and is_in_word(@words.last()))
