@@ -1,6 +1,7 @@
 // Splits a line of a table into cells, and tells a row from other text. Lines come in lower case,
 // with one space for each run of blanks.
-import ./figure
+import ./figure { Figure }
+import ./labels { Counter }
 
 // `is_cut` says that the line was cut off in this cell, so that it may be only part of a number.
 pub data Cell { text: [u8], is_cut: Bool = false }
@@ -23,6 +24,14 @@ pub fn split(line: [u8], is_cut: Bool = false) -> List<Cell> {
 fn without_frame(line: [u8]) -> [u8] {
   rest = line.strip_prefix("|") else line
   rest.strip_suffix("|") else rest
+}
+
+pub fn Cell.figure(self) -> Figure {
+  if @text.is_empty() { :missing } else if @is_cut { :unreadable } else { figure.parse(@text) }
+}
+
+pub fn Cell.counter(self) -> Counter {
+  if not @is_cut and @text.parse_digits(10) is some(number) { :number(number) } else { :unreadable }
 }
 
 pub fn is_blank_or_border(line: [u8]) -> Bool {

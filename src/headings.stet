@@ -1,9 +1,26 @@
-// Recognizes a table's heading, and finds what each of its columns holds.
-import ./cells
+// Recognizes a table's heading, and reads rows by its columns.
+import ./cells { Cell }
 import ./figure
-import ./labels { Labels, Meaning }
+import ./labels { Findings, Labels, Meaning, Mention }
 
 pub data Heading { columns: List<Meaning> }
+
+// Returns what the row would say if its cells were labeled, or none if it doesn't fit.
+pub fn Heading.read(self, row: [Cell]) -> Findings? {
+  if row.size != @columns.size { return none }
+  var findings = Findings {}
+  for at, cell in row {
+    match @columns[at] {
+      :step | :residual(_) if cell.text.is_empty() => {}
+      :step => findings.step = findings.step else cell.counter()
+      :iteration => findings.iteration = findings.iteration else cell.counter()
+      :residual(residual) => findings.mentions.push(Mention { residual, figure: cell.figure() })
+      :unwatched => {}
+    }
+  }
+
+  findings
+}
 
 // `is_required` has an entry for each residual.
 pub data Names { labels: Labels, is_required: List<Bool> }

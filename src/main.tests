@@ -765,3 +765,80 @@ test "the last settled step is right when headings are crowded or decorated" wit
     ]
   })
 }
+
+// Requires force and move, in a table whose iteration label is "iter".
+fn replay_table(log: Str, options: Str = "") -> CommandResult {
+  run_command(
+    "-r force=1e-4 -r move=1e-4 --iteration-label iter --table {options} replay -",
+    input: log,
+  )
+}
+
+test "a table's steps may be in a column, and its empty cells are missing" with scenarios {
+  log = """
+    | Step | Iter | Contact force | Force | Move |
+    +------+------+---------------+-------+------+
+    | 1 | 1 | 0 | 5 | 1 |
+    |   | 2 | 900 | 1e-9 | 1e-9 |
+    Converged
+    | 2 | 1 | 0 | 5 | 1 |
+    |   | 2 | 0 | 1e-9 |   |
+
+    """
+  report = """
+    The run ended unsettled in load step 2, at iteration 2.
+    Last load step that settled: 1
+
+    iteration  force      move
+    1          5.000e+00  1.000e+00
+    2          1.000e-09  missing
+    target     1.000e-04  1.000e-04
+
+    """
+  with_tool(() => {
+    expect replay_table(log) == CommandResult { exit_code: 4, stderr: report }
+  })
+}
+
+test "a table's retries use up the overall allowance" with scenarios {
+  attempt = "Iteration Force Move\n1 5 1\n2 6 1\n3 7 1\n"
+  log = "step 1\n{attempt}Cutting back\n{attempt}Cutting back\n{attempt}"
+  with_tool(() => {
+    result = replay_log("-r move=1e-4 -n 6 --step-iterations 8 --table", log)
+    expect result.exit_code == 1
+    expect headline(result)
+      == "Gave up in load step 1, at iteration 2: it didn't settle in its overall allowance of 8 iterations."
+  })
+}
+
+test "a solver that prints a table is stopped as it runs" with scenarios {
+  var output = "step 1\nIteration Force CPU time\n"
+  for n in 1..=11 { output += "{n} 1e{n} 0.4\n" }
+  with_tool(() => {
+    Exec.register("solver", Script { steps: [:stdout(output), :sleep(1h)] })
+    tool = start_command("-r force=1e-3 --table --column 'CPU time' run solver")
+    expect tool.wait_for_exit(1s) == 1 and Exec.signals.first() == :usr1
+    expect tool.stderr().contains("at iteration 11: force is growing.")
+  })
+}
+
+test "rows mean nothing without --table" with scenarios {
+  with_tool(() => {
+    expect replay_log("", "step 1\niteration force\n1 0\n") == replay_log("", "step 1\n")
+  })
+}
+
+test "refuses options for a table that make no sense" with scenarios {
+  (options, words) = each(
+    ("--table --line-per-iteration", "--line-per-iteration"),
+    ("--column time", "--column needs --table"),
+    ("--table --column ' '", "--column is blank"),
+    ("--table --column Force", "already a name or a label: Force"),
+    ("--table --column step", "already a name or a label: step"),
+  )
+
+  with_tool(() => {
+    result = replay_log(options, "")
+    expect result.exit_code == 2 and result.stderr.contains(words)
+  })
+}

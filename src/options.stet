@@ -3,9 +3,12 @@ import cli
 import unix
 import ./escalation { Graces }
 import ./figure { Target }
+import ./headings { Names }
+import ./iterations { Grouping }
 import ./labels { Labels }
 import ./monitor { Residual, Rules }
 import ./supervisor { Plan }
+import ./tables { Table }
 import ./trend { Window }
 import ./watcher { Watcher }
 
@@ -21,6 +24,8 @@ pub data Options {
   step_label: Text = "step",  // the words before a load step's number
   iteration_label: Text = "iteration",  // the words before an iteration's number
   line_per_iteration: Bool,  // take each line that has a figure as an iteration
+  table: Bool,  // read iterations and figures only from the rows of a table
+  columns: List<Text>,  // a column of several words that isn't watched, such as "CPU time"
   save_signal: SaveSignal?,  // the signal that asks the solver to save and stop (default: usr1)
   save_file: cli.File?,  // ask by creating this file instead
   save_grace: Wait = 60s,  // how long it then has, before SIGTERM
@@ -31,6 +36,8 @@ pub data Options {
     opening < iterations, "--opening has to be below --iterations",
     (step_iterations else iterations) >= iterations,
     "--step-iterations can't be below --iterations",
+    not (table and line_per_iteration), "--table and --line-per-iteration can't both be used",
+    table or columns.is_empty(), "--column needs --table",
     save_signal is none or save_file is none, "--save-signal and --save-file can't both be used"
 
 pub Options is cli.Cli {
@@ -40,6 +47,7 @@ pub Options is cli.Cli {
   step_iterations as "--step-iterations N"
   step_label as "--step-label WORDS"
   iteration_label as "--iteration-label WORDS"
+  columns as "--column WORDS"
   save_signal as "--save-signal"
   command as "COMMAND"
 }
@@ -79,7 +87,17 @@ pub fn Options.watcher(self) -> Watcher {
   }
 
   rules = Rules { residuals, allowance: @iterations, opening: @opening, window, overall_allowance }
-  Watcher(rules, labels, if @line_per_iteration { :by_line } else { :by_number })
+  grouping: Grouping = if @line_per_iteration { :by_line } else { :by_number }
+  Watcher(rules, labels, grouping, @new_table(labels, residuals))
+}
+
+fn Options.new_table(self, labels: Labels, residuals: [Residual]) -> Table? {
+  if not @table { return none }
+  with_columns = labels.with_unwatched(@columns) catch bad {
+    fail cli.invalid("giveup", "a --column is blank, or is already a name or a label: {bad.label}")
+  }
+
+  Table(Names { labels: with_columns, is_required: residuals.map(it => it.is_required) })
 }
 
 pub fn Options.plan(self) -> Plan {

@@ -4,6 +4,7 @@ import ./iterations { Collector, Event, Grouping }
 import ./labels { Labels }
 import ./lines { Line, Splitter }
 import ./monitor { Monitor, Rules, Verdict }
+import ./tables { Table }
 
 pub type Cause = hopeless(Verdict) | out_of_time(Duration) | interrupted(unix.SignalKind)
 
@@ -13,6 +14,8 @@ pub data Decision { cause: Cause, evidence: Monitor }
 pub type Watcher {
   splitter: Splitter = Splitter(),
   labels: Labels,
+  // If there's a table, iterations and figures come only from its rows.
+  pub readonly table: Table?,
   collector: Collector,
   pub readonly monitor: Monitor,
   pub readonly decision: Decision? = none,
@@ -45,10 +48,20 @@ pub type Watcher {
       }
   }
 
-pub fn Watcher.new(rules: Rules, labels: Labels, grouping: Grouping) -> Watcher {
+pub fn Watcher.new(
+  rules: Rules,
+  labels: Labels,
+  grouping: Grouping,
+  table: Table? = none,
+) -> Watcher {
   claim result.decision is none
 
-  Watcher { labels, collector: Collector(rules.residuals.size, grouping), monitor: Monitor(rules) }
+  Watcher {
+    labels,
+    table,
+    collector: Collector(rules.residuals.size, grouping),
+    monitor: Monitor(rules),
+  }
 }
 
 pub fn Watcher.feed(edit self, chunk: [u8]) {
@@ -62,7 +75,9 @@ pub fn Watcher.finish(edit self) {
 }
 
 fn Watcher.read(edit self, line: Line) {
-  for event in @collector.add(@labels.read(line)) { @apply(event) }
+  labeled = @labels.read(line)
+  findings = if edit @table is some(table) { table.read(line, labeled.step) } else { labeled }
+  for event in @collector.add(findings) { @apply(event) }
 }
 
 // Each event is judged by itself, since one line can end a hopeless iteration and begin a new step.

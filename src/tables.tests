@@ -1,0 +1,82 @@
+import ./iterations { Collector, Event }
+import ./labels { Labels }
+import ./lines { Splitter }
+
+fn known() -> Labels {
+  Labels("step", "iter", ["a", "b"]) catch _ { panic("the labels differ") }
+}
+
+// It requires a, but not b.
+fn new_table() -> Table { Table(Names { labels: known(), is_required: [true, false] }) }
+
+// In these logs a slash ends each line, and a last line without one is cut off.
+fn lines_of(log: Str) -> List<Line> {
+  var splitter = Splitter()
+  splitter.split(log.replace("/", "\n")) + [splitter.finish()]
+}
+
+fn Table.events_of(edit self, log: Str) -> List<Event> {
+  var collector = Collector(2, :by_number), events = List<Event>()
+  for line in lines_of(log) {
+    events += collector.add(@read(line, known().read(line).step))
+  }
+
+  events + collector.finish()
+}
+
+fn tabled(log: Str) -> List<Event> {
+  var table = new_table()
+  table.events_of(log)
+}
+
+fn labeled(log: Str) -> List<Event> {
+  var collector = Collector(2, :by_number)
+  lines_of(log).flat_map(line => collector.add(known().read(line))) + collector.finish()
+}
+
+const misfit = "iter ** a=? b=?"
+
+test "a row counts as a labeled line, by the latest heading" {
+  expect tabled("iter a b/1 5 6/b time iter a/7 0 2 8/iter a/3 9/")
+    == labeled("iter 1 a=5 b=6/iter 2 a=8 b=7/iter 3 a=9/")
+}
+
+test "a heading begins no step or retry, but a row may" {
+  expect tabled("step iter a/1 1 5/step iter a/1 2 6/1 1 7/2 1 8/")
+    == labeled("step 1 iter 1 a=5/iter 2 a=6/iter 1 a=7/step 2 iter 1 a=8/")
+}
+
+test "a step's line is never a heading or a row, and gives nothing but its step" {
+  expect tabled("iter a/{each("step 2 iter 1 a=0", "0 step2", "step2 iter b a")}/1 5/")
+    == labeled("step 2/iter 1 a=5/")
+}
+
+test "labeled figures and rows before the first heading are ignored" {
+  expect tabled("iter 1 a=0/1 0/step 1/1 0/iter a/iter 1 a=0/") == labeled("step 1/")
+}
+
+test "a residual's cell is missing if it's empty, and unreadable unless it's all one figure" {
+  expect tabled("|iter|a|b|/|1||5|/") == labeled("iter 1 b=5/")
+  expect tabled("|iter|a|b|/|1|{each("-", "***", "0,5", "0 N", "0 0")}|NaN|/")
+    == labeled("iter 1 a=? b=nan/")
+}
+
+test "a counter's cell is unreadable unless it's a whole number, but a step's may be empty" {
+  cell = each("**", "2.5", "-1", "+2", "1e1", "9".repeat(19))
+  expect tabled("|step|iter|a|/|1|07|5|/||{cell}|6|/|||7|/|{cell}|1|8|/")
+    == labeled("step 1 iter 7 a=5/iter ** a=6/iter ** a=7/step ** iter 1 a=8/")
+}
+
+test "a cell that's cut off is unreadable" {
+  expect tabled("iter a b/1 5 0.5") == labeled("iter 1 a=5 b=?/")
+  expect tabled("a iter/5 1") == labeled("iter ** a=5/")
+}
+
+test "a row that doesn't fit is an unreadable iteration of the current step" {
+  row = each("2", "2 1 0", "2 1 0 0 0", "2 1 0.0-1.0e-09", "2-1.0 0 0")
+  expect tabled("step iter a b/1 1 0 0/{row}/") == labeled("step 1 iter 1 a=0 b=0/{misfit}/")
+}
+
+test "a residual's two columns have to agree, and a counter's first one counts" {
+  expect tabled("iter a a iter/1 0 5 7/2 6 6.0 8/") == labeled("iter 1 a=?/iter 2 a=6/")
+}
