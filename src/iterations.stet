@@ -19,12 +19,12 @@ pub type Grouping = by_number | by_line
 pub type Collector {
   pub readonly residual_count: Size,
   grouping: Grouping,
-  step: Counter? = none,
+  pub readonly step: Counter? = none,
   // An unreadable step's label has come again, on a line of its own, since the latest iteration's.
   has_step_heading: Bool = false,
   // The step's latest iteration, and the latest whose number could be read.
   iteration: Counter? = none,
-  latest_number: Int? = none,
+  pub readonly latest_number: Int? = none,
   // The latest iteration's figures, which are kept after it's been handed on.
   figures: List<Figure>,
   // An iteration's label has come, perhaps for a second time, and no figure has come since.

@@ -842,3 +842,67 @@ test "refuses options for a table that make no sense" with scenarios {
     expect result.exit_code == 2 and result.stderr.contains(words)
   })
 }
+
+test "a table that blows up is stopped, though a warning interrupts it" with scenarios {
+  log = """
+    Load step 1
+     Iter   Force (N)   Move[mm]   CPU time
+     ----   ---------   --------   --------
+        1   4.100E+02   2.000E-01   0.41
+        2   3.000E-05   1.000E-06   0.40
+    Load step 2
+     Iter   Force (N)   Move[mm]   CPU time
+     ----   ---------   --------   --------
+        1   2.000E+00   1.000E-02   0.41
+        2   4.000E+00   1.000E-02   0.41
+        3   8.000E+00   1.000E-02   0.41
+        4   1.600E+01   1.000E-02   0.41
+        5   3.200E+01   1.000E-02   0.41
+    *** WARNING ***
+    3 elements are distorted
+        6   6.400E+01   1.000E-02   0.41
+        7   1.280E+02   1.000E-02   0.41
+        8   2.560E+02   1.000E-02   0.41
+        9   5.120E+02   1.000E-02   0.41
+       10   1.024E+03   1.000E-02   0.41
+       11   2.048E+03   1.000E-02   0.41
+       12   4.096E+03   1.000E-02   0.41
+
+    """
+  with_tool(() => {
+    result = replay_table(log, "--column 'CPU time'")
+    expect result.exit_code == 1
+    expect result.stderr.lines()[..2] == [
+      "Gave up in load step 2, at iteration 11: force is growing.",
+      "Last load step that settled: 1",
+    ]
+  })
+}
+
+test "a table is followed through new headings, results and banners" with scenarios {
+  log = """
+    step 1
+    Iter Force Move
+    1 1e-9 0.5
+    step 2
+    Iter Move Force
+         (mm) (N)
+    1 0.5 1e-9
+    Node Ux Uy
+    1 7.0 7.0
+    *** step 3 ***
+    1 9.0 9.0
+    ** 0.5 1.0D-09
+    *** CONVERGED ***
+
+    """
+  options = "-r force=1e-4 -r move=1 --optional gap=1 --iteration-label iter --table"
+  with_tool(() => {
+    result = run_command("{options} replay -", input: log)
+    expect result.exit_code == 0 and not result.stderr.contains("never settled")
+    expect result.stderr.lines()[..2] == [
+      "The run ended settled in load step 3, at an iteration whose number is unreadable.",
+      "Last load step that settled: 3",
+    ]
+  })
+}

@@ -2,29 +2,75 @@
 // labeled line would say.
 import ./cells { Cell }
 import ./headings { Heading, Names }
+import ./iterations { Collector }
 import ./labels { Counter, Findings, Mention }
 import ./lines { Line }
 
-pub type Table { names: Names, heading: Heading? = none }
+// Text that has interrupted the table may be a warning, or may head a table of results.
+type Place = inside | interrupted | outside
+
+pub type Table {
+  names: Names,
+  heading: Heading? = none,
+  place: Place = :outside,
+  has_row_since_heading: Bool = false,
+  // The latest line, apart from borders, was a step's whose number is unreadable.
+  follows_unreadable_step: Bool = false,
+}
 
 pub fn Table.new(names: Names) -> Table { Table { names } }
 
-// `step` is the number after a step's label, if the line has one.
-pub fn Table.read(edit self, line: Line, step: Counter?) -> Findings {
-  if step is not none { return Findings { step } }
+// `step` is the number after a step's label, if the line has one. `so_far` has had every earlier
+// line's findings.
+pub fn Table.read(edit self, line: Line, step: Counter?, so_far: Collector) -> Findings {
   text = labels.simplified(line.bytes)
-  if @names.heading_in(text) is some(heading) {
+  if step is none and cells.is_blank_or_border(text) { return Findings {} }
+  row = cells.split(text, line.is_cut)
+  var findings = Findings { step }
+  if step is not none {
+    if step == so_far.step { @interrupt() } else { @place = :inside }
+  } else if @names.heading_in(text) is some(heading) {
     @heading = heading
-    return Findings {}
+    @place = :inside
+    @has_row_since_heading = false
+  } else if cells.form_row(row) {
+    findings = @read_row(row, so_far)
+  } else {
+    @interrupt()
   }
 
-  row = cells.split(text, line.is_cut)
-  if cells.form_row(row) { @read_row(row) } else { Findings {} }
+  @follows_unreadable_step = step == :unreadable
+  findings
 }
 
-fn Table.read_row(self, row: [Cell]) -> Findings {
+fn Table.interrupt(edit self) {
+  if @place is :inside { @place = :interrupted }
+}
+
+fn Table.read_row(edit self, row: [Cell], so_far: Collector) -> Findings {
   heading = @heading else return Findings {}
-  heading.read(row) else unreadable_iteration(@names.is_required.size)
+  fitted = heading.read(row)
+  is_mine = @place is :inside or (fitted is some(findings) and @goes_on_at(findings, so_far))
+  @place = if is_mine { :inside } else { :outside }
+  @has_row_since_heading = true
+  if not is_mine { return Findings {} }
+  fitted else unreadable_iteration(@names.is_required.size)
+}
+
+// Whether a row that fits is the table's own, though other text has come between.
+fn Table.goes_on_at(self, row: Findings, so_far: Collector) -> Bool {
+  is_first_iteration = row.iteration is some(:number(0 | 1))
+
+  // Only its iterations can show that a second "step **" began a step.
+  if @follows_unreadable_step and is_first_iteration { return true }
+  @place is :interrupted
+    and (is_next(row.step, so_far.step?.value())
+      or is_next(row.iteration, so_far.latest_number)
+      or (is_first_iteration and not @has_row_since_heading))
+}
+
+fn is_next(counter: Counter?, latest: Int?) -> Bool {
+  counter is some(:number(number)) and latest is some(before) and before.checked_add(1) == number
 }
 
 fn unreadable_iteration(residual_count: Size) -> Findings {

@@ -1,4 +1,4 @@
-import ./iterations { Collector, Event }
+import ./iterations { Event }
 import ./labels { Labels }
 import ./lines { Splitter }
 
@@ -18,7 +18,7 @@ fn lines_of(log: Str) -> List<Line> {
 fn Table.events_of(edit self, log: Str) -> List<Event> {
   var collector = Collector(2, :by_number), events = List<Event>()
   for line in lines_of(log) {
-    events += collector.add(@read(line, known().read(line).step))
+    events += collector.add(@read(line, known().read(line).step, collector))
   }
 
   events + collector.finish()
@@ -79,4 +79,50 @@ test "a row that doesn't fit is an unreadable iteration of the current step" {
 
 test "a residual's two columns have to agree, and a counter's first one counts" {
   expect tabled("iter a a iter/1 0 5 7/2 6 6.0 8/") == labeled("iter 1 a=?/iter 2 a=6/")
+}
+
+test "blank lines and borders don't interrupt the table" {
+  expect tabled("iter a/1 5/{each(" ", "\u{1b}[m", "-- --", "+==+", "| |")}/7 6/")
+    == labeled("iter 1 a=5/iter 7 a=6/")
+}
+
+// A heading that lacks a required residual is only text, and so is the current step's number.
+fn interruption() -> Str {
+  each("warning", "*****", "iter b", "results of step 3", "one/--/two")
+}
+
+test "after other text, the table goes on at the next iteration or step" {
+  (row, line) = each(("3 5 0", "iter 5"), ("4 9 0", "step 4 iter 9"))
+  expect tabled("step iter a/3 8 5/3 4 5/3 ** 5/{interruption()}/{row}/7 7 7/")
+    == labeled("step 3 iter 8 a=5/iter 4 a=5/iter ** a=5/{line} a=0/step 7 iter 7 a=7/")
+}
+
+test "any other row ends it, and not even the next iteration resumes it" {
+  row = each("3 4 0", "3 6 0", "3 1 0", "3 ** 0", "5 1 0", "** 1 0", "3 5", "4 5 0 0")
+  expect tabled("step iter a/3 4 5/{interruption()}/{row}/3 5 0/{interruption()}/3 5 0/4 1 0/")
+    == labeled("step 3 iter 4 a=5/")
+}
+
+test "the first row since a heading may be iteration 0 or 1" {
+  (number, start) = (each(0, 1), "step 3/iter a/7 5/iter a/{interruption()}")
+  expect tabled("{start}/{number} 6/") == labeled("step 3 iter 7 a=5/iter {number} a=6/")
+  expect tabled("{start}/2 6/{number} 6/") == labeled("step 3 iter 7 a=5/")
+  expect tabled("{start}/2 6/step 4/warning/{number} 6/") == labeled("step 3 iter 7 a=5/step 4/")
+}
+
+test "an earlier step's iteration isn't continued after other text" {
+  expect tabled("iter a/1 5/step 2/node ux/2 0/") == labeled("iter 1 a=5/step 2/")
+}
+
+test "a heading or a new step resumes the table" {
+  (resumer, line) = each(("iter a", ""), ("step 9", "step 9"), ("step **", "step **"))
+  expect tabled("step 3/iter a/1 5/node ux/{each("", "1 0/")}{resumer}/7 6/")
+    == labeled("step 3 iter 1 a=5/{line}/iter 7 a=6/")
+}
+
+test "a second unreadable step resumes it only where the iterations start over" {
+  start = "step **/iter a/1 5/2 5/{each("", "node ux/1 0/")}step **"
+  before = "step ** iter 1 a=5/iter 2 a=5/step **"
+  expect tabled("{start}/--/1 6/") == labeled("{before}/iter 1 a=6/")
+  expect tabled("{start}/{each("57 0", "node ux/1 0")}/") == labeled("{before}/")
 }

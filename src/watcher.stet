@@ -76,7 +76,12 @@ pub fn Watcher.finish(edit self) {
 
 fn Watcher.read(edit self, line: Line) {
   labeled = @labels.read(line)
-  findings = if edit @table is some(table) { table.read(line, labeled.step) } else { labeled }
+  findings = if edit @table is some(table) {
+    table.read(line, labeled.step, @collector)
+  } else {
+    labeled
+  }
+
   for event in @collector.add(findings) { @apply(event) }
 }
 
