@@ -906,3 +906,80 @@ test "a table is followed through new headings, results and banners" with scenar
     ]
   })
 }
+
+test "the report counts rows that didn't fit" with scenarios {
+  log = """
+    step 1
+    Iter  Force  Move  Time
+    1     5.0    1.0   0.0
+    2     1.0E-03-2.0E-05  0.0
+    3            1e-9  0.0
+
+    """
+  report = """
+    The run ended unsettled in load step 1, at an iteration whose number is unreadable.
+    Last load step that settled: none
+    Rows that didn't fit their heading: 2
+
+    iteration   force       move
+    1           5.000e+00   1.000e+00
+    unreadable  unreadable  unreadable
+    unreadable  unreadable  unreadable
+    target      1.000e-04   1.000e-04
+
+    """
+  with_tool(() => {
+    expect replay_table(log) == CommandResult { exit_code: 4, stderr: report }
+  })
+}
+
+// Returns the report's lines between its first two and its figures.
+fn remarks(result: CommandResult) -> Text {
+  result.stderr.cut_text("\n\n").0.lines()[2..].join("\n")
+}
+
+test "the report counts the rows of another table, which settle nothing" with scenarios {
+  log = """
+    step 1
+    Iter Force Move
+    1 5.0 1.0
+    2 4.0 0.9
+    iter 3 tolerance force = 1e-4, move = 1e-4
+
+    Node Ux Uy
+    1 0.0 0.0
+    2 0.0 0.0
+    3 0.0 0.0
+
+    """
+  with_tool(() => {
+    result = replay_table(log)
+    expect result.exit_code == 4 and remarks(result) == "Rows ignored outside the table: 3"
+  })
+}
+
+test "the report says if no heading was found" with scenarios {
+  with_tool(() => {
+    result = run_command(
+      "-r forse=1e-4 --iteration-label iter --table replay -",
+      input: "step 1\nIter Force Move\n1 1e-9 1e-9\n",
+    )
+
+    expect result.exit_code == 4
+    expect remarks(result) == "No table heading was found.\nRows ignored outside the table: 1"
+    expect remarks(replay_table("")) == "No table heading was found."
+  })
+}
+
+test "rows are counted once, over the whole output, and change no exit code" with scenarios {
+  start = "Iter Force Move\n1 5 5\n2 5 5\n"
+  rest = "3 5\n4 0 0\nNode Ux\n1 0\n2 0\n"
+  with_tool(() => {
+    for (options, exit_code) in [("", 0), ("-n 2 --opening 1", 1)] {
+      result = replay_table("{start}{rest}", options)
+      expect result.exit_code == exit_code
+      expect remarks(result)
+        .ends_with("Rows that didn't fit their heading: 1\nRows ignored outside the table: 2")
+    }
+  })
+}

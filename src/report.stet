@@ -7,6 +7,7 @@ import ./iterations { Iteration }
 import ./monitor { Monitor, Residual, Step, Verdict }
 import ./solver { End }
 import ./supervisor { Outcome, Plan, Taken, signal_name }
+import ./tables { Table }
 import ./trend { Trend }
 import ./watcher { Decision, Watcher }
 
@@ -56,6 +57,7 @@ pub fn text(run: Watcher, outcome: Outcome?) -> Text {
     }
   }
 
+  if run.table is some(table) { lines += setup_hints(table) }
   if outcome is some(ended) {
     lines += ended.taken.map(taken => what_was_done(taken, ended.plan))
       + [solver_end(ended.end)]
@@ -63,6 +65,21 @@ pub fn text(run: Watcher, outcome: Outcome?) -> Text {
   }
 
   "{lines.join("\n")}\n\n{figures_table(evidence.rules.residuals, shown_iterations(run))}"
+}
+
+// These cover the whole output, and not only what came before a decision.
+fn setup_hints(table: Table) -> List<Text> {
+  var hints = List<Text>()
+  if table.heading is none { hints.push("No table heading was found.") }
+  if table.misfit_rows > 0 {
+    hints.push("Rows that didn't fit their heading: {table.misfit_rows}")
+  }
+
+  if table.ignored_rows > 0 {
+    hints.push("Rows ignored outside the table: {table.ignored_rows}")
+  }
+
+  hints
 }
 
 fn why_stopped(decision: Decision) -> Text {

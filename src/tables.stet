@@ -11,11 +11,13 @@ type Place = inside | interrupted | outside
 
 pub type Table {
   names: Names,
-  heading: Heading? = none,
+  pub readonly heading: Heading? = none,
   place: Place = :outside,
   has_row_since_heading: Bool = false,
   // The latest line, apart from borders, was a step's whose number is unreadable.
   follows_unreadable_step: Bool = false,
+  pub readonly misfit_rows: Size = 0,
+  pub readonly ignored_rows: Size = 0,
 }
 
 pub fn Table.new(names: Names) -> Table { Table { names } }
@@ -48,13 +50,19 @@ fn Table.interrupt(edit self) {
 }
 
 fn Table.read_row(edit self, row: [Cell], so_far: Collector) -> Findings {
-  heading = @heading else return Findings {}
+  heading = @heading else return @ignore_row()
   fitted = heading.read(row)
   is_mine = @place is :inside or (fitted is some(findings) and @goes_on_at(findings, so_far))
   @place = if is_mine { :inside } else { :outside }
   @has_row_since_heading = true
-  if not is_mine { return Findings {} }
+  if not is_mine { return @ignore_row() }
+  if fitted is none { @misfit_rows += 1 }
   fitted else unreadable_iteration(@names.is_required.size)
+}
+
+fn Table.ignore_row(edit self) -> Findings {
+  @ignored_rows += 1
+  Findings {}
 }
 
 // Whether a row that fits is the table's own, though other text has come between.
