@@ -126,3 +126,139 @@ test "a second unreadable step resumes it only where the iterations start over" 
   expect tabled("{start}/--/1 6/") == labeled("{before}/iter 1 a=6/")
   expect tabled("{start}/{each("57 0", "node ux/1 0")}/") == labeled("{before}/")
 }
+
+table Reading | text: Str | is_numeric: Bool | starts_row: Bool {
+  zero        | "0.0"     | true             | true
+  five        | "5D+00"   | true             | true
+  nan         | "NaN"     | true             | false
+  stars       | "***"     | false            | true
+  dash        | "-"       | false            | false
+  empty       | ""        | false            | false
+}
+
+type Number = Int where 0 <= it <= 3
+
+// A step that's none is an empty cell, and an iteration that's none is stars.
+data Row { step: Number?, iteration: Number?, a: Reading, b: Reading }
+
+table Order | columns: Str {
+  plain     | "iter a"
+  full      | "step iter a b"
+  mixed     | "time b iter a"
+  backward  | "b a iter step"
+}
+
+data Layout { order: Order, has_bars: Bool }
+
+// A `wide` row has more cells than any heading.
+type Item = step(Number) | heading(Layout) | row(Row) | wide(Row) | border | warning
+
+fn Layout.line(self, texts: [Text]) -> Text {
+  if @has_bars { "| {texts.join(" | ")} |/" } else { "{texts.join("  ")}/" }
+}
+
+// Returns the cell's text, and a reading of the same kind.
+fn Row.cell(self, column: Str) -> (Text, Reading) {
+  match column {
+    "step" => if @step is some(number) { ("{number}", :zero) } else { ("", :empty) }
+    "iter" => if @iteration is some(number) { ("{number}", :zero) } else { ("**", :stars) }
+    "a" => (@a.text, @a)
+    "b" => (@b.text, @b)
+    else => ("9.9", :zero)
+  }
+}
+
+// The ticket's rules, on items and not on text. It writes the labeled log that means the same.
+data Model {
+  log: Text = "",
+  labeled: Text = "",
+  layout: Layout? = none,
+  step: Number? = none,
+  latest: Number? = none,
+  has_text: Bool = false,
+  is_ignoring: Bool = false,
+  rows_since_heading: Int = 0,
+  misfits: Int = 0,
+  ignored: Int = 0,
+}
+
+fn Model.add(edit self, item: Item) {
+  match item {
+    :step(number) => {
+      @log += "Load step {number}/"
+      @has_text = number == @step
+      if number != @step { @is_ignoring = false }
+      @enter_step(number)
+    }
+    :heading(layout) => {
+      @log += layout.line(layout.order.columns.words().map(name => "{name} (N)"))
+      @layout = layout
+      @has_text = false
+      @is_ignoring = false
+      @rows_since_heading = 0
+    }
+    :row(row) => @add_row(row, is_wide: false)
+    :wide(row) => @add_row(row, is_wide: true)
+    :border => @log += "+-- ==+/"
+    :warning => {
+      @log += "3 elements are distorted/"
+      @has_text = true
+    }
+  }
+}
+
+fn Model.enter_step(edit self, number: Number) {
+  @labeled += "step {number}/"
+  if number != @step { @latest = none }
+  @step = number
+}
+
+fn Model.add_row(edit self, row: Row, is_wide: Bool) {
+  layout = @layout else Layout { order: :plain, has_bars: false }
+  columns = layout.order.columns.words().list()
+  var printed = columns.map(column => row.cell(column))
+  if is_wide { printed.grow_by(4, ("1", :zero)) }
+  @log += layout.line(printed.map(cell => cell.0))
+  filled = printed.map(cell => cell.1).filter(reading => reading is not :empty)
+  counted = filled.filter(reading => reading is not :stars)
+  if not filled[0].starts_row or 2 * counted.count(it => it.is_numeric) <= counted.size {
+    @has_text = true
+    return
+  }
+
+  fits = columns.size == if layout.has_bars { printed.size } else { filled.size }
+  step = if columns.has("step") { row.step } else { none }
+  goes_on = fits
+    and ((step is some(next) and @step == next - 1)
+      or (row.iteration is some(next) and @latest == next - 1)
+      or (row.iteration is some(0 | 1) and @rows_since_heading == 0))
+
+  if @has_text and not goes_on { @is_ignoring = true }
+  @has_text = false
+  @rows_since_heading += 1
+  if @layout is none or @is_ignoring {
+    @ignored += 1
+  } else if not fits {
+    @misfits += 1
+    @labeled += "{misfit}/"
+  } else {
+    if step is some(number) { @enter_step(number) }
+    @latest = row.iteration else @latest
+    @labeled += "iter {row.cell("iter").0}"
+    for name in ["a", "b"] {
+      text = row.cell(name).0
+      if columns.has(name) and not text.is_empty() { @labeled += ", {name} = {text}" }
+    }
+
+    @labeled += "/"
+  }
+}
+
+test "any output gives what a plain model of the rules says" (first: Layout?, items: List<Item>) {
+  var model = Model {}, table = new_table()
+  if first is some(layout) { model.add(:heading(layout)) }
+  for item in items { model.add(item) }
+  expect table.events_of(model.log) == labeled(model.labeled)
+  expect table.misfit_rows == model.misfits and table.ignored_rows == model.ignored
+  expect (table.heading is none) == (model.layout is none)
+}

@@ -1,15 +1,24 @@
 // These tests print a made-up run, and check what the watcher makes of the bytes.
 import printf
+import ./headings { Names }
 import ./monitor { Residual, Step }
 import ./trend { Window }
 
 // It requires a and b, but not c. Their targets are all 1.
-fn watcher_with(allowance: Int, opening: Int, window: Window, for_retries: Int = 0) -> Watcher {
+fn watcher_with(
+  allowance: Int,
+  opening: Int,
+  window: Window,
+  for_retries: Int = 0,
+  is_table: Bool = false,
+) -> Watcher {
   names: List<Text> = ["a", "b", "c"]
   residuals = names.map(name => Residual { name, target: 1.0, is_required: name != "c" })
   labels = Labels("step", "iteration", names) catch _ { panic("the labels differ") }
   overall_allowance = allowance + for_retries
-  Watcher(Rules { residuals, allowance, opening, window, overall_allowance }, labels, :by_number)
+  rules = Rules { residuals, allowance, opening, window, overall_allowance }
+  table = Table(Names { labels, is_required: [true, true, false] })
+  Watcher(rules, labels, :by_number, if is_table { table } else { none })
 }
 
 table Cell  | text: Str {
@@ -46,6 +55,28 @@ fn printed(steps: [Attempts], layout: Layout) -> Text {
 
         log += "\n*** end of iteration ***\n"
       }
+    }
+  }
+
+  log
+}
+
+// The same run. If the layout repeats the step, that's in a column.
+fn printed_as_table(steps: [Attempts], layout: Layout) -> Text {
+  var log = "targets: a = 1, b = 1\n"
+  for step, attempts in steps {
+    log += "Load step {step}\n"
+    for attempt, rows in attempts {
+      log += "| Step | Iteration | c | b (mm) | Time | a |\r\n+---+\n"
+      first = attempts.size - attempt
+      for at, row in rows {
+        log += if layout.repeats_step { "| {step} |" } else { "| |" }
+        log += if at < layout.last_readable { "{first + at}" } else { "**" }
+        log += "| {row.c.text} | {row.b.text} | 0.0 | {row.a.text} |\n"
+        if at + 1 < layout.last_readable { log += "*** WARNING ***\n" }
+      }
+
+      log += "Node Ux Uy Uz Rx Ry\n| 0 | 0 | 0 | 0 | 0 | 0 |\n".repeat(min(rows.size, 2))
     }
   }
 
@@ -90,10 +121,17 @@ fn ends_in_nans(cells: [Cell]) -> Bool {
   cells.filter(cell => cell is not :damaged | :absent).last_items(3) is [:nan, :nan, :nan]
 }
 
-fn expect_as_modeled(steps: [Attempts], layout: Layout, chunk_size: Small, for_retries: Int = 20) {
-  var watcher = watcher_with(short_allowance, opening: 1, window: 6, for_retries)
+fn expect_as_modeled(
+  steps: [Attempts],
+  layout: Layout,
+  chunk_size: Small,
+  for_retries: Int = 20,
+  is_table: Bool = false,
+) {
+  var watcher = watcher_with(short_allowance, opening: 1, window: 6, for_retries, is_table)
   var was_stopped = false
-  for chunk in printed(steps, layout).bytes.chunks(chunk_size) {
+  log = if is_table { printed_as_table(steps, layout) } else { printed(steps, layout) }
+  for chunk in log.bytes.chunks(chunk_size) {
     watcher.feed(chunk)
     expect watcher.must_stop() or not was_stopped
     was_stopped = watcher.must_stop()
@@ -123,6 +161,14 @@ test "agrees however often its steps are retried" (
   expect_as_modeled(steps, layout, chunk_size, for_retries: each(0, 3))
 }
 
+test "agrees when the run is a table, among warnings and tables of results" (
+  steps: List<Attempts>,
+  layout: Layout,
+  chunk_size: Small,
+) {
+  expect_as_modeled(steps, layout, chunk_size, for_retries: each(0, 20), is_table: true)
+}
+
 test "agrees on every pair of figures, in a step that's near a limit" {
   earlier = Row { a: each(Cell.high, Cell.nan), b: :absent, c: :absent }
   last = Row { a: each(Cell.all), b: each(Cell.all), c: :absent }
@@ -135,10 +181,12 @@ test "agrees on every pair of figures, in a step that's near a limit" {
 // iteration of its allowance. It's printed to four digits, in one iteration out of each `gap`.
 fn Watcher.stops_steady_fall(edit self, decades: F64, gap: Small) -> Bool {
   allowance = @monitor.rules.allowance
+  if @table is not none { @feed("iteration | a | b\n") }
   for n in 1..=allowance {
     size = 10.0.pow(decades * F64(allowance - n) / F64(allowance))
-    figure = if (allowance - n) % gap == 0 { printf.format("a = %.3E", [:float(size)]) } else { "" }
-    @feed("iteration {n} b = 0 {figure}\n")
+    figure = if (allowance - n) % gap == 0 { printf.format("%.3E", [:float(size)]) } else { "" }
+    labeled = "iteration {n} b = 0 {if figure.is_empty() { "" } else { "a = {figure}" }}\n"
+    @feed(if @table is none { labeled } else { "{n} | {figure} | 0\n" })
     if @must_stop() { return true }
   }
 
@@ -155,7 +203,7 @@ test "a steady fall that arrives just in time is left alone, under any settings"
   window: ShortWindow,
   gap: Small,
 ) {
-  var watcher = watcher_with(allowance, opening, window)
+  var watcher = watcher_with(allowance, opening, window, is_table: each(false, true))
   expect not watcher.stops_steady_fall(each(0.1, 4.0, 200.0), gap)
   expect watcher.is_settled()
 }
@@ -170,6 +218,18 @@ test "a jump at a new load is left alone, however its label is printed" {
   watcher.feed("{label}\n")
   for n in 1..=3 { watcher.feed("iteration {n} a = 1e{10 + n}\n") }
   for n in 4..=16 { watcher.feed("iteration {n} a = 1e{16 - n} b = 0\n") }
+  expect watcher.is_settled() and not watcher.must_stop()
+}
+
+test "so is one in a table, whether a line or a column gives its step" {
+  start = each("step 2\n", "step **\n", "Converged\n", "step iteration a b\n", "")
+  step = if start == "step **\n" { "**" } else { "2" }
+  var watcher = watcher_with(allowance: 50, opening: 3, window: 8, is_table: true)
+  watcher.feed("step iteration a b\n")
+  for n in 1..=10 { watcher.feed("1 {n} 1e{n} 0\n") }
+  watcher.feed(start)
+  for n in 1..=3 { watcher.feed("{step} {n} 1e{10 + n} 0\n") }
+  for n in 4..=16 { watcher.feed("{step} {n} 1e{16 - n} 0\n") }
   expect watcher.is_settled() and not watcher.must_stop()
 }
 
