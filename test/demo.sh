@@ -22,3 +22,7 @@ expect 1 'at iteration 18: force is falling too slowly' run "$demo" 40
 grep -q 'Pretending to save' output
 mv output log
 expect 1 'at iteration 18: force is falling too slowly' replay log
+
+set -- --table --iteration-label iter --column 'CPU time'
+expect 0 'Last load step that settled: 5' "$@" run "$demo" --table
+expect 1 'at iteration 18: force is falling too slowly' "$@" run "$demo" --table 40

@@ -14,3 +14,25 @@ grep -qx 'Last load step that settled: 50000' report
 # The longest line that's read, with a label every few bytes and no spaces.
 awk 'BEGIN { for (i = 0; i < 131072; i++) printf "---step1"; print "\niteration 1 force 0" }' > log
 timeout 20 "$PROGRAM" -r force=1e-3 replay log 2> report
+
+# The same million iterations as a table.
+awk 'BEGIN {
+  for (step = 1; step <= 50000; step++) {
+    print "Load step", step
+    print "Iteration   Force (N)   Gap[mm]   CPU time"
+    for (i = 1; i <= 20; i++) printf "%5d   %.3E   %.3E   0.41\n", i, 1e3 / 2^i, 1 / 3^i
+  }
+}' > log
+"$PROGRAM" -r force=1e-3 -r gap=1e-6 --table --column 'CPU time' replay log 2> report
+grep -qx 'Last load step that settled: 50000' report
+
+# The longest lines, full of brackets that never close, nested ones, bars and cells.
+awk 'function repeat(text, count) { while (count-- > 0) printf "%s", text }
+BEGIN {
+  repeat("a ( ", 262144); print ""
+  repeat("(", 524288); repeat(")", 524288); print ""
+  repeat("|a", 524288); print ""
+  repeat("force ", 174760); print "iteration"
+  repeat("0 ", 174760); print "1"
+}' > log
+timeout 20 "$PROGRAM" -r force=1e-3 --table replay log 2> report
