@@ -27,6 +27,9 @@ fn without_frame(line: [u8]) -> [u8] {
 }
 
 pub fn Cell.figure(self) -> Figure {
+  claim (result is :missing) == @text.is_empty()
+  claim if result is :value(_) { figure.is_number(@text) and not @is_cut }
+
   if @text.is_empty() { :missing } else if @is_cut { :unreadable } else { figure.parse(@text) }
 }
 

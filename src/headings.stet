@@ -5,8 +5,30 @@ import ./labels { Findings, Labels, Meaning, Mention }
 
 pub data Heading { columns: List<Meaning> }
 
+// Whether the row fits, and the figures found are all those in the residuals' columns and no
+// others.
+pub spec fn Heading.accounts_for(self, found: Findings, row: [Cell]) -> Bool {
+  row.size == @columns.size
+    and (every mention in found.mentions {
+      any at, cell in row {
+        @columns[at] == :residual(mention.residual) and identical(mention.figure, cell.figure())
+      }
+    })
+    and every at, cell in row {
+      if @columns[at] is :residual(residual) and not cell.text.is_empty() {
+        any mention in found.mentions {
+          mention.residual == residual and identical(mention.figure, cell.figure())
+        }
+      }
+    }
+}
+
 // Returns what the row would say if its cells were labeled, or none if it doesn't fit.
 pub fn Heading.read(self, row: [Cell]) -> Findings? {
+  claim (result is not none) == (row.size == @columns.size)
+  claim if result is some(found) { @accounts_for(found, row) }
+  claim if result is some(found) and @columns.has(:iteration) { found.iteration is not none }
+
   if row.size != @columns.size { return none }
   var findings = Findings {}
   for at, cell in row {
@@ -27,6 +49,12 @@ pub data Names { labels: Labels, is_required: List<Bool> }
 
 // Takes a line in lower case, with one space for each run of blanks.
 pub fn Names.heading_in(self, line: [u8]) -> Heading? {
+  claim if result is some(heading) {
+    heading.columns.has(:iteration) and every residual, is_required in @is_required {
+      if is_required { heading.columns.has(:residual(residual)) }
+    }
+  }
+
   columns = if line.has('|') {
     cells.split(line).map(cell => {
       if @columns_in(cell.text) is [only] { only } else { Column { name: cell.text } }

@@ -19,12 +19,38 @@ pub type Table {
   pub readonly misfit_rows: Size = 0,
   pub readonly ignored_rows: Size = 0,
 }
+  claim if @heading is some(heading) { heading.columns.has(:iteration) }
 
 pub fn Table.new(names: Names) -> Table { Table { names } }
 
 // `step` is the number after a step's label, if the line has one. `so_far` has had every earlier
 // line's findings.
 pub fn Table.read(edit self, line: Line, step: Counter?, so_far: Collector) -> Findings {
+  spec simple = labels.simplified(line.bytes)
+
+  // A figure is only ever taken from its own column of the latest heading, in a row that fits.
+  claim (every mention in result.mentions { mention.figure is :unreadable })
+    or (old @heading is some(latest)
+      and latest.accounts_for(result, cells.split(simple, line.is_cut)))
+
+  // Each heading replaces the one before, and nothing else does.
+  spec new_heading = if step is none and not cells.is_blank_or_border(simple) {
+    (old @names).heading_in(simple)
+  } else {
+    none
+  }
+
+  claim @heading == (new_heading else old @heading)
+  claim if step is not none or new_heading is not none { result == Findings { step } }
+
+  // No row is lost unnoticed. It's an iteration, or else it's counted as ignored.
+  claim if step is none
+      and new_heading is none
+      and not cells.is_blank_or_border(simple)
+      and cells.form_row(cells.split(simple, line.is_cut)) {
+    @ignored_rows == old @ignored_rows + if result.iteration is none { 1 } else { 0 }
+  }
+
   text = labels.simplified(line.bytes)
   if step is none and cells.is_blank_or_border(text) { return Findings {} }
   row = cells.split(text, line.is_cut)
@@ -50,6 +76,8 @@ fn Table.interrupt(edit self) {
 }
 
 fn Table.read_row(edit self, row: [Cell], so_far: Collector) -> Findings {
+  claim @ignored_rows == old @ignored_rows + if result.iteration is none { 1 } else { 0 }
+
   heading = @heading else return @ignore_row()
   fitted = heading.read(row)
   is_mine = @place is :inside or (fitted is some(findings) and @goes_on_at(findings, so_far))
