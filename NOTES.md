@@ -1,10 +1,12 @@
 # Notes
 
 ## Open questions
-- Should a table's row be able to start with NaN or Inf? The ticket says a number or stars, so it
-  can't. If a residual is the first column, its rows stop being read once it overflows.
-- Should iteration 0 or 1 go on with the table after a new step's line and some other text, such as
-  `Applying load`? The ticket allows that only after a heading, so such a step's rows are ignored.
+- Should a ceiling apply in an opening? The ticket says that one figure will do, but that could stop
+  the normal jump, so rule 1 wins and it doesn't. A retry's opening is spared too, since it may be a
+  substep, or a step whose label was lost. `--opening 1` makes the wait as short as it can be.
+- Should a second `step **` count as a line that began a step, when text comes between it and a row
+  for iteration 0 or 1? It does, since the iterations start over. But if it only heads a table of
+  results that fits, that table is read as a step.
 
 ## Rules that must always hold
 1. The normal jump at the start of a load step never gets my run stopped.
@@ -20,6 +22,8 @@
 8. With `--table`, a figure is only ever taken from the column that the latest heading names for it,
    in a row that fits that heading.
 9. Rules 1 to 7 hold for tables too. Without `--table`, no heading or row means anything.
+10. A residual that's falling, or is within its ceiling, never gets my run stopped by that ceiling.
+11. A ceiling never delays a stop, or makes a step count as settled.
 
 ## Other rules
 - Names and labels match whole words, whatever their case and spacing. Color codes are skipped, and a
@@ -47,14 +51,16 @@
 - In a table, a column's name is its whole cell, apart from one unit in round or square brackets. So
   `Force:` and `Force/Ref` aren't `force`. A unit is dropped after a name that I didn't give, too.
 - Only one bar at each end of a line is its frame, and it's one even if the heading has none.
-- A row may start with a number that has run into stars or a signed figure, as in `2-1.0E-03`. It may
-  not start with a time or a date.
+- A row may start with NaN or Inf, signed or not, in any spelling that a figure may have. It may start
+  with a number that has run into stars or a signed figure, as in `2-1.0E-03`. It may not start with
+  a time or a date.
 - A step's or an iteration's cell is readable only if it's all digits. A cell that's cut off is
   unreadable.
 - If a heading names a residual twice, its cells have to agree, as on a labeled line. Of two columns
   for the step or the iteration, the first counts.
 - A line that repeats the current step's number interrupts a table, like any other text. But a second
-  `step **` may begin a step, so it resumes the table if a row for iteration 0 or 1 comes next.
+  `step **` may begin a step. So as after any line that began one, the table goes on if the first row
+  since fits and is iteration 0 or 1, whatever text comes between.
 - `--column` matters only in headings. Giving the same one twice is a usage error.
 - Only a line's first MiB is read for figures, though all of it is passed on.
 - The allowance counts the iterations that are printed, whatever their numbers.
@@ -65,6 +71,12 @@
 - A step's clock stands still while it's settled, until the next iteration begins.
 - No forecast counts against a residual that has lately met its target, or whose fall has just
   doubled in pace. So residuals that take turns at their targets run to the allowance.
+- For a ceiling, a residual's previous number is its latest since the opening last started over, even
+  one in that opening. Missing and unreadable figures, NaNs and infinities are passed over. A first
+  number has none, so it stops nothing.
+- A ceiling is reported in place of a time-out, if the iteration that still lacks figures has risen
+  above it. An interruption is still reported as one.
+- The report of a ceiling shows the figures back to the previous number.
 - The exit code looks only at the last step. The report counts earlier ones that never settled.
 - A decision to give up is final. The report shows the figures up to the deciding iteration, and
   says if the last settled step changed afterward. The exit code is 1 even if the solver had already
