@@ -43,9 +43,8 @@ pub fn is_blank_or_border(line: [u8]) -> Bool {
 
 pub fn form_row(cells: [Cell]) -> Bool {
   first = cells.first_where(cell => not cell.text.is_empty()) else return false
-  if not (figure.is_numeral(first.text) or first.is_stars() or first.is_run_together()) {
-    return false
-  }
+  is_figure = figure.parse(first.text) is :value(_) | :not_finite
+  if not (is_figure or first.is_stars() or first.is_run_together()) { return false }
 
   2 * cells.count(cell => cell.is_numeric())
     > cells.count(cell => not cell.text.is_empty() and not cell.is_stars())

@@ -28,10 +28,11 @@ test "a border has nothing but its own characters" {
   expect not is_blank_or_border(each("****", "____", "-- 1 --", "- results -"))
 }
 
-test "a row starts with a number or stars" {
+test "a row starts with a number, NaN, Inf or stars" {
   expect is_row("{each("1", "-2.5", ".5d+02", "1e999", "*", "***")} 5.0 1.0")
   expect is_row("| | | 2 | 5.0 |")
-  expect not is_row("{each("n1", "-", "nan", "inf", "3rd", "***error", "**end**")} 5.0 1.0 2.0")
+  expect is_row("{each("", "-", "+")}{each("nan", "nan(ind)", "inf", "infinity")} 5.0 1.0")
+  expect not is_row("{each("n1", "-", "nano", "info", "3rd", "***error", "**end**")} 5.0 1.0 2.0")
   expect not is_row("{each("12:00:01", "2027-01-07", "07.01.2027")} 5.0 1.0")
 }
 
@@ -43,4 +44,5 @@ test "more than half of a row's cells are numeric, apart from empty ones and sta
   expect is_row(each("1", "1 nan -inf", "1 5.0 -", "1 0,5 ok", "1 *** ***", "| 1 | | | |"))
   expect not is_row(each("1 -", "1 5.0 - -", "3 elements are distorted", "| 1 | | ok |"))
   expect not is_row(each("", "| |", "*** warning ***", "*****", "** *** ***"))
+  expect not is_row(each("nan detected", "nan found in element 12", "inf norm = 1e-3"))
 }

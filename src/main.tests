@@ -983,3 +983,22 @@ test "rows are counted once, over the whole output, and change no exit code" wit
     }
   })
 }
+
+test "a table is still watched when its first column overflows" with scenarios {
+  log = """
+    Load step 1
+    Force Move Iter
+    10 1 1
+    5 0.5 2
+    2 0.2 3
+    NaN 0.1 4
+    Inf 0.05 5
+    -Inf 0.02 6
+
+    """
+  with_tool(() => {
+    result = replay_table(log)
+    expect result.exit_code == 1
+    expect headline(result).ends_with("at iteration 6: force is no longer a finite number.")
+  })
+}

@@ -130,7 +130,8 @@ test "a second unreadable step resumes it only where the iterations start over" 
 table Reading | text: Str | is_numeric: Bool | starts_row: Bool {
   zero        | "0.0"     | true             | true
   five        | "5D+00"   | true             | true
-  nan         | "NaN"     | true             | false
+  nan         | "NaN"     | true             | true
+  inf         | "-Inf"    | true             | true
   stars       | "***"     | false            | true
   dash        | "-"       | false            | false
   empty       | ""        | false            | false
