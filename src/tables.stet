@@ -13,9 +13,8 @@ pub type Table {
   names: Names,
   pub readonly heading: Heading? = none,
   place: Place = :outside,
-  has_row_since_heading: Bool = false,
-  // The latest line, apart from borders, was a step's whose number is unreadable.
-  follows_unreadable_step: Bool = false,
+  // No row has come since a heading, or since a line that may have begun a step.
+  awaits_first_row: Bool = false,
   pub readonly misfit_rows: Size = 0,
   pub readonly ignored_rows: Size = 0,
 }
@@ -57,17 +56,19 @@ pub fn Table.read(edit self, line: Line, step: Counter?, so_far: Collector) -> F
   var findings = Findings { step }
   if step is not none {
     if step == so_far.step { @interrupt() } else { @place = :inside }
+
+    // Only its iterations can show that a second "step **" began a step.
+    if step != so_far.step or step == :unreadable { @awaits_first_row = true }
   } else if @names.heading_in(text) is some(heading) {
     @heading = heading
     @place = :inside
-    @has_row_since_heading = false
+    @awaits_first_row = true
   } else if cells.form_row(row) {
     findings = @read_row(row, so_far)
   } else {
     @interrupt()
   }
 
-  @follows_unreadable_step = step == :unreadable
   findings
 }
 
@@ -82,7 +83,7 @@ fn Table.read_row(edit self, row: [Cell], so_far: Collector) -> Findings {
   fitted = heading.read(row)
   is_mine = @place is :inside or (fitted is some(findings) and @goes_on_at(findings, so_far))
   @place = if is_mine { :inside } else { :outside }
-  @has_row_since_heading = true
+  @awaits_first_row = false
   if not is_mine { return @ignore_row() }
   if fitted is none { @misfit_rows += 1 }
   fitted else unreadable_iteration(@names.is_required.size)
@@ -95,14 +96,9 @@ fn Table.ignore_row(edit self) -> Findings {
 
 // Whether a row that fits is the table's own, though other text has come between.
 fn Table.goes_on_at(self, row: Findings, so_far: Collector) -> Bool {
-  is_first_iteration = row.iteration is some(:number(0 | 1))
-
-  // Only its iterations can show that a second "step **" began a step.
-  if @follows_unreadable_step and is_first_iteration { return true }
+  if @awaits_first_row and row.iteration is some(:number(0 | 1)) { return true }
   @place is :interrupted
-    and (is_next(row.step, so_far.step?.value())
-      or is_next(row.iteration, so_far.latest_number)
-      or (is_first_iteration and not @has_row_since_heading))
+    and (is_next(row.step, so_far.step?.value()) or is_next(row.iteration, so_far.latest_number))
 }
 
 fn is_next(counter: Counter?, latest: Int?) -> Bool {

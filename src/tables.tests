@@ -107,7 +107,19 @@ test "the first row since a heading may be iteration 0 or 1" {
   (number, start) = (each(0, 1), "step 3/iter a/7 5/iter a/{interruption()}")
   expect tabled("{start}/{number} 6/") == labeled("step 3 iter 7 a=5/iter {number} a=6/")
   expect tabled("{start}/2 6/{number} 6/") == labeled("step 3 iter 7 a=5/")
-  expect tabled("{start}/2 6/step 4/warning/{number} 6/") == labeled("step 3 iter 7 a=5/step 4/")
+}
+
+test "so may the first row since a line that began a step" {
+  (number, ignored) = (each(0, 1), each("", "node ux/1 0/"))
+  start = "step 2/iter a/7 5/{ignored}step 3/{interruption()}"
+  before = "step 2 iter 7 a=5/step 3"
+  expect tabled("{start}/{number} 6/5 7/") == labeled("{before}/iter {number} a=6/iter 5 a=7/")
+  expect tabled("{start}/{each("2 6", "** 6", "1 6 6")}/{number} 6/") == labeled("{before}/")
+}
+
+test "a line that repeats the step's number doesn't make the next row a first one" {
+  expect tabled("step 3/iter a/7 5/step 3/{each("", "node ux/")}{each(0, 1)} 0/")
+    == labeled("step 3 iter 7 a=5/")
 }
 
 test "an earlier step's iteration isn't continued after other text" {
@@ -123,8 +135,9 @@ test "a heading or a new step resumes the table" {
 test "a second unreadable step resumes it only where the iterations start over" {
   start = "step **/iter a/1 5/2 5/{each("", "node ux/1 0/")}step **"
   before = "step ** iter 1 a=5/iter 2 a=5/step **"
-  expect tabled("{start}/--/1 6/") == labeled("{before}/iter 1 a=6/")
-  expect tabled("{start}/{each("57 0", "node ux/1 0")}/") == labeled("{before}/")
+  between = each("--", "applying load")
+  expect tabled("{start}/{between}/1 6/") == labeled("{before}/iter 1 a=6/")
+  expect tabled("{start}/{between}/57 0/{each("", "1 0/")}") == labeled("{before}/")
 }
 
 table Reading | text: Str | is_numeric: Bool | starts_row: Bool {
@@ -179,6 +192,7 @@ data Model {
   has_text: Bool = false,
   is_ignoring: Bool = false,
   rows_since_heading: Int = 0,
+  rows_since_step: Int? = none,
   misfits: Int = 0,
   ignored: Int = 0,
 }
@@ -188,7 +202,11 @@ fn Model.add(edit self, item: Item) {
     :step(number) => {
       @log += "Load step {number}/"
       @has_text = number == @step
-      if number != @step { @is_ignoring = false }
+      if number != @step {
+        @is_ignoring = false
+        @rows_since_step = 0
+      }
+
       @enter_step(number)
     }
     :heading(layout) => {
@@ -232,11 +250,12 @@ fn Model.add_row(edit self, row: Row, is_wide: Bool) {
   goes_on = fits
     and ((step is some(next) and @step == next - 1)
       or (row.iteration is some(next) and @latest == next - 1)
-      or (row.iteration is some(0 | 1) and @rows_since_heading == 0))
+      or (row.iteration is some(0 | 1) and (@rows_since_heading == 0 or @rows_since_step == 0)))
 
   if @has_text and not goes_on { @is_ignoring = true }
   @has_text = false
   @rows_since_heading += 1
+  @rows_since_step = @rows_since_step.map(count => count + 1)
   if @layout is none or @is_ignoring {
     @ignored += 1
   } else if not fits {
