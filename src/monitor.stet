@@ -1,12 +1,18 @@
 // Follows a run from one iteration to the next, and decides which steps settled and whether the
 // current one is hopeless. It uses no ports, so that its rules can be proved.
-import ./figure { Figure, Target }
+import ./figure { Figure, Magnitude, Target }
+import ./gauge { Breach, Gauge }
 import ./iterations { Event, Iteration }
 import ./labels { Counter }
 import ./track { Track, Trouble }
 import ./trend { Window }
 
-pub data Residual { name: Text, target: Target, is_required: Bool = true }
+pub data Residual {
+  name: Text,
+  target: Target,
+  is_required: Bool = true,
+  ceiling: Magnitude? = none,
+}
 
 pub data Rules {
   residuals: List<Residual>,
@@ -27,7 +33,11 @@ fn step_of(counter: Counter) -> Step {
   if counter is :number(number) { :numbered(number) } else { :unreadable }
 }
 
-pub type Verdict = allowance_used | overall_allowance_used | residual(name: Text, Trouble)
+pub type Verdict =
+  | allowance_used
+  | overall_allowance_used
+  | above_ceiling(name: Text, Breach)
+  | residual(name: Text, Trouble)
 
 // One try at a step. A step has several if the solver begins counting its iterations again, or
 // leaves its targets after it has met them.
@@ -35,6 +45,7 @@ pub data Attempt {
   used: Size = 0,
   recent: Deque<Iteration> = Deque(),  // for the report
   tracks: List<Track>,                 // one for each residual
+  gauges: List<Gauge>,                 // likewise
   is_settled: Bool = false,
 }
 
@@ -49,11 +60,11 @@ pub type Monitor {
   pub readonly abandoned_steps: Size = 0,
   settled_earlier: Step? = none,
 }
-  claim @attempt.tracks.size == @rules.residuals.size
+  claim @attempt.tracks.size == @attempt.gauges.size == @rules.residuals.size
   claim if @attempt.is_settled { @unsettled_iterations == 0 }
 
   // Every trend is still empty at the end of an opening, so neither the opening's figures nor any
-  // from before it can ever count against the run.
+  // from before it can ever count in a trend.
   claim if @attempt.used <= @rules.opening {
     every track in @attempt.tracks { identical(track, Track()) }
   }
@@ -68,7 +79,8 @@ pub fn Monitor.new(rules: Rules) -> Monitor {
 }
 
 fn Attempt.new(rules: Rules) -> Attempt {
-  Attempt { tracks: List.filled(rules.residuals.size, Track()) }
+  count = rules.residuals.size
+  Attempt { tracks: List.filled(count, Track()), gauges: List.filled(count, Gauge()) }
 }
 
 pub fn Rules.are_met_by(self, figures: [Figure]) -> Bool {
@@ -155,12 +167,13 @@ pub fn Monitor.after(self, iteration: Iteration) -> Monitor {
 }
 
 fn Attempt.add(edit self, iteration: Iteration, rules: Rules) {
-  proved require iteration.figures.size == rules.residuals.size == @tracks.size
+  proved require iteration.figures.size == rules.residuals.size == @tracks.size == @gauges.size
 
   @used += 1
   @is_settled = rules.are_met_by(iteration.figures)
   @recent.push_back(iteration)
   if @recent.size > kept_iterations { @recent.pop_front() }
+  for at, figure in iteration.figures { @gauges[at].add(figure, @used) }
 
   // A new load makes the residuals jump, and they may take a few iterations to turn around.
   if @used <= rules.opening { return }
@@ -183,7 +196,7 @@ pub fn Monitor.verdict(self) -> Verdict? {
   claim if @attempt.used <= @rules.opening { result is none or result == :overall_allowance_used }
   claim if is_spent { result is not none } else { result != :overall_allowance_used }
   claim if not @attempt.is_settled and @attempt.used >= @rules.allowance {
-    result is some(:allowance_used | :residual(_, _))
+    result is some(:allowance_used | :above_ceiling(_, _) | :residual(_, _))
   }
 
   if @attempt_verdict() is some(verdict) { return verdict }
@@ -192,6 +205,12 @@ pub fn Monitor.verdict(self) -> Verdict? {
 
 fn Monitor.attempt_verdict(self) -> Verdict? {
   if @attempt.is_settled or @attempt.used <= @rules.opening { return none }
+  for at, residual in @rules.residuals {
+    if @attempt.gauges[at].breach(residual.ceiling) is some(breach) {
+      return :above_ceiling(residual.name, breach)
+    }
+  }
+
   for at, residual in @rules.residuals {
     if @attempt.tracks[at].trouble(residual.is_required, @rules.window) is some(trouble) {
       return :residual(residual.name, trouble)

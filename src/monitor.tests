@@ -2,11 +2,11 @@ import math
 import random
 
 // It follows two required residuals and an optional one, whose targets are all 1.
-fn monitor_with(allowance: Size, for_retries: Size = 20) -> Monitor {
+fn monitor_with(allowance: Size, for_retries: Size = 20, ceiling: Magnitude? = none) -> Monitor {
   residuals: List<Residual> = [
-    Residual { name: "a", target: 1.0 },
-    Residual { name: "b", target: 1.0 },
-    Residual { name: "optional", target: 1.0, is_required: false },
+    Residual { name: "a", target: 1.0, ceiling },
+    Residual { name: "b", target: 1.0, ceiling },
+    Residual { name: "optional", target: 1.0, is_required: false, ceiling },
   ]
 
   overall_allowance = allowance + for_retries
@@ -244,4 +244,64 @@ test "a long attempt keeps its latest iterations for the report" {
   for _ in 0..=kept_iterations { monitor.see(:missing, :missing) }
   recent = monitor.attempt.recent
   expect recent.size == kept_iterations and recent.last()?.number == kept_iterations + 1
+}
+
+// Each residual's ceiling is 100. Its opening is over, and in it every figure was `unmet`.
+fn past_opening(allowance: Size = 50, for_retries: Size = 20) -> Monitor {
+  var monitor = monitor_with(allowance, for_retries, ceiling: 100.0)
+  for _ in 0..3 { monitor.see(unmet, unmet, unmet) }
+  monitor
+}
+
+const absurd: Figure = :value(1e9)
+
+test "one rise above a ceiling is enough, and the leftmost is reported" {
+  (a, b, name) = each((absurd, absurd, "a"), (unmet, absurd, "b"), (unmet, met, "optional"))
+  var monitor = past_opening()
+  monitor.see(a, b, optional: absurd)
+  expect monitor.verdict() == :above_ceiling(name, Breach { ceiling: 100.0, since: 3 })
+}
+
+test "a ceiling doesn't stop a settled step" {
+  var monitor = past_opening()
+  monitor.see(met, met, optional: absurd)
+  expect monitor.verdict() is none and monitor.attempt.is_settled
+}
+
+test "a ceiling is reported in place of any other reason" {
+  var monitor = past_opening(allowance: 6, for_retries: 0)
+  for _ in 0..2 { monitor.see(:not_finite, unmet) }
+  monitor.see(:not_finite, unmet, optional: absurd)
+  expect monitor.verdict() is some(:above_ceiling("optional", _))
+}
+
+fn Monitor.start_over(edit self) {
+  require @rules.residuals.size == 3
+
+  match each("step", "retry", "settled") {
+    "step" => @apply(:new_step(:number(2)))
+    "retry" => @apply(:new_attempt)
+    else => @see(met, met)
+  }
+}
+
+test "a jump above a ceiling is left alone in an opening, and afterward until it rises again" {
+  var monitor = past_opening()
+  monitor.start_over()
+  for height in [7.0, 8.0, 9.0, 9.0, 8.0] {
+    monitor.see(figure_at(height), met)
+    expect monitor.verdict() is none
+  }
+
+  monitor.see(absurd, met)
+  expect monitor.verdict() == :above_ceiling("a", Breach { ceiling: 100.0, since: 5 })
+}
+
+test "a jump that's first printed after the opening isn't compared with earlier figures" {
+  var monitor = past_opening()
+  monitor.start_over()
+  lost = each(Figure.missing, Figure.unreadable, Figure.not_finite)
+  for _ in 0..3 { monitor.see(lost, met) }
+  monitor.see(absurd, met)
+  expect monitor.verdict() is none
 }

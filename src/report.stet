@@ -97,6 +97,7 @@ fn why_hopeless(verdict: Verdict, evidence: Monitor) -> Text {
     :allowance_used => "it didn't settle in its allowance of {evidence.rules.allowance} iterations"
     :overall_allowance_used =>
       "it didn't settle in its overall allowance of {evidence.rules.overall_allowance} iterations"
+    :above_ceiling(name, breach) => "{name} rose above its ceiling of {scientific(breach.ceiling)}"
     :residual(name, trouble) => {
       :trend(trend) = trouble else return "{name} is no longer a finite number"
       left = evidence.rules.allowance - evidence.attempt.used
@@ -178,13 +179,14 @@ fn step_number(step: Step?) -> Text {
   }
 }
 
-// Returns the iterations to show, which are all that a deciding trend rests on.
+// Returns the iterations to show, which are all that the decision rests on.
 fn shown_iterations(run: Watcher) -> List<Iteration> {
   attempt = run.decision?.evidence.attempt else run.monitor.attempt
   count = match run.decision?.cause {
     some(:hopeless(:residual(_, :trend(trend)))) =>
       Size.of(attempt.used - trend.since + 1) else panic("a trend lies within its attempt")
     some(:hopeless(:residual(_, :not_finite(since)))) => max(attempt.used - since + 1, usual_rows)
+    some(:hopeless(:above_ceiling(_, breach))) => max(attempt.used - breach.since + 1, usual_rows)
     else => usual_rows
   }
 
