@@ -76,6 +76,12 @@ fn Labels.add(edit self, label: Str, meaning: Meaning) {
   @all.push(Label { words, meaning })
 }
 
+// Looks up a whole name or label, whatever its case and spacing.
+pub fn Labels.meaning_of(self, name: Str) -> Meaning? {
+  simple = simplified(name.bytes)
+  @all.first_where(label => label.words == simple.trim())?.meaning
+}
+
 pub fn Labels.read(self, line: Line) -> Findings { @find(simplified(line.bytes), line.is_cut) }
 
 // Whether the text has the residual's name, with a whole number after it.

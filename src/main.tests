@@ -1002,3 +1002,147 @@ test "a table is still watched when its first column overflows" with scenarios {
     expect headline(result).ends_with("at iteration 6: force is no longer a finite number.")
   })
 }
+
+// Returns a step whose iterations have these figures, numbered from 1.
+fn step_with(figures: [Str]) -> Text {
+  var log = "step 1\n"
+  for at, line in figures { log += "iteration {at + 1} {line}\n" }
+  log
+}
+
+test "a residual that rises above its ceiling is given up on" with scenarios {
+  log = step_with([
+    "force=100", "force=50", "force=20", "force=30", "force=900", "force=2e6", "force=1e-9",
+  ])
+
+  report = """
+    Gave up in load step 1, at iteration 6: force rose above its ceiling of 1.000e+06.
+    Last load step that settled: none
+    Last that settled by the end of the output: 1
+
+    iteration  force
+    1          1.000e+02
+    2          5.000e+01
+    3          2.000e+01
+    4          3.000e+01
+    5          9.000e+02
+    6          2.000e+06
+    target     1.000e-04
+
+    """
+  with_tool(() => {
+    expect run_command("-r force=1e-4 --ceiling force=1e6 replay -", input: log)
+      == CommandResult { exit_code: 1, stderr: report }
+  })
+}
+
+test "a figure at its ceiling, an infinity or a settled iteration stops nothing" with scenarios {
+  log = step_with([
+    "force=100 gap=1", "force=50 gap=1", "force=20 gap=1", "force=30 gap=1", "force=1e6 gap=2",
+    "force=Inf gap=3", "force=5 gap=4", "force=1e-9 gap=50",
+  ])
+
+  options = "-r force=1e-4 --optional gap=1e-3 --ceiling force=1e6 --ceiling gap=10"
+  with_tool(() => {
+    result = run_command("{options} replay -", input: log)
+    expect result.exit_code == 0
+    expect headline(result) == "The run ended settled in load step 1, at iteration 8."
+  })
+}
+
+test "an optional residual may have a ceiling, which ignores its sign" with scenarios {
+  log = step_with([
+    "force=100 gap=1", "force=50 gap=1", "force=20 gap=1", "force=10 gap=2", "force=5 gap=*****",
+    "force=2 gap=-20", "force=1e-9 gap=1",
+  ])
+
+  with_tool(() => {
+    result = run_command("-r force=1e-4 --optional gap=1e-3 --ceiling GAP=10 replay -", input: log)
+    expect result.exit_code == 1
+    expect headline(result).ends_with("at iteration 6: gap rose above its ceiling of 1.000e+01.")
+  })
+}
+
+test "of several reasons, the ceiling that's leftmost in the report is given" with scenarios {
+  log = step_with([
+    "force=100 move=5", "force=50 move=4", "force=20 move=3", "force=30 move=2", "force=40 move=1",
+    "force=501 move=9e9",
+  ])
+
+  residuals = each("-r force=1e-4 -r move=1e-4", "--optional move=1e-4 -r force=1e-4")
+  with_tool(() => {
+    result =
+      run_command("{residuals} -n 6 --ceiling move=10 --ceiling force=500 replay -", input: log)
+    expect result.exit_code == 1
+    expect headline(result).ends_with("at iteration 6: force rose above its ceiling of 5.000e+02.")
+  })
+}
+
+test "a ceiling's name may have any case and spacing" with scenarios {
+  log = "{"force 1 contact force 1\n".repeat(3)}force 1 contact force 20\n"
+  options = "--optional 'Contact force=1' --ceiling ' contact \t FORCE =10' --line-per-iteration"
+  with_tool(() => {
+    expect headline(replay_log(options, log))
+      .ends_with("at iteration 4: Contact force rose above its ceiling of 1.000e+01.")
+  })
+}
+
+test "refuses a ceiling that makes no sense" with scenarios {
+  ceiling = each(
+    "move=1e6",
+    "step=1e6",
+    "time=1e6",
+    "=1e6",
+    "force=1e-4",
+    "force=1e-5",
+    "force=0",
+    "force=-1e6",
+    "force=inf",
+    "force=nan",
+    "force=1e999",
+    "force=big",
+    "force=",
+    "force",
+    "force=5 --ceiling Force=5",
+  )
+
+  with_tool(() => {
+    result = run_command("-r force=1e-4 --table --column time --ceiling {ceiling} replay -")
+    expect result.exit_code == 2 and result.stderr.contains("--ceiling")
+  })
+}
+
+test "a ceiling stops a table, in a step that begins with other text" with scenarios {
+  log = """
+    Iter Force Move
+    Load step 1
+    1 10 1
+    2 1e-9 1e-9
+    Load step 2
+    Applying load
+    1 10 1
+    2 5 0.5
+    3 2 0.2
+    4 3 0.3
+    5 40 4
+    6 9.0E+04 8.0E+03
+
+    """
+  with_tool(() => {
+    result = replay_table(log, "--ceiling move=1e3")
+    expect result.exit_code == 1
+    expect result.stderr.lines()[..2] == [
+      "Gave up in load step 2, at iteration 6: move rose above its ceiling of 1.000e+03.",
+      "Last load step that settled: 1",
+    ]
+  })
+}
+
+test "the report of a ceiling goes back to the previous number" with scenarios {
+  var log = "step 1\niteration 1 force 9\niteration 2 force 7\n"
+  for n in 3..20 { log += "iteration {n}\n" }
+  with_tool(() => {
+    report = replay_log("--ceiling force=10", "{log}iteration 20 force 11\n").stderr
+    expect report.contains("force\n2          7.000e+00\n") and report.contains("1.100e+01")
+  })
+}

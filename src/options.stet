@@ -16,6 +16,7 @@ import ./watcher { Watcher }
 pub data Options {
   required: List<(Text, Target)>,  // a residual that has to meet its target
   optional: List<(Text, Target)>,  // one that doesn't have to
+  ceilings: List<(Text, Limit)>,  // give up if that residual rises above LIMIT after an opening
   iterations: Positive = 50,  // the allowance for each load step
   step_iterations: Int?,  // its overall allowance, across retries (default: 5 times --iterations)
   step_time: Wait?,  // an allowance of time for each load step, such as 10m
@@ -43,6 +44,7 @@ pub data Options {
 pub Options is cli.Cli {
   required as "-r --residual NAME=TARGET"
   optional as "--optional NAME=TARGET"
+  ceilings as "--ceiling NAME=LIMIT"
   iterations as "-n --iterations N"
   step_iterations as "--step-iterations N"
   step_label as "--step-label WORDS"
@@ -67,15 +69,18 @@ table SaveSignal | kind: unix.SignalKind {
 }
 
 type Wait = Duration where it > 0s, "has to be longer than zero"
+type Limit = F64 where 0.0 < it <= F64.max_value(), "needs a finite limit above its target"
 type Positive = Int where it >= 1
 
 pub fn Options.watcher(self) -> Watcher {
-  residuals = @required.map(((name, target)) => Residual { name, target })
+  var residuals = @required.map(((name, target)) => Residual { name, target })
     + @optional.map(((name, target)) => Residual { name, target, is_required: false })
   names = residuals.map(residual => residual.name)
   labels = Labels(@step_label, @iteration_label, names) catch bad {
     fail cli.invalid("giveup", "a name or a label is blank, or is used twice: {bad.label}")
   }
+
+  for (name, limit) in @ceilings { set_ceiling(edit residuals, labels, name, limit) }
 
   // A solver that's allowed many iterations gains little in each, so its trend takes longer to
   // show.
@@ -89,6 +94,22 @@ pub fn Options.watcher(self) -> Watcher {
   rules = Rules { residuals, allowance: @iterations, opening: @opening, window, overall_allowance }
   grouping: Grouping = if @line_per_iteration { :by_line } else { :by_number }
   Watcher(rules, labels, grouping, @new_table(labels, residuals))
+}
+
+fn set_ceiling(edit residuals: [Residual], labels: Labels, name: Str, limit: Limit) {
+  some(:residual(at)) = labels.meaning_of(name)
+    else fail cli.invalid("giveup", "a --ceiling isn't for one of your residuals: {name}")
+
+  edit residual = residuals.get(at) else panic("the labels were made from these residuals")
+  if residual.ceiling is not none {
+    fail cli.invalid("giveup", "--ceiling is given twice for a residual: {name}")
+  }
+
+  if limit <= residual.target {
+    fail cli.invalid("giveup", "a --ceiling isn't above its residual's target: {name}")
+  }
+
+  residual.ceiling = limit
 }
 
 fn Options.new_table(self, labels: Labels, residuals: [Residual]) -> Table? {
