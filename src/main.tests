@@ -1146,3 +1146,50 @@ test "the report of a ceiling goes back to the previous number" with scenarios {
     expect report.contains("force\n2          7.000e+00\n") and report.contains("1.100e+01")
   })
 }
+
+const ceilings = "-r move=1e-3 --optional gap=1 --ceiling force=10 --ceiling gap=10"
+
+fn opening_and(last: Str) -> Text {
+  opening = "force=5 move=5 gap=5"
+  step_with([opening, opening, opening, last])
+}
+
+test "a ceiling's stop doesn't wait for a missing figure, and goes as any other" with scenarios {
+  (last, name) = each(("force=20", "force"), ("force=5 gap=20", "gap"))
+  with_tool(() => {
+    Exec.register("solver", Script {
+      steps: [:stdout(opening_and(last)), :sleep(30s), :stdout("move=7\n"), :sleep(1h)],
+      ignores_signals: true,
+    })
+
+    tool = start_command("-r force=1e-3 {ceilings} run solver")
+    expect tool.wait_for_exit(1s) is none and Exec.signals == [:usr1, :cont]
+    expect tool.wait_for_exit(70s) == 1 and Exec.signals == [:usr1, :cont, :term, :kill]
+    expect tool.stderr().contains("at iteration 4: {name} rose above its ceiling of 1.000e+01.")
+    expect tool.stderr().contains("7.000e+00")
+  })
+}
+
+test "it does wait for a figure that may still settle the step" with scenarios {
+  with_tool(() => {
+    Exec.register("solver", Script {
+      steps: [:stdout(opening_and("force=0 gap=20")), :sleep(1h), :stdout("move=0\n")],
+    })
+
+    expect run_solver(ceilings).exit_code == 0 and Exec.signals.is_empty()
+  })
+}
+
+test "if time runs out during that wait, the ceiling is reported" with scenarios {
+  (gap, reason) = each(
+    (20, "gap rose above its ceiling of 1.000e+01"),
+    (10, "it didn't settle in its allowance of 600s"),
+  )
+
+  with_tool(() => {
+    Exec.register("solver", Script { steps: [:stdout(opening_and("gap={gap}")), :sleep(1h)] })
+    tool = start_command("-r force=1e-3 {ceilings} --step-time 10m run solver")
+    expect tool.wait_for_exit(10m - 1s) is none and Exec.signals.is_empty()
+    expect tool.wait_for_exit(2s) == 1 and tool.stderr().contains("at iteration 4: {reason}.")
+  })
+}

@@ -239,6 +239,10 @@ pub fn Monitor.is_doomed_by(self, figures: [Figure]) -> Bool {
   if @attempt.is_settled or used <= @rules.opening { return false }
   if used >= @rules.allowance { return true }
   for at, residual in @rules.residuals {
+    var gauge = copy @attempt.gauges[at]
+    gauge.add(figures[at], used)
+    if gauge.breach(residual.ceiling) is not none { return true }
+
     var track = copy @attempt.tracks[at]
     track.add(figures[at], used, residual.target, @rules.window, @rules.allowance - used)
     if figures[at] is not :missing

@@ -220,6 +220,21 @@ test "a jump from the targets gets a new opening and allowance, even with no lab
 
 const kinds: List<Figure> = [:missing, :unreadable, :not_finite, met, :value(1e11)]
 
+// Whether every way to fill in the required figures that are missing would bring a verdict.
+fn Monitor.is_sure_to_stop(self, a: Figure, b: Figure, optional: Figure = :missing) -> Bool {
+  require @rules.residuals.size == 3
+
+  for final_a in if a is :missing { kinds } else { [a] } {
+    for final_b in if b is :missing { kinds } else { [b] } {
+      var finished = copy self
+      finished.see(final_a, final_b, optional)
+      if finished.verdict() is none { return false }
+    }
+  }
+
+  true
+}
+
 test "an unfinished iteration dooms a run exactly when any ending would bring a verdict" {
   var monitor = monitor_with(allowance: each(11, 50))
   for n in 1..=each(2, 9, 10) {
@@ -227,16 +242,15 @@ test "an unfinished iteration dooms a run exactly when any ending would bring a 
   }
 
   (a, b) = (each(kinds), each(kinds))
-  var is_sure = true
-  for final_a in if a is :missing { kinds } else { [a] } {
-    for final_b in if b is :missing { kinds } else { [b] } {
-      var finished = copy monitor
-      finished.see(final_a, final_b)
-      if finished.verdict() is none { is_sure = false }
-    }
-  }
+  expect monitor.is_doomed_by([a, b, :missing]) == monitor.is_sure_to_stop(a, b)
+}
 
-  expect monitor.is_doomed_by([a, b, :missing]) == is_sure
+test "that holds with ceilings too, in an opening and after it" {
+  var monitor = monitor_with(allowance: 50, ceiling: 100.0)
+  earlier = each(met, unmet, Figure.value(1e11))
+  for _ in 0..each(2, 3) { monitor.see(earlier, earlier, earlier) }
+  (a, b, optional) = (each(kinds), each(kinds), each(kinds))
+  expect monitor.is_doomed_by([a, b, optional]) == monitor.is_sure_to_stop(a, b, optional)
 }
 
 test "a long attempt keeps its latest iterations for the report" {

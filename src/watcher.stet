@@ -125,5 +125,11 @@ pub fn Watcher.decide(edit self, cause: Cause) {
 
   if @decision is not none { return }
   evidence = if @collector.open() is some(open) { @monitor.after(open) } else { copy @monitor }
-  @decision = Decision { cause, evidence }
+
+  // If time runs out at an iteration that has risen above a ceiling, the ceiling is the reason.
+  if cause is :out_of_time(_) and evidence.verdict() is some(:above_ceiling(name, breach)) {
+    @decision = Decision { cause: :hopeless(:above_ceiling(name, breach)), evidence }
+  } else {
+    @decision = Decision { cause, evidence }
+  }
 }
