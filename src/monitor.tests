@@ -319,3 +319,31 @@ test "a jump that's first printed after the opening isn't compared with earlier 
   monitor.see(absurd, met)
   expect monitor.verdict() is none
 }
+
+type Move = new_step | retry | iteration([Figure; 3])
+
+test "a ceiling changes nothing, except to be a reason to stop" (
+  moves: List<Move>,
+  limit: Magnitude,
+) {
+  var plain = monitor_with(allowance: 12), capped = monitor_with(allowance: 12, ceiling: limit)
+  for move in moves {
+    event: Event = match move {
+      :new_step => :new_step(:unreadable)
+      :retry => :new_attempt
+      :iteration([a, b, optional]) => {
+        for figures in [[a, b, optional], [a, :missing, optional]] {
+          expect capped.is_doomed_by(figures) or not plain.is_doomed_by(figures)
+        }
+
+        :iteration(Iteration { number: none, figures: [a, b, optional] })
+      }
+    }
+
+    plain.apply(event)
+    capped.apply(event)
+    expect capped.last_settled() == plain.last_settled()
+    expect capped.attempt.is_settled == plain.attempt.is_settled
+    expect capped.verdict() == plain.verdict() or capped.verdict() is some(:above_ceiling(_, _))
+  }
+}

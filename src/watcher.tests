@@ -1,5 +1,6 @@
 // These tests print a made-up run, and check what the watcher makes of the bytes.
 import printf
+import ./figure { Magnitude }
 import ./headings { Names }
 import ./monitor { Residual, Step }
 import ./trend { Window }
@@ -11,9 +12,10 @@ fn watcher_with(
   window: Window,
   for_retries: Int = 0,
   is_table: Bool = false,
+  ceiling: Magnitude? = none,
 ) -> Watcher {
   names: List<Text> = ["a", "b", "c"]
-  residuals = names.map(name => Residual { name, target: 1.0, is_required: name != "c" })
+  residuals = names.map(name => Residual { name, target: 1.0, is_required: name != "c", ceiling })
   labels = Labels("step", "iteration", names) catch _ { panic("the labels differ") }
   overall_allowance = allowance + for_retries
   rules = Rules { residuals, allowance, opening, window, overall_allowance }
@@ -21,13 +23,14 @@ fn watcher_with(
   Watcher(rules, labels, :by_number, if is_table { table } else { none })
 }
 
-table Cell  | text: Str {
-  zero      | "0.0"
-  at_target | "0.1D+01"
-  high      | "0.5E+03"
-  nan       | "NaN"
-  damaged   | "0,5"
-  absent    | ""
+table Cell  | text: Str | number: Int? {
+  zero      | "0.0"     | 0
+  at_target | "0.1D+01" | 1
+  high      | "0.5E+03" | 500
+  higher    | "-900"    | 900
+  nan       | "NaN"     | none
+  damaged   | "0,5"     | none
+  absent    | ""        | none
 }
 
 data Row { a: Cell, b: Cell, c: Cell }
@@ -85,11 +88,12 @@ fn printed_as_table(steps: [Attempts], layout: Layout) -> Text {
 
 const short_allowance = 5
 
-// `stop` has the step, and how many iterations its attempt had used.
-data Expected { stop: (Step, Int)? = none, last_settled: Step? = none }
+// `stop` has the step, and how many iterations its attempt had used. `risen` names the residual
+// whose ceiling is the reason.
+data Expected { stop: (Step, Int)? = none, risen: Text? = none, last_settled: Step? = none }
 
 // The rules in README.md and NOTES.md, for an opening of 1 and an allowance too short for a trend.
-fn modeled(steps: [Attempts], overall_allowance: Int) -> Expected {
+fn modeled(steps: [Attempts], overall_allowance: Int, ceiling: Magnitude?) -> Expected {
   var expected = Expected {}
   for step, attempts in steps {
     var is_settled = false, unsettled = 0
@@ -102,7 +106,10 @@ fn modeled(steps: [Attempts], overall_allowance: Int) -> Expected {
         if is_settled { continue }
         if was_settled { start = at }
         (used, judged) = (at + 1 - start, rows[start + 1..at + 1])
-        if used >= short_allowance
+        risen = if used > 1 { first_risen(rows[start..at + 1], ceiling) } else { none }
+        if expected.stop is none { expected.risen = risen }
+        if risen is not none
+            or used >= short_allowance
             or unsettled >= overall_allowance
             or ends_in_nans(judged.map(it => it.a))
             or ends_in_nans(judged.map(it => it.b)) {
@@ -117,6 +124,22 @@ fn modeled(steps: [Attempts], overall_allowance: Int) -> Expected {
   expected
 }
 
+// Returns the first residual whose figure in the last row is above its ceiling and its last number.
+fn first_risen(rows: [Row], ceiling: Magnitude?) -> Text? {
+  limit = try ceiling
+  for name, cells in Map.of_pairs([
+    ("a", rows.map(it => it.a)),
+    ("b", rows.map(it => it.b)),
+    ("c", rows.map(it => it.c)),
+  ]) {
+    if cells.last()?.number is none { continue }
+    [previous, size] = cells.filter_map(cell => cell.number).last_items(2) else continue
+    if F64(size) > limit and size > previous { return name }
+  }
+
+  none
+}
+
 fn ends_in_nans(cells: [Cell]) -> Bool {
   cells.filter(cell => cell is not :damaged | :absent).last_items(3) is [:nan, :nan, :nan]
 }
@@ -127,8 +150,9 @@ fn expect_as_modeled(
   chunk_size: Small,
   for_retries: Int = 20,
   is_table: Bool = false,
+  ceiling: Magnitude? = none,
 ) {
-  var watcher = watcher_with(short_allowance, opening: 1, window: 6, for_retries, is_table)
+  var watcher = watcher_with(short_allowance, opening: 1, window: 6, for_retries, is_table, ceiling)
   var was_stopped = false
   log = if is_table { printed_as_table(steps, layout) } else { printed(steps, layout) }
   for chunk in log.bytes.chunks(chunk_size) {
@@ -141,8 +165,14 @@ fn expect_as_modeled(
   expect watcher.decision is not none or not was_stopped
   stop =
     watcher.decision.map(decision => (decision.evidence.step, Int(decision.evidence.attempt.used)))
-  expect Expected { stop, last_settled: watcher.monitor.last_settled() }
-    == modeled(steps, short_allowance + for_retries)
+  risen: Text? = if watcher.decision?.cause is some(:hopeless(:above_ceiling(name, _))) {
+    name
+  } else {
+    none
+  }
+
+  expect Expected { stop, risen, last_settled: watcher.monitor.last_settled() }
+    == modeled(steps, short_allowance + for_retries, ceiling)
 }
 
 test "agrees with a plain model, however a run is printed and split up" (
@@ -167,6 +197,22 @@ test "agrees when the run is a table, among warnings and tables of results" (
   chunk_size: Small,
 ) {
   expect_as_modeled(steps, layout, chunk_size, for_retries: each(0, 20), is_table: true)
+}
+
+test "agrees when the residuals have ceilings" (
+  steps: List<Attempts>,
+  layout: Layout,
+  chunk_size: Small,
+  is_table: Bool,
+) {
+  ceiling: Magnitude = each(100.0, 500.0)
+  expect_as_modeled(steps, layout, chunk_size, for_retries: 3, is_table, ceiling)
+}
+
+test "agrees on every four figures in a row, under a ceiling" {
+  rows = List.filled_by(4, _ => Row { a: each(Cell.all), b: :zero, c: :absent })
+  layout = Layout { is_line_per_figure: false, repeats_step: false, last_readable: 9 }
+  expect_as_modeled([[rows]], layout, chunk_size: 9, ceiling: 100.0)
 }
 
 test "agrees on every pair of figures, in a step that's near a limit" {
@@ -203,7 +249,10 @@ test "a steady fall that arrives just in time is left alone, under any settings"
   window: ShortWindow,
   gap: Small,
 ) {
-  var watcher = watcher_with(allowance, opening, window, is_table: each(false, true))
+  // Most of these falls start far above the ceiling.
+  ceiling: Magnitude? = each(none, some(1.1))
+  var watcher =
+    watcher_with(allowance, opening, window, is_table: each(false, true), ceiling: ceiling)
   expect not watcher.stops_steady_fall(each(0.1, 4.0, 200.0), gap)
   expect watcher.is_settled()
 }
@@ -219,6 +268,21 @@ test "a jump at a new load is left alone, however its label is printed" {
   for n in 1..=3 { watcher.feed("iteration {n} a = 1e{10 + n}\n") }
   for n in 4..=16 { watcher.feed("iteration {n} a = 1e{16 - n} b = 0\n") }
   expect watcher.is_settled() and not watcher.must_stop()
+}
+
+test "so is one that goes far above its ceiling" {
+  label = each("step 2", "step **", "stp 2")
+  var watcher = watcher_with(allowance: 50, opening: 3, window: 8, ceiling: 100.0)
+  watcher.feed("step 1\n")
+  last = each(0, 5)
+  for n in 1..=5 { watcher.feed("iteration {n} a = {last} b = 0\n") }
+  watcher.feed("{label}\n")
+  for n in 1..=16 {
+    watcher.feed("iteration {n} a = 1e{min(10 + n, 16 - n)} b = 0\n")
+    expect not watcher.must_stop()
+  }
+
+  expect watcher.is_settled()
 }
 
 test "so is one in a table, whether a line or a column gives its step" {
