@@ -1,7 +1,7 @@
-fn breach_after(figures: [Figure], ceiling: Magnitude? = 100.0) -> Breach? {
+fn breach_after(figures: [Figure]) -> Breach? {
   var gauge = Gauge()
-  for at, figure in figures { gauge.add(figure, at + 1) }
-  gauge.breach(ceiling)
+  for at, figure in figures { gauge.add(figure, at + 1, ceiling: 100.0) }
+  gauge.breach
 }
 
 fn not_a_number() -> Figure { each(Figure.missing, Figure.unreadable, Figure.not_finite) }
@@ -11,7 +11,6 @@ test "a number has to be above both the ceiling and the number before" {
     == Breach { ceiling: 100.0, since: 1 }
   expect breach_after([:value(5.0), :value(each(99.0, 100.0))]) is none
   expect breach_after([:value(5.0), :value(500.0), :value(each(499.0, 500.0))]) is none
-  expect breach_after([:value(5.0), :value(1e300)], ceiling: none) is none
 }
 
 test "a first number hasn't risen" {

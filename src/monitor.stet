@@ -45,7 +45,7 @@ pub data Attempt {
   used: Size = 0,
   recent: Deque<Iteration> = Deque(),  // for the report
   tracks: List<Track>,                 // one for each residual
-  gauges: List<Gauge>,                 // likewise
+  gauges: List<Gauge>,                 // likewise, but unused if it has no ceiling
   is_settled: Bool = false,
 }
 
@@ -173,7 +173,9 @@ fn Attempt.add(edit self, iteration: Iteration, rules: Rules) {
   @is_settled = rules.are_met_by(iteration.figures)
   @recent.push_back(iteration)
   if @recent.size > kept_iterations { @recent.pop_front() }
-  for at, figure in iteration.figures { @gauges[at].add(figure, @used) }
+  for at, residual in rules.residuals {
+    if residual.ceiling is some(ceiling) { @gauges[at].add(iteration.figures[at], @used, ceiling) }
+  }
 
   // A new load makes the residuals jump, and they may take a few iterations to turn around.
   if @used <= rules.opening { return }
@@ -206,9 +208,7 @@ pub fn Monitor.verdict(self) -> Verdict? {
 fn Monitor.attempt_verdict(self) -> Verdict? {
   if @attempt.is_settled or @attempt.used <= @rules.opening { return none }
   for at, residual in @rules.residuals {
-    if @attempt.gauges[at].breach(residual.ceiling) is some(breach) {
-      return :above_ceiling(residual.name, breach)
-    }
+    if @attempt.gauges[at].breach is some(breach) { return :above_ceiling(residual.name, breach) }
   }
 
   for at, residual in @rules.residuals {
@@ -239,9 +239,10 @@ pub fn Monitor.is_doomed_by(self, figures: [Figure]) -> Bool {
   if @attempt.is_settled or used <= @rules.opening { return false }
   if used >= @rules.allowance { return true }
   for at, residual in @rules.residuals {
-    var gauge = copy @attempt.gauges[at]
-    gauge.add(figures[at], used)
-    if gauge.breach(residual.ceiling) is not none { return true }
+    if residual.ceiling is some(ceiling)
+        and @attempt.gauges[at].breach_by(figures[at], ceiling) is not none {
+      return true
+    }
 
     var track = copy @attempt.tracks[at]
     track.add(figures[at], used, residual.target, @rules.window, @rules.allowance - used)

@@ -276,6 +276,13 @@ test "one rise above a ceiling is enough, and the leftmost is reported" {
   expect monitor.verdict() == :above_ceiling(name, Breach { ceiling: 100.0, since: 3 })
 }
 
+test "no single rise stops a residual that has no ceiling" {
+  var monitor = monitor_with(allowance: 50)
+  for _ in 0..3 { monitor.see(unmet, unmet) }
+  monitor.see(:value(1e300), unmet)
+  expect monitor.verdict() is none
+}
+
 test "a ceiling doesn't stop a settled step" {
   var monitor = past_opening()
   monitor.see(met, met, optional: absurd)
