@@ -18,6 +18,7 @@ expect() {
 expect 0 'Last load step that settled: 5' run "$demo"
 expect 1 'step 4, at iteration 18: force is stuck on a plateau' run "$demo" 5
 expect 1 'force is no longer a finite number' run "$demo" 1
+expect 1 'at iteration 4: force rose above its ceiling of 1.000e+06' --ceiling force=1e6 run "$demo" 1
 expect 1 'at iteration 18: force is falling too slowly' run "$demo" 40
 grep -q 'Pretending to save' output
 mv output log

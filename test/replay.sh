@@ -11,6 +11,13 @@ awk 'BEGIN {
 "$PROGRAM" -r force=1e-3 -r gap=1e-6 replay log 2> report
 grep -qx 'Last load step that settled: 50000' report
 
+# Each step starts above its ceilings and falls. The last then jumps, and rises after that opening.
+printf 'iteration %d: force = %d\n' 21 3 22 4 23 5 24 6 >> log
+code=0
+"$PROGRAM" -r force=1e-3 -r gap=1e-6 --ceiling force=1 --ceiling gap=1e-5 replay log 2> report || code=$?
+[ "$code" = 1 ]
+grep -q 'step 50000, at iteration 24: force rose above its ceiling of 1.000e+00' report
+
 # The longest line that's read, with a label every few bytes and no spaces.
 awk 'BEGIN { for (i = 0; i < 131072; i++) printf "---step1"; print "\niteration 1 force 0" }' > log
 timeout 20 "$PROGRAM" -r force=1e-3 replay log 2> report
