@@ -15,8 +15,24 @@ pub type Gauge {
 
 pub fn Gauge.new() -> Gauge { Gauge {} }
 
+// Whether the gauge is right for this figure, after that previous number. Only a number can rise,
+// or become the previous one.
+pub spec fn Gauge.follows(self, previous: Reading?, figure: Figure, ceiling: Magnitude) -> Bool {
+  :value(size) = figure else return @breach is none and identical(@latest, previous)
+  has_risen = previous is some(before) and size > before.size and size > ceiling
+  @latest is some(now)
+    and identical(now.size, size)
+    and if @breach is some(breach) {
+      has_risen and breach.ceiling == ceiling
+    } else {
+      not has_risen
+    }
+}
+
 // Adds the figure of an attempt's iteration number `at`.
 pub fn Gauge.add(edit self, figure: Figure, at: Size, ceiling: Magnitude) {
+  claim @follows(old @latest, figure, ceiling)
+
   @breach = @breach_by(figure, ceiling)
   if figure is :value(size) { @latest = Reading { at, size } }
 }

@@ -69,6 +69,11 @@ pub type Monitor {
     every track in @attempt.tracks { identical(track, Track()) }
   }
 
+  // No gauge holds a number from before its attempt, or a breach of a ceiling that wasn't given.
+  claim every at, gauge in @attempt.gauges {
+    if @attempt.used == 0 or @rules.residuals[at].ceiling is none { identical(gauge, Gauge()) }
+  }
+
 // This covers the largest window, even for a residual that's printed only every tenth time.
 const kept_iterations = 10_000
 
@@ -133,6 +138,17 @@ pub fn Monitor.apply(edit self, event: Event) {
     :new_step(_) => 0
     :new_attempt => old @unsettled_iterations
     :iteration(_) => if @attempt.is_settled { 0 } else { old @unsettled_iterations + 1 }
+  }
+
+  // Each residual that has a ceiling is gauged by its own figure, against its own attempt's
+  // numbers.
+  claim if event is :iteration(it) {
+    every at, residual in @rules.residuals {
+      if residual.ceiling is some(ceiling) {
+        previous = if @attempt.used == 1 { none } else { (old @attempt).gauges[at].latest }
+        @attempt.gauges[at].follows(previous, it.figures[at], ceiling)
+      }
+    }
   }
 
   match event {
@@ -201,8 +217,36 @@ pub fn Monitor.verdict(self) -> Verdict? {
     result is some(:allowance_used | :above_ceiling(_, _) | :residual(_, _))
   }
 
+  // After the opening, any breach stops an unsettled step, and the leftmost is the reason given.
+  claim (result is some(:above_ceiling(_, _)))
+    == (not @attempt.is_settled
+      and @attempt.used > @rules.opening
+      and any gauge in @attempt.gauges { gauge.breach is not none })
+  claim if result is some(:above_ceiling(name, breach)) {
+    any at, residual in @rules.residuals {
+      residual.name == name
+        and identical(@attempt.gauges[at].breach, some(breach))
+        and every left in 0..at { @attempt.gauges[left].breach is none }
+    }
+  }
+
   if @attempt_verdict() is some(verdict) { return verdict }
   if @unsettled_iterations >= @rules.overall_allowance { :overall_allowance_used } else { none }
+}
+
+// A residual that's within its ceiling, or is no larger than in the iteration before, never gets a
+// run stopped by that ceiling.
+pub proof fn only_a_rise_is_stopped(start: Monitor, first: Iteration, second: Iteration) {
+  require first.figures.size == second.figures.size == start.rules.residuals.size
+  claim if start.after(first).after(second).verdict() is some(:above_ceiling(name, breach)) {
+    any at, residual in start.rules.residuals {
+      residual.name == name
+        and residual.ceiling == breach.ceiling
+        and second.figures[at] is :value(size)
+        and size > breach.ceiling
+        and if first.figures[at] is :value(before) { size > before }
+    }
+  }
 }
 
 fn Monitor.attempt_verdict(self) -> Verdict? {
