@@ -1,0 +1,112 @@
+# Reviews
+
+## 2027-01-08, at c5376d0
+
+I read all the code, and ran the built program. Below, ` / ` separates lines, and each command has
+`-r force=1e-4`.
+
+These showed nothing wrong:
+
+- 3,000 random logs with ceilings, labeled and as tables, against a model written from README.md, and
+  the edges of `--ceiling`'s usage errors.
+- About 4,700 runs that settle in time by a smooth, noisy, stepped, rippling or sparse fall.
+- Extreme exponents, rows that start with NaN, and 30 MB of random bytes. A million iterations took
+  10 s at the widest window.
+- A solver under `setsid` or `timeout`, or left in the background; `nohup`; closed or full output;
+  100 MB of output; and a save file that's behind a link, or that the solver removes.
+
+### Bugs, worst first
+
+**1. A line that ends one step and announces the next begins no step.** The report then names the
+wrong step to restart from, with no warning.
+
+- Input: replay `Step 1 / iteration 1 force=5 / Step 1 failed, going on to step 2 /
+  iteration 1 force=1e-9`.
+- Right: the last step that settled is 2. NOTES.md says that any line with the step label and a
+  different whole number begins a step, and step 1 never met its target.
+- Got: exit code 0, and `Last load step that settled: 1`.
+- Likewise, `Step 1 / iteration 1 force=1e-9 / Step 1 converged, starting step 2 /
+  iteration 1 force=5` gives `none`, and should give 1. With that line between two good steps of 0.7 s
+  each, `--step-time 1s` stopped the run.
+- A test has only a line's first step number count, for `step 2 iteration 5 (best was step 1 ...)`.
+  Neither README.md nor NOTES.md gives that rule.
+
+**2. Its own report makes a settled step unsettled.** That affects any log that has both streams, as
+`nohup.out` or a scheduler's log does, if the last step was long enough to have a trend.
+
+- Input: with `-r move=1e-4` too, `giveup ... run demo/hinge.py 8 > log 2>&1`, and then
+  `giveup ... replay log`.
+- Right: what the run said, which is exit code 0 and `Last load step that settled: 5`. The solver's
+  figures are the same, and README.md tells me to check my setup by replaying good logs.
+- Got: exit code 4, `Last load step that settled: 4`, and iteration 21 shown as unreadable. One giveup
+  run under another does the same. It follows the written rules for a repeated iteration number and
+  for `force: ok`, but the answer is wrong, and Limits doesn't warn of it.
+
+**3. Ctrl-C during the wait for a save can replace the reason for the stop.**
+
+- Input: `--ceiling force=1e6 --optional gap=1 run` a solver that prints `step 1 /
+  iteration 1 force=9 / iteration 2 force=8 / iteration 3 force=7 / iteration 4 force=2e6`, with no
+  `gap`, and is slow to save. Send giveup SIGINT about 1.5 s after the request, as its notice on a
+  terminal suggests.
+- Right: `at iteration 4: force rose above its ceiling of 1.000e+06.`, as it says without the Ctrl-C,
+  or without `--optional`. It had already given up, and NOTES.md says that's final.
+- Got: `Gave up in load step 1, at iteration 4: interrupted by SIGINT.` The ceiling isn't mentioned.
+  `-n 4` in place of the ceiling loses its reason too.
+
+**4. Only the letters A to Z match in any case.**
+
+- Input: `--iteration-label itération`, and a replay of `step 1 / ITÉRATION 1 force=1e1 / ... /
+  ITÉRATION 98 force=1e98`.
+- Right: it gives up. NOTES.md says that names and labels match whatever their case.
+- Got: exit code 4, `before any iteration`. Also, `--step-label étape` misses `Étape 2`, and
+  `-r résidu=1e-4 --ceiling RÉSIDU=1e6` is a usage error, though the ticket says "in any case".
+
+**5. `--save-signal hup` kills a helper that the request should spare.**
+
+- Input: `--save-signal hup run sh -c 'setsid sh -c "sleep 1.5; echo HELPER" & exec solver'`, where
+  the solver diverges within a second, and saves on SIGHUP or SIGUSR1.
+- Right: `HELPER` is printed, as it is with the default signal. README.md says that outside the
+  command's group, the request goes to the processes that handle it.
+- Got: the helper died at the request, with no grace, and its output never came.
+
+### For the owner to decide
+
+I reproduced each of these. They follow rules or limits that are written down, unless I say otherwise.
+
+A blow-up that a ceiling of 1e6 doesn't stop:
+
+- `1, 1e3, 1e30, 1e30, 1e30, 1e30`, since its rise is in the opening. Retries of `1, 1e10, 1e30` run
+  for 250 iterations. This is the first open question in NOTES.md.
+- `0, 10, 0, 100, ... 0, 1e99`, since each jump from the target begins an opening. Nothing else
+  stops it either.
+- `1, 1e3, 1e5, ****, ****, ****`, where the figure has outgrown its field.
+
+A good run that's stopped:
+
+- By that ceiling, while falling: `9e9, 9e8, 9e7, 1.2346e7`, and then the rounded summary
+  `end of iteration 4: force=1.235e7`. The report shows 1.235e+07 twice.
+- By that ceiling, while falling, with `--table`: `iteration force / 1 9 / 2 8 / 3 7 / 4 6 / Retrying /
+  1 9e9 / 2 3e9 / 3 9e8 / 4 3e8 / iteration force / 5 9e6`. The retry's first rows are ignored, so 9e6
+  is compared with 6. This and the case above both go against rule 10.
+- By a swing: force = 10^(-2 - i/25 + cos(2πi/14)) settles at iteration 34, but is stopped at 14 as
+  "growing". README.md warns only of periods over about 25.
+- By `--step-time 1s`, when the solver spends 2 s meshing before step 1. That isn't written down.
+- By `--step-time`, in a settled step that goes on with `Converged at iteration 1 /
+  Reaction force = 1200`. The report says that no step settled.
+
+A step that's wrongly called settled, with exit code 0:
+
+- `iteration 1 / contact force = 0 / force = 500`.
+- `step 1 / iteration 1 force=5 / Step (2/3) / iteration 1 force=0` credits step 1.
+- With `--line-per-iteration`: `force = 500 / tolerance force = 1e-4`.
+- With `--table`: `iteration force / 1 0 / Retrying / 1 5 / 2 NaN`. The ignored rows are counted.
+- With `--table`: `iteration force / step 1 / 1 0 / step 2 / Initial gaps / Node Gap / 1 0` settles
+  step 2, with no hint in the report.
+- A warning on standard error that lands inside `force=0.5E+03`, giving `force=0 warning / .5E+03`,
+  is read as zero. That isn't written down.
+
+Others:
+
+- `iteration 1 force=nan`, 500 times over, is never stopped.
+- A table drawn with `│` has its heading found and no row read, and the report gives no hint.
+- SIGABRT, SIGSYS, SIGTRAP or SIGSTKFLT sent to giveup kills the solver unsaved, with no report.
