@@ -90,6 +90,8 @@ A good run that's stopped:
   is compared with 6. This and the case above both go against rule 10.
 - By a swing: force = 10^(-2 - i/25 + cos(2πi/14)) settles at iteration 34, but is stopped at 14 as
   "growing". README.md warns only of periods over about 25.
+- By a plateau: a run that sat just above its target, and would have settled at iteration 41, was
+  stopped at 19.
 - By `--step-time 1s`, when the solver spends 2 s meshing before step 1. That isn't written down.
 - By `--step-time`, in a settled step that goes on with `Converged at iteration 1 /
   Reaction force = 1200`. The report says that no step settled.
