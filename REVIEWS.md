@@ -112,3 +112,124 @@ Others:
 - `iteration 1 force=nan`, 500 times over, is never stopped.
 - A table drawn with `│` has its heading found and no row read, and the report gives no hint.
 - SIGABRT, SIGSYS, SIGTRAP or SIGSTKFLT sent to giveup kills the solver unsaved, with no report.
+
+## 2027-01-08, a second review, at ddc10d3
+
+The code is the same, so the findings above stand and aren't repeated. I read all the code, and looked
+mainly at what the solver inherits, how it's signaled, real terminals, and what the report says. As
+above, ` / ` separates lines, and each command has `-r force=1e-4`.
+
+These showed nothing wrong:
+
+- The solver's limits and signal mask, and its arguments, even `--`, `--help` and ones that aren't UTF-8.
+- Ctrl-C, Ctrl-\ and a hang-up on a real terminal; signals that also reach the process that tracks the
+  solver; starting with signals blocked or ignored; and a save of 70 s after `--save-signal term`.
+- A report of 1,000 rows to a slow terminal or a non-blocking pipe, and limits on file size and memory.
+  No output was lost in 300 quick exits, and memory stayed at 3 MB over 200,000 steps.
+- A save file whose folder is replaced or becomes a link during the run, and huge allowances.
+
+### Bugs, worst first
+
+**1. A solver that waits for the request in `sigwait` is never asked to save, if it's outside the
+command's group.** Its work is lost, and the report says that it was asked.
+
+- Input: `--save-grace 1s run sh -c 'timeout 60 python3 solver.py; true'`, with this solver.py:
+
+      import signal
+      signal.pthread_sigmask(signal.SIG_BLOCK, {signal.SIGUSR1})
+      for i in range(1, 12): print(f"iteration {i} force=1e{i}")
+      signal.sigwait({signal.SIGUSR1})
+      print("SAVED")
+
+- Right: `SAVED`, as without `timeout`. Rule 6 says that it's asked before anything harsher, and
+  README.md says that every process of the run that handles the signal gets it.
+- Got: no `SAVED` in ten runs of ten. The report has `Asked the solver to save and stop, by SIGUSR1.`
+  and `It was still running 1.0 s later, so it was sent SIGTERM.`
+- The same happens under `setsid`, and to a solver whose main thread waits while another computes. A
+  scheduler's SIGUSR1 isn't passed on to it either. It does save if the waiting thread isn't the main one.
+
+**2. A banner with anything after its closing stars gets a good run stopped.**
+
+- Input: `step 1`, and then 28 iterations of force = 10^(-i/7), each followed by the line
+  `| *** end of iteration *** |`, or by `*** end of iteration *** 12:00:01`.
+- Right: it settles at iteration 28, as it does with the bare banner. NOTES.md says that stars that close
+  a banner aren't a number, and neither of its two exceptions applies. Rule 4 is broken too.
+- Got: exit code 1, and `it didn't settle in its allowance of 50 iterations`.
+- Likewise, `step 1 / iteration 1 force=0 / === *** end of step *** ===` exits with 4, and should with 0.
+
+**3. After a solver goes back a step, the report is wrong about which steps settled.**
+
+- Input: `step 1 / iteration 1 force=0 / step 2 / iteration 1 force=0 / step 3 / iteration 1 force=5 /
+  step 2 / iteration 1 force=1e1 / ... / iteration 11 force=1e11`.
+- Right: the last step that settled is 1, as it says without step 3's two lines. README.md says that a
+  step has settled if its latest iteration meets the targets, and step 2's latest is 1e11.
+- Got: `Gave up in load step 2`, and then `Last load step that settled: 2`.
+- Also, `step 1 / iteration 1 force=0 / step 2 / iteration 1 force=5 / step 1 / iteration 1 force=0 /
+  step 2 / iteration 1 force=0` gives `Earlier steps that never settled: 1`, though both steps settled.
+
+**4. A step's number isn't read if a quotation mark follows it, or dots or a dash and then a word.**
+
+- Input: `Solving "Step 1" / iteration 1 force=0 / Solving "Step 2" / iteration 1 force=5`, or the same
+  with `'Step 1'` or `Step 1...solving`.
+- Right: the last step that settled is 1. NOTES.md says that punctuation may follow the number. Limits
+  warns of forms that aren't read, but doesn't name these.
+- Got: `an unnumbered load step`, and `Last load step that settled: none`.
+- `Step 1 / iteration 1 force=5 / Step 2—loading / iteration 1 force=0` calls step 1 settled.
+
+**5. A blow-up that dips a little on the way is reported as a small swing, or is missed.**
+
+- Input: a force that's multiplied by 100 and by 0.85 in turn: `1, 100, 85, 8500, 7225, ...`.
+- Right: `force is growing` at iteration 11, as it says with 0.9 for 0.85. SPEC.md asks it to recognize
+  growth, and this grows 85-fold in every two iterations.
+- Got: `force keeps swinging` at iteration 18, where it's 2.7e17. Its trend is `swinging by a factor of
+  1.1765, and repeating every 2 readings`, with no word of growth.
+- As `--optional gap=1`, beside force = 10^(-i/12), it reaches 2e46 unstopped, and the exit code is 0.
+  With 0.9 that run is stopped at iteration 11.
+
+**6. The report can speak well of the very residual that stopped the run.**
+
+- Input: with `-r move=1e-4` too, 11 iterations of `force=1e-9 move=5`, and 39 of `force=**** move=0`.
+- Right: no trend for force, as after a NaN, or one that says that it's old. Force has been unreadable
+  for 39 iterations, and is all that kept the step from settling.
+- Got: `Trend of force: has lately met its target`.
+- It says that too when `--ceiling force=1e6` stops a twelfth iteration of `force=1e30 move=5`.
+
+### For the owner to decide
+
+I reproduced each of these. They follow rules or limits that are written down, unless I say otherwise.
+
+Work that's lost:
+
+- The request kills a solver's own workers, such as a Python `multiprocessing.Pool`, if only their parent
+  handles it. The parent then waited for them, and got SIGTERM unsaved. No option signals just the parent.
+- A solver that asks for a password on the terminal is suspended before its prompt shows. giveup waits
+  without a word, and what I type is echoed. That isn't written down.
+- If the solver puts a file of its own in the save file's place, that file is removed.
+
+A blow-up that's never stopped:
+
+- With `--table`, a column `step` that holds a line search's length, such as 0.5 with a 1 in every fifth
+  row. Each change begins a load step, so force reached 1e299.
+
+A good run that's stopped:
+
+- A fall by equal amounts, force = 1 - i/30, settles at iteration 30, but is stopped at 18 as too slow.
+  A damped solver could do that, and I'd call it steadily on course, as in rule 4.
+- Two contacts in one window, `1, 1, 1, 1, 0.9, 50, 45, 40, 36, 2000, 1800`, count as growth.
+- By `--step-time`, in a settled step, if a progress display starts each line with a carriage return and
+  the solver writes its results before it ends the last line. That isn't written down.
+
+A step that's wrongly called settled, with exit code 0:
+
+- `force = 0.0, 512.0, 3.0`, where only a vector's first part is read, and `force #0 = 500`, where the
+  index is. Neither is written down.
+- A log of only `max iteration = 50, force = 1e-4 / Error: no mesh`.
+- With `--table`: `iteration force / 1 0 / 2 5 not converged`, with no hint in the report.
+
+A settled step that isn't called so, with exit code 4:
+
+- With `-r move=1e-4` too: `iteration 1 force=1.2345e-5 move=1e-5 / Converged at iteration 1,
+  force=1.2e-5`.
+- A solver that exits with 0 after `iteration 1 force=1e-9`, with no newline.
+- With `--table`, a log that starts with a byte order mark and then `iteration force / 1 0`. That isn't
+  written down.
