@@ -1193,3 +1193,51 @@ test "if time runs out during that wait, the ceiling is reported" with scenarios
     expect tool.wait_for_exit(2s) == 1 and tool.stderr().contains("at iteration 4: {reason}.")
   })
 }
+
+test "a list of loads doesn't settle a step that has no iteration" with scenarios {
+  log = """
+    Load step 1
+    Iter Force Move
+    1 10 1
+    2 1e-9 1e-9
+    Load step 2
+    Prescribed displacements
+    Node UX UY
+    1 0.0 0.0
+    ERROR: singular matrix
+
+    """
+  with_tool(() => {
+    result = replay_table(log)
+    expect result.exit_code == 4
+    expect result.stderr.lines()[..3] == [
+      "The run ended unsettled in load step 2, before any iteration.",
+      "Last load step that settled: 1",
+      "Rows ignored outside the table: 1",
+    ]
+  })
+}
+
+// Returns two good steps, each of which lists six loads before its table.
+fn steps_with_loads() -> Text {
+  var log = ""
+  for step in 1..=2 {
+    log += "Load step {step}\nApplied loads\nNode FX FY\n"
+    for node in 1..=6 { log += "{node} {step}00.0 5.0\n" }
+    log += "Iter Force Move\n1 10 1\n2 1e-9 1e-9\n"
+  }
+
+  log
+}
+
+test "a list of loads doesn't get a good run stopped" with scenarios {
+  with_tool(() => {
+    result = replay_table(steps_with_loads(), "-n 6")
+    expect result.exit_code == 0
+    expect result.stderr.lines()[..3] == [
+      "The run ended settled in load step 2, at iteration 2.",
+      "Last load step that settled: 2",
+      "Rows ignored outside the table: 12",
+    ]
+  })
+}
