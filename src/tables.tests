@@ -193,6 +193,7 @@ data Model {
   is_ignoring: Bool = false,
   rows_since_heading: Int = 0,
   rows_since_step: Int? = none,
+  has_heading_since_step: Bool = false,
   misfits: Int = 0,
   ignored: Int = 0,
 }
@@ -201,10 +202,12 @@ fn Model.add(edit self, item: Item) {
   match item {
     :step(number) => {
       @log += "Load step {number}/"
-      @has_text = number == @step
-      if number != @step {
+      is_fresh = number != @step or @rows_since_step == 0
+      @has_text = not is_fresh
+      if is_fresh {
         @is_ignoring = false
         @rows_since_step = 0
+        @has_heading_since_step = false
       }
 
       @enter_step(number)
@@ -215,15 +218,21 @@ fn Model.add(edit self, item: Item) {
       @has_text = false
       @is_ignoring = false
       @rows_since_heading = 0
+      @has_heading_since_step = true
     }
     :row(row) => @add_row(row, is_wide: false)
     :wide(row) => @add_row(row, is_wide: true)
     :border => @log += "+-- ==+/"
     :warning => {
       @log += "3 elements are distorted/"
-      @has_text = true
+      @note_text()
     }
   }
+}
+
+fn Model.note_text(edit self) {
+  @has_text = true
+  if @rows_since_step == 0 and not @has_heading_since_step { @is_ignoring = true }
 }
 
 fn Model.enter_step(edit self, number: Number) {
@@ -241,7 +250,7 @@ fn Model.add_row(edit self, row: Row, is_wide: Bool) {
   filled = printed.map(cell => cell.1).filter(reading => reading is not :empty)
   counted = filled.filter(reading => reading is not :stars)
   if not filled[0].starts_row or 2 * counted.count(it => it.is_numeric) <= counted.size {
-    @has_text = true
+    @note_text()
     return
   }
 
@@ -250,7 +259,7 @@ fn Model.add_row(edit self, row: Row, is_wide: Bool) {
   goes_on = fits
     and ((step is some(next) and @step == next - 1)
       or (row.iteration is some(next) and @latest == next - 1)
-      or (row.iteration is some(0 | 1) and (@rows_since_heading == 0 or @rows_since_step == 0)))
+      or (row.iteration is some(0 | 1) and @rows_since_heading == 0))
 
   if @has_text and not goes_on { @is_ignoring = true }
   @has_text = false
@@ -281,4 +290,19 @@ test "any output gives what a plain model of the rules says" (first: Layout?, it
   expect table.events_of(model.log) == labeled(model.labeled)
   expect table.misfit_rows == model.misfits and table.ignored_rows == model.ignored
   expect (table.heading is none) == (model.layout is none)
+}
+
+test "nothing that's listed under text after a step's line counts as an iteration" (
+  earlier: List<Item>,
+  loads: List<(Number, Number)>,
+) {
+  var model = Model {}, table = new_table(), without = new_table()
+  for item in earlier { model.add(item) }
+  (heading, step) = (each("", "iter a/", "step iter a/"), each("step 0/", "step **/"))
+  start = "{model.log}step 9/{each("", "step **/iter a/1 5/")}{heading}{step}"
+  third_cell = each("", " 0")
+  listing = loads.map(((node, load)) => "{node} {load}{third_cell}/").join("")
+  rest = each("", "iter a/1 5/", "step 8/1 5/", "step **/1 5/")
+  expect table.events_of("{start}node fx/{listing}{rest}") == without.events_of("{start}{rest}")
+  expect table.ignored_rows == without.ignored_rows + loads.size
 }
