@@ -1,12 +1,9 @@
 # Notes
 
 ## Open questions
-- Should a ceiling apply in an opening? The ticket says that one figure will do, but that could stop
-  the normal jump, so rule 1 wins and it doesn't. A retry's opening is spared too, since it may be a
-  substep, or a step whose label was lost. `--opening 1` makes the wait as short as it can be.
-- Should a second `step **` count as a line that began a step, when text comes between it and a row
-  for iteration 0 or 1? It does, since the iterations start over. But if it only heads a table of
-  results that fits, that table is read as a step.
+- After a step's line, text and some ignored rows, should a repeat of that line resume the table? It
+  doesn't, since I took the step's "first row" to be any row, even an ignored one. That way
+  `Results of step 2` can't settle the step, but its real rows then need a heading.
 
 ## Rules that must always hold
 1. The normal jump at the start of a load step never gets my run stopped.
@@ -58,9 +55,8 @@
   unreadable.
 - If a heading names a residual twice, its cells have to agree, as on a labeled line. Of two columns
   for the step or the iteration, the first counts.
-- A line that repeats the current step's number interrupts a table, like any other text. But a second
-  `step **` may begin a step. So as after any line that began one, the table goes on if the first row
-  since fits and is iteration 0 or 1, whatever text comes between.
+- Once a row has come since a step's line, a repeat of its number interrupts a table, like any other
+  text. If a heading follows a step's line, text after that heading only interrupts the table too.
 - `--column` matters only in headings. Giving the same one twice is a usage error.
 - Only a line's first MiB is read for figures, though all of it is passed on.
 - The allowance counts the iterations that are printed, whatever their numbers.
@@ -71,6 +67,7 @@
 - A step's clock stands still while it's settled, until the next iteration begins.
 - No forecast counts against a residual that has lately met its target, or whose fall has just
   doubled in pace. So residuals that take turns at their targets run to the allowance.
+- No ceiling applies in an opening, of a step or a retry.
 - For a ceiling, a residual's previous number is its latest since the opening last started over, even
   one in that opening. Missing and unreadable figures, NaNs and infinities are passed over. A first
   number has none, so it stops nothing.

@@ -1112,7 +1112,8 @@ test "refuses a ceiling that makes no sense" with scenarios {
   })
 }
 
-test "a ceiling stops a table, in a step that begins with other text" with scenarios {
+test "a ceiling stops a table, unless text between a step's line and its rows hides them"
+    with scenarios {
   log = """
     Iter Force Move
     Load step 1
@@ -1129,7 +1130,15 @@ test "a ceiling stops a table, in a step that begins with other text" with scena
 
     """
   with_tool(() => {
-    result = replay_table(log, "--ceiling move=1e3")
+    hidden = replay_table(log, "--ceiling move=1e3")
+    expect hidden.exit_code == 4
+    expect hidden.stderr.lines()[..3] == [
+      "The run ended unsettled in load step 2, before any iteration.",
+      "Last load step that settled: 1",
+      "Rows ignored outside the table: 6",
+    ]
+
+    result = replay_table(log.replace("Applying load\n", ""), "--ceiling move=1e3")
     expect result.exit_code == 1
     expect result.stderr.lines()[..2] == [
       "Gave up in load step 2, at iteration 6: move rose above its ceiling of 1.000e+03.",

@@ -6,15 +6,17 @@ import ./iterations { Collector }
 import ./labels { Counter, Findings, Mention }
 import ./lines { Line }
 
-// Text that has interrupted the table may be a warning, or may head a table of results.
-type Place = inside | interrupted | outside
+// Text that has interrupted the table may be a warning, or may head a table of results. Text right
+// after a step's line may head a list of loads, whose numbers start at 1 just as iterations do.
+type Place = after_step | inside | interrupted | outside
 
 pub type Table {
   names: Names,
   pub readonly heading: Heading? = none,
   place: Place = :outside,
-  // No row has come since a heading, or since a line that may have begun a step.
-  awaits_first_row: Bool = false,
+  // No row has come since the latest heading, or since the step's line. An ignored one counts.
+  heading_awaits_row: Bool = false,
+  step_awaits_row: Bool = false,
   pub readonly misfit_rows: Size = 0,
   pub readonly ignored_rows: Size = 0,
 }
@@ -55,16 +57,21 @@ pub fn Table.read(edit self, line: Line, step: Counter?, so_far: Collector) -> F
   row = cells.split(text, line.is_cut)
   var findings = Findings { step }
   if step is not none {
-    if step == so_far.step { @interrupt() } else { @place = :inside }
-
-    // Only its iterations can show that a second "step **" began a step.
-    if step != so_far.step or step == :unreadable { @awaits_first_row = true }
+    // Once a step has a row, its number again is only text. But "step **" may be the next step.
+    if step != so_far.step or step == :unreadable or @step_awaits_row {
+      @place = :after_step
+      @step_awaits_row = true
+    } else {
+      @interrupt()
+    }
   } else if @names.heading_in(text) is some(heading) {
     @heading = heading
     @place = :inside
-    @awaits_first_row = true
+    @heading_awaits_row = true
   } else if cells.form_row(row) {
     findings = @read_row(row, so_far)
+    @heading_awaits_row = false
+    @step_awaits_row = false
   } else {
     @interrupt()
   }
@@ -73,7 +80,10 @@ pub fn Table.read(edit self, line: Line, step: Counter?, so_far: Collector) -> F
 }
 
 fn Table.interrupt(edit self) {
-  if @place is :inside { @place = :interrupted }
+  @place = match @place {
+    :inside | :interrupted => :interrupted
+    :after_step | :outside => :outside
+  }
 }
 
 fn Table.read_row(edit self, row: [Cell], so_far: Collector) -> Findings {
@@ -81,9 +91,13 @@ fn Table.read_row(edit self, row: [Cell], so_far: Collector) -> Findings {
 
   heading = @heading else return @ignore_row()
   fitted = heading.read(row)
-  is_mine = @place is :inside or (fitted is some(findings) and @goes_on_at(findings, so_far))
+  is_mine = match @place {
+    :after_step | :inside => true
+    :interrupted => fitted is some(findings) and @goes_on_at(findings, so_far)
+    :outside => false
+  }
+
   @place = if is_mine { :inside } else { :outside }
-  @awaits_first_row = false
   if not is_mine { return @ignore_row() }
   if fitted is none { @misfit_rows += 1 }
   fitted else unreadable_iteration(@names.is_required.size)
@@ -96,9 +110,9 @@ fn Table.ignore_row(edit self) -> Findings {
 
 // Whether a row that fits is the table's own, though other text has come between.
 fn Table.goes_on_at(self, row: Findings, so_far: Collector) -> Bool {
-  if @awaits_first_row and row.iteration is some(:number(0 | 1)) { return true }
-  @place is :interrupted
-    and (is_next(row.step, so_far.step?.value()) or is_next(row.iteration, so_far.latest_number))
+  is_next(row.step, so_far.step?.value())
+    or is_next(row.iteration, so_far.latest_number)
+    or (@heading_awaits_row and row.iteration is some(:number(0 | 1)))
 }
 
 fn is_next(counter: Counter?, latest: Int?) -> Bool {

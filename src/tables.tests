@@ -109,12 +109,18 @@ test "the first row since a heading may be iteration 0 or 1" {
   expect tabled("{start}/2 6/{number} 6/") == labeled("step 3 iter 7 a=5/")
 }
 
-test "so may the first row since a line that began a step" {
-  (number, ignored) = (each(0, 1), each("", "node ux/1 0/"))
-  start = "step 2/iter a/7 5/{ignored}step 3/{interruption()}"
-  before = "step 2 iter 7 a=5/step 3"
-  expect tabled("{start}/{number} 6/5 7/") == labeled("{before}/iter {number} a=6/iter 5 a=7/")
-  expect tabled("{start}/{each("2 6", "** 6", "1 6 6")}/{number} 6/") == labeled("{before}/")
+test "after text that follows a step's line, no row goes on with the table" {
+  (before, ignored) = (each("7 5/", ""), each("", "node ux/1 0/"))
+  start = "step 2/iter a/7 5/{ignored}iter a/{before}step 3/{each("warning", "iter b")}"
+  expect tabled("{start}/{each("0 6", "1 6", "2 6", "** 6", "1 6 6")}/1 6/")
+    == labeled("step 2 iter 7 a=5/step 3/")
+  expect tabled("step iter a/step 3/node ux uy/4 1 0/") == labeled("step 3/")
+}
+
+test "until its first row, a step's line again is a fresh one" {
+  start = "iter a/step 3/{each("", "applying load/", "iter a/")}step 3"
+  expect tabled("{start}/7 6/") == labeled("step 3/iter 7 a=6/")
+  expect tabled("{start}/node ux/1 0/step 3/1 0/") == labeled("step 3/")
 }
 
 test "a line that repeats the step's number doesn't make the next row a first one" {
@@ -132,12 +138,12 @@ test "a heading or a new step resumes the table" {
     == labeled("step 3 iter 1 a=5/{line}/iter 7 a=6/")
 }
 
-test "a second unreadable step resumes it only where the iterations start over" {
+test "a second unreadable step is like any step's line" {
   start = "step **/iter a/1 5/2 5/{each("", "node ux/1 0/")}step **"
   before = "step ** iter 1 a=5/iter 2 a=5/step **"
-  between = each("--", "applying load")
-  expect tabled("{start}/{between}/1 6/") == labeled("{before}/iter 1 a=6/")
-  expect tabled("{start}/{between}/57 0/{each("", "1 0/")}") == labeled("{before}/")
+  number = each(1, 3, 57)
+  expect tabled("{start}/--/{number} 6/") == labeled("{before}/iter {number} a=6/")
+  expect tabled("{start}/applying load/{number} 0/{each("", "1 0/")}") == labeled("{before}/")
 }
 
 table Reading | text: Str | is_numeric: Bool | starts_row: Bool {
