@@ -1250,3 +1250,20 @@ test "a list of loads doesn't get a good run stopped" with scenarios {
     ]
   })
 }
+
+test "a remark that starts with Inf doesn't unsettle a step" with scenarios {
+  with_tool(() => {
+    result = replay_table("{steps_with_loads()}Inf norm 1e-9\n", "-n 6")
+    expect result.exit_code == 0 and result == replay_table(steps_with_loads(), "-n 6")
+  })
+}
+
+test "a row whose first two figures have run together unsettles a step" with scenarios {
+  row = each("NaN-1.0E-03 2", "5.0E+03-1.0E-03 2")
+  with_tool(() => {
+    result = replay_table("Load step 1\nForce Move Iter\n1e-9 1e-9 1\n{row}\n")
+    expect result.exit_code == 4
+    expect result.stderr.lines()[1..3]
+      == ["Last load step that settled: none", "Rows that didn't fit their heading: 1"]
+  })
+}
