@@ -46,3 +46,45 @@ test "more than half of a row's cells are numeric, apart from empty ones and sta
   expect not is_row(each("", "| |", "*** warning ***", "*****", "** *** ***"))
   expect not is_row(each("nan detected", "nan found in element 12", "inf norm = 1e-3"))
 }
+
+fn nan_or_inf() -> Text { "{each("", "-", "+")}{each("nan", "inf", "infinity")}" }
+
+table Letter | text: Str {
+  e          | "e"
+  n          | "n"
+  accented   | "é"
+  greek      | "Δ"
+}
+
+test "a word after NaN or Inf makes its line text, and any other cell doesn't" (
+  first: Letter,
+  others: List<Letter>,
+) {
+  word = first.text + others.map(letter => letter.text).join("")
+  (start, gap) = (nan_or_inf(), each(" ", " | "))
+  expect not is_row("{start}{gap}{word}{gap}1e-9{gap}2")
+  expect is_row("5{gap}{word}{gap}1e-9{gap}2") and is_row("{start}{gap}2{gap}{word}")
+  for cell in ["nan", "infinity", "-inf", "-", "—", "n/a", "***", "{word}2"] {
+    expect is_row("{start}{gap}{cell}{gap}2")
+  }
+
+  expect is_row("| {start} | | {word} | 2 |")
+}
+
+test "a row is still one when a signed figure runs into its first" (whole: u16, fraction: u8) {
+  forms: List<Text> = ["{whole}.{fraction}", ".{fraction}d+02", "{whole}.0e-03", "0.{fraction}-100"]
+  for first in forms + ["{whole}", "-{whole}.5e+00", "nan", "-nan", "inf", "+infinity"] {
+    for second in forms {
+      for rest in ["-{second}", "+{second}", "-{second}-{second}", "-{second}****"] {
+        expect is_row("{first} {rest} 2") and is_row("{first}{rest} 2")
+      }
+    }
+  }
+
+  expect is_row("{each("nan", "-inf", "1.5")}{each("-{whole}", "+1e-9", "-inf")} 5.0 2")
+}
+
+test "a word with a hyphen in it doesn't start a row" {
+  expect not is_row("{nan_or_inf()}{each("-", "-norm", "-2norm", "-e", "o-1.0")} 1e-9 2")
+  expect not is_row("{each("1.5-fold", "3-4", "1.2.3-1", "2027-01-07")} 1e-9 2")
+}
