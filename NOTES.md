@@ -49,8 +49,9 @@
   `Force:` and `Force/Ref` aren't `force`. A unit is dropped after a name that I didn't give, too.
 - Only one bar at each end of a line is its frame, and it's one even if the heading has none.
 - A row may start with NaN or Inf, signed or not, in any spelling that a figure may have. It may start
-  with a number that has run into stars or a signed figure, as in `2-1.0E-03`. It may not start with
-  a time or a date.
+  with a number that has run into stars, or into a signed figure if either has a point, as in
+  `2-1.0E-03` or `5.0E+03-1.0E-03`. It may not start with a time or a date.
+- The word that makes `Inf norm 1e-9` text may be in any alphabet, and has to be in the very next cell.
 - A step's or an iteration's cell is readable only if it's all digits. A cell that's cut off is
   unreadable.
 - If a heading names a residual twice, its cells have to agree, as on a labeled line. Of two columns

@@ -55,9 +55,9 @@ pub fn parse(word: [u8]) -> Figure {
 }
 
 // Whether the word is a number in digits, even one that's too large for a float.
-pub fn is_numeral(word: [u8]) -> Bool {
-  parse(word) is not :unreadable and not is_not_finite(without_sign(word))
-}
+pub fn is_numeral(word: [u8]) -> Bool { parse(word) is not :unreadable and not is_nan_or_inf(word) }
+
+pub fn is_nan_or_inf(word: [u8]) -> Bool { is_not_finite(without_sign(word)) }
 
 const mantissa_bytes = ascii_set("0123456789.")
 
