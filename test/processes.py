@@ -88,6 +88,19 @@ def test_a_solver_saves_even_though_timeout_moved_it_to_another_group():
     assert os.path.exists("saved") and "SIGTERM" not in report, report
 
 
+def test_a_solver_that_waits_for_the_request_gets_it_under_timeout_or_setsid():
+    command = solver("""
+import threading
+signal.pthread_sigmask(signal.SIG_BLOCK, {signal.SIGUSR1})
+threading.Timer(0.3, diverge).start()
+signal.sigwait({signal.SIGUSR1})
+print("SAVED")
+""")
+    for launcher in under_shell(["timeout", "60", *command]), ["setsid", *command]:
+        output, report = finish(start(launcher, "--save-grace 10s"), 1)
+        assert output.endswith(b"SAVED\n") and "by SIGUSR1.\nThe command" in report, report
+
+
 def test_every_save_signal_reaches_every_worker_once():
     # Each worker begins in a place of its own, and the last is suspended.
     places = ["pass", "os.setpgid(0, 0)", "os.setsid()", "os.setsid(); os.fork() and os._exit(0)",
