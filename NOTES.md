@@ -13,7 +13,8 @@
 5. A step doesn't go on unsettled past its allowance. However often it retries, it doesn't go on
    unsettled past its overall allowance.
 6. My solver is asked to save, and given time to, before anything harsher. If it ignores that, it's
-   still stopped, along with all that it started.
+   still stopped, along with all that it started. If it handles the request or waits for it, it gets it
+   wherever it is in the run.
 7. A step is never called settled on a figure that its own line contradicts, or that a repeat of its
    iteration's number has replaced.
 8. With `--table`, a figure is only ever taken from the column that the latest heading names for it,
@@ -86,7 +87,8 @@
   It gets giveup's standard input, unless that's a terminal.
 - A run lasts until every process that it started has ended, including any left in the background.
   The report's exit code or signal is that of the command itself, which may be only a launcher.
-- SIGUSR1 and SIGUSR2 are passed on to the solver. If giveup is killed outright, so is the solver.
+- SIGUSR1 and SIGUSR2 are passed on to the processes that a request would reach. If giveup is killed
+  outright, so is the solver.
 - Ctrl-Z suspends only giveup, and the step's clock runs on.
 - A process that outlasts SIGKILL is given up on after 10 s.
 - The save file mustn't exist at the start, when it's created and removed as a trial. It's empty, and

@@ -1,3 +1,6 @@
+import fake_net
+import system { FakeDisk }
+
 test "reads a process's entry, whatever its name" {
   name = each("python3", "a) S 1 (b", "")
   stat =
@@ -22,4 +25,20 @@ test "finds descendants at any depth and in any order, and nobody else" {
   entries =
     [(3, 9), (5, 1), (6, 5), (7, 1), (8, 7), (9, 6)].map(((pid, parent)) => plain(pid, parent))
   expect descendants(entries, 5).map(entry => Int(entry.pid)) == [6, 9, 3]
+}
+
+with Fs, Disk, FileInfo, FileControl = FakeDisk.new()
+with fake_net, Process = unix.FakeProcess.new(), Exec = exec.FakeExec.new()
+
+test "if a thread's call is hidden, any wait for a signal counts" {
+  (place, expected) = each(("do_sigtimedwait.isra.0", true), ("do_select", false), ("0", false))
+  Fs.files["/proc/7/wchan"] = copy place.bytes
+  expect is_waiting(7, :usr1) == expected
+}
+
+test "so it does if the signals that it's waiting for can't be read" {
+  (number, expected) = each((sigtimedwait_number(), true), (0, false))
+  Fs.files["/proc/7/syscall"] = concat(["{number} 0x7ffecd8ee940 0x0 0x0 0x8\n"])
+  Exec.register("dd", exec.Script { code: 1, runnable: each(true, false) })
+  expect is_waiting(7, :usr1) == expected
 }

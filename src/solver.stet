@@ -2,6 +2,7 @@
 import exec
 import net
 import system
+import tasks
 import unix
 import ./processes { Entry }
 
@@ -86,14 +87,27 @@ pub fn Solver.signal(self, kind: unix.SignalKind) {
 
   // These have reached the whole tree already.
   if kind is :int | :term | :hup | :quit | :kill { return }
-  for stray in @strays() {
-    if kind is not :cont and not stray.handles(kind) { continue }
-    if ProcessControl.signal_exact(stray.pid, stray.start_time, kind) is :failed(e)
-        and e is not :missing {
-      fail e
+  var unsignaled = @strays()
+  var failure: system.FsError? = none
+  for look in 0..looks {
+    if unsignaled.is_empty() { break }
+    if look > 0 { _ = tasks.sleep(time_between_looks) }
+    for stray in replace(edit unsignaled, []) {
+      if kind is not :cont and not processes.is_listening(stray.pid, kind) {
+        unsignaled.push(stray)
+      } else if ProcessControl.signal_exact(stray.pid, stray.start_time, kind) is :failed(e)
+          and e is not :missing {
+        failure = e  // The others still have to get it.
+      }
     }
   }
+
+  if failure is some(e) { fail e }
 }
+
+// One look can miss a process that's just going into a wait, or coming out of one.
+const looks = 10
+const time_between_looks = 10ms
 
 // The command's parent is the process that tracks the tree, and that adopts its orphans.
 fn Solver.strays(self) -> List<Entry> {

@@ -118,6 +118,8 @@ HELPERS = {
     "asleep": ("pass", "until_told()"),
     "busy": ("pass", "while not os.path.exists('told'): pass"),
     "other_sigwait": ("block({other})", "until_told(lambda: signal.sigtimedwait({other}, 0.2))"),
+    "other_short_waits": ("block({other})",
+                          "until_told(lambda: signal.sigtimedwait({other}, 0.001))"),
     "inherited_signalfd": ("signalfd(kind)", "until_told()"),
     "all_asleep": ("block(everything)", "until_told()"),
     "all_other_thread": ("block(everything)",
