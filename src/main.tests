@@ -1267,3 +1267,27 @@ test "a row whose first two figures have run together unsettles a step" with sce
       == ["Last load step that settled: none", "Rows that didn't fit their heading: 1"]
   })
 }
+
+test "a banner with a frame or a time stamp after it is no iteration or step" with scenarios {
+  log = """
+    step 1
+    iteration 1 force=5
+    | *** end of iteration *** |
+    iteration 2 force=0.5
+    *** end of iteration *** 12:00:01
+    iteration 3 force=0.05
+    | *** end of iteration *** |
+    iteration 4 force=5e-3
+    *** end of iteration *** 12:00:01
+    iteration 5 force=5e-5
+    | *** end of iteration *** |
+    === *** end of step *** ===
+
+    """
+  with_tool(() => {
+    result = replay_log("-n 6", log)
+    expect result.exit_code == 0
+    expect result.stderr.lines()[..2]
+      == ["The run ended settled in load step 1, at iteration 5.", "Last load step that settled: 1"]
+  })
+}
