@@ -84,6 +84,25 @@ test "a banner's stars are never a counter, and an overflowed figure's never ope
     == :unreadable
 }
 
+type Trimming = List<u8> where it.size <= 12
+
+test "whatever follows a banner's stars, only a letter or a star makes them a counter" (
+  picks: Trimming,
+) {
+  marks = " |=-#:./[]()?,0159│—…".char_list()
+  trimming = picks.map(pick => "{marks[pick % marks.size]}").join("")
+  (label, stars) = (each("step", "iteration"), each("*", "***", "* * *"))
+  expect read("{trimming}{stars} end of {label} {stars}{trimming}") == Findings {}
+
+  unreadable = read("{label} **")
+  for rest in ["force", "é", "*"] {
+    expect read("{stars} {label} {stars} |{trimming}{rest}") == unreadable
+  }
+
+  expect read("solving {stars} {label} {stars} {trimming}") == unreadable
+  expect read("***{stars} {label} {stars} {trimming}") == unreadable
+}
+
 test "color codes are skipped" {
   expect read("\u{1b}[1;31mforce\u{1b}[0m = \u{1b}[32m0.5\u{1b}[m") == force_is(:value(0.5))
 }
