@@ -33,7 +33,8 @@
   number may be in brackets, as `[2]`, `[2/3]` or `[2 of 3]`.
 - A step's or an iteration's number is unreadable if it has stars, question marks, commas or a minus
   sign, or is too large. Stars that close a banner, as in `*** end of step ***`, aren't a number.
-  But they're an unreadable one if a word comes before the banner, or if it ends with fewer stars.
+  But they're an unreadable one if a word comes before the banner, if it ends with fewer stars, or if
+  the rest of the line has a star or a letter of any alphabet.
 - Each unreadable iteration number begins an iteration, so a solver that repeats `iteration **` for
   each residual can't settle. A counter that wraps to 0 is a retry.
 - An unreadable step number begins a step. A second one in a row does only once the iteration number

@@ -1,4 +1,5 @@
 // Finds the labeled numbers in a line, such as "Step 2, iteration 5: force = 1.2E-03".
+import unicode
 import ./figure { Figure }
 import ./lines { Line }
 
@@ -294,14 +295,19 @@ const bracketed_bytes = ascii_set("0123456789*?,/ of")
 fn is_counter(word: [u8]) -> Bool { word.all(byte => counter_bytes.has(byte)) }
 
 // Whether what's left from `at` only closes a banner, as in "*** end of iteration ***". The
-// opening stars come before any word, though they may follow a time stamp.
+// opening stars come before any word, and a frame or a time stamp may stand on either side.
 fn is_banner_end(text: [u8], at: Int) -> Bool {
   require 0 <= at <= text.size
 
   start = text[..at].find_where(byte => byte == '*' or byte.is_letter()) else return false
   opening = text[start..text.skip(start, border_bytes)].trim()
   extra = text[at..].trim().strip_prefix(opening) else return false
-  not opening.is_empty() and extra.all(byte => byte == '*')
+  rest = extra[extra.skip(0, "*")..]
+
+  // Stars are looked for first, or a long line of banners would be decoded once for each.
+  not opening.is_empty()
+    and not rest.has('*')
+    and not rest.utf8_lossy().chars.any(char => unicode.is_letter(char))
 }
 
 const border_bytes = ascii_set("* ")

@@ -22,6 +22,10 @@ grep -q 'step 50000, at iteration 24: force rose above its ceiling of 1.000e+00'
 awk 'BEGIN { for (i = 0; i < 131072; i++) printf "---step1"; print "\niteration 1 force 0" }' > log
 timeout 20 "$PROGRAM" -r force=1e-3 replay log 2> report
 
+# The same, with a banner every few bytes.
+awk 'BEGIN { for (i = 0; i < 149796; i++) printf "* step "; print "\niteration 1 force 0" }' > log
+timeout 20 "$PROGRAM" -r force=1e-3 replay log 2> report
+
 # The same million iterations as a table.
 awk 'BEGIN {
   for (step = 1; step <= 50000; step++) {
