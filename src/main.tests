@@ -1291,3 +1291,41 @@ test "a banner with a frame or a time stamp after it is no iteration or step" wi
       == ["The run ended settled in load step 1, at iteration 5.", "Last load step that settled: 1"]
   })
 }
+
+test "a line that ends one step and announces the next begins it" with scenarios {
+  log = """
+    Step 1
+    iteration 1 force=5
+    Step 1 failed, going on to step 2
+    iteration 1 force=1e-9
+    Step 2 converged, starting step 3
+    Step 3: loads scaled from step 2
+    step 3 iteration 1 force=5 (next output at step 4)
+
+    """
+  with_tool(() => {
+    result = replay_log("", log)
+    expect result.exit_code == 4
+    expect result.stderr.lines()[..3] == [
+      "The run ended unsettled in load step 3, at iteration 1.",
+      "Last load step that settled: 2",
+      "Earlier steps that never settled: 1",
+    ]
+  })
+}
+
+test "a step that's announced that way has its own time" with scenarios {
+  with_tool(() => {
+    Exec.register("solver", Script {
+      steps: [
+        :stdout("Step 1\n"),
+        :sleep(9m),
+        :stdout("iteration 1 force 0\nStep 1 converged, starting step 2\niteration 1 force 5\n"),
+        :sleep(9m),
+        :stdout("iteration 2 force 0\n"),
+      ],
+    })
+
+    expect run_solver("--step-time 10m").exit_code == 0
+  })
+}
