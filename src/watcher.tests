@@ -36,15 +36,26 @@ table Cell  | text: Str | number: Int? {
 data Row { a: Cell, b: Cell, c: Cell }
 
 // An attempt's counters after its `last_readable` iteration are printed as stars.
-data Layout { is_line_per_figure: Bool, repeats_step: Bool, last_readable: Small }
+data Layout {
+  is_line_per_figure: Bool,
+  repeats_step: Bool,
+  last_readable: Small,
+  ends_steps: Bool = false,
+}
+
 type Small = Int where 1 <= it <= 9
+
+fn Layout.step_line(self, step: Int) -> Text {
+  ending = if @ends_steps and step > 0 { "Step {step - 1} is over. " } else { "" }
+  "{ending}Load step {step}\n"
+}
 
 type Attempts = List<List<Row>>
 
 fn printed(steps: [Attempts], layout: Layout) -> Text {
   var log = "targets: a = 1, b = 1\n"
   for step, attempts in steps {
-    log += "Load step {step}\n"
+    log += layout.step_line(step)
     for attempt, rows in attempts {
       // So the counter goes down at each retry, even after an attempt of one iteration.
       first = attempts.size - attempt
@@ -68,7 +79,7 @@ fn printed(steps: [Attempts], layout: Layout) -> Text {
 fn printed_as_table(steps: [Attempts], layout: Layout) -> Text {
   var log = "targets: a = 1, b = 1\n"
   for step, attempts in steps {
-    log += "Load step {step}\n"
+    log += layout.step_line(step)
     for attempt, rows in attempts {
       log += "| Step | Iteration | c | b (mm) | Time | a |\r\n+---+\n"
       first = attempts.size - attempt
@@ -314,4 +325,19 @@ test "no step stays settled once its iteration's number comes again with a miss"
   expect not watcher.is_settled()
   watcher.finish()
   expect watcher.monitor.last_settled() is none
+}
+
+type StepNumber = Int where 1 <= it <= 4
+
+test "a line's first step counts, unless it only goes on from the current step to the next" (
+  current: StepNumber,
+  first: StepNumber,
+  later: List<StepNumber>,
+) {
+  var watcher = watcher_with(allowance: 50, opening: 3, window: 8, is_table: each(false, true))
+  work = each("", "iteration 3", "iteration **", "a = 5", "c = ***")
+  steps = "Step {first}{later.map(number => ", then step {number}").join("")}"
+  watcher.feed("step {current}\n{each("{work} {steps}", "{steps} {work}")}\n")
+  goes_on = first == current and later.any(number => number == current + 1) and work.is_empty()
+  expect watcher.monitor.step == :numbered(if goes_on { current + 1 } else { first })
 }
