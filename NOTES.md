@@ -39,8 +39,10 @@
   each residual can't settle. A counter that wraps to 0 is a retry.
 - An unreadable step number begins a step. A second one in a row does only once the iteration number
   starts over, or if each line is an iteration, at the first figure after a heading of its own.
-- Any line with the step label and a different whole number begins a step, even a line of prose. So a
+- Any line whose first step number isn't the current step's begins a step, even a line of prose. So a
   closing `Step 1 took 3 s` can make a good run exit with 4, and so can `time per iteration: 2 s`.
+- Even an unreadable iteration number or figure keeps a line from going on to the next step. So does a
+  labeled one under `--table`.
 - A figure with a full stop after it is unreadable.
 - A figure's sign is ignored. NaNs and infinities all agree with each other, and so do unreadable
   figures. An unreadable one, even `force: ok` or one that's cut off, differs from every number.

@@ -21,6 +21,10 @@ pub fn Counter.value(self) -> Int? {
   if self is :number(number) { number } else { none }
 }
 
+pub fn is_next(counter: Counter?, latest: Int?) -> Bool {
+  counter is some(:number(number)) and latest is some(before) and before.checked_add(1) == number
+}
+
 // What one line says.
 pub data Findings {
   step: Counter? = none,
@@ -83,7 +87,11 @@ pub fn Labels.meaning_of(self, name: Str) -> Meaning? {
   @all.first_where(label => label.words == simple.trim())?.meaning
 }
 
-pub fn Labels.read(self, line: Line) -> Findings { @find(simplified(line.bytes), line.is_cut) }
+// A line's first step number counts, unless it only goes on from the current step to the next, as
+// "Step 1 failed, going on to step 2" does.
+pub fn Labels.read(self, line: Line, current_step: Int? = none) -> Findings {
+  @find(simplified(line.bytes), line.is_cut, current_step)
+}
 
 // Whether the text has the residual's name, with a whole number after it.
 spec fn Labels.has_number_for(self, residual: Size, text: [u8], is_cut: Bool) -> Bool {
@@ -95,12 +103,13 @@ spec fn Labels.has_number_for(self, residual: Size, text: [u8], is_cut: Bool) ->
   }
 }
 
-fn Labels.find(self, text: [u8], is_cut: Bool) -> Findings {
+fn Labels.find(self, text: [u8], is_cut: Bool, current_step: Int?) -> Findings {
   claim every mention in result.mentions {
     if mention.figure is :value(_) { @has_number_for(mention.residual, text, is_cut) }
   }
 
   var findings = Findings {}, at = 0
+  var next_step: Counter? = none
   while at < text.size {
     invariant every mention in findings.mentions {
       if mention.figure is :value(_) { @has_number_for(mention.residual, text, is_cut) }
@@ -115,8 +124,11 @@ fn Labels.find(self, text: [u8], is_cut: Bool) -> Findings {
     rest = text[at..]
     match label.meaning {
       :step | :iteration if is_banner_end(text, at) => {}
-      :step => findings.step =
-        findings.step else counter_at_start(rest, is_cut) else bracketed_counter(rest)
+      :step => {
+        step = counter_at_start(rest, is_cut) else bracketed_counter(rest)
+        findings.step = findings.step else step
+        if is_next(step, current_step) { next_step = step }
+      }
       :iteration => findings.iteration = findings.iteration else counter_at_start(rest, is_cut)
       :residual(residual) => {
         value = value_at_start(rest, is_cut)
@@ -128,6 +140,11 @@ fn Labels.find(self, text: [u8], is_cut: Bool) -> Findings {
       }
       :unwatched => {}
     }
+  }
+
+  has_work = findings.iteration is not none or not findings.mentions.is_empty()
+  if next_step is not none and findings.step?.value() == current_step and not has_work {
+    findings.step = next_step
   }
 
   findings

@@ -3,7 +3,7 @@
 import ./cells { Cell }
 import ./headings { Heading, Names }
 import ./iterations { Collector }
-import ./labels { Counter, Findings, Mention }
+import ./labels { Counter, Findings, Mention, is_next }
 import ./lines { Line }
 
 // Text that has interrupted the table may be a warning, or may head a table of results. Text right
@@ -113,10 +113,6 @@ fn Table.goes_on_at(self, row: Findings, so_far: Collector) -> Bool {
   is_next(row.step, so_far.step?.value())
     or is_next(row.iteration, so_far.latest_number)
     or (@heading_awaits_row and row.iteration is some(:number(0 | 1)))
-}
-
-fn is_next(counter: Counter?, latest: Int?) -> Bool {
-  counter is some(:number(number)) and latest is some(before) and before.checked_add(1) == number
 }
 
 fn unreadable_iteration(residual_count: Size) -> Findings {

@@ -75,7 +75,7 @@ pub fn Watcher.finish(edit self) {
 }
 
 fn Watcher.read(edit self, line: Line) {
-  labeled = @labels.read(line)
+  labeled = @labels.read(line, @collector.step?.value())
   findings = if edit @table is some(table) {
     table.read(line, labeled.step, @collector)
   } else {
