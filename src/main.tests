@@ -1329,3 +1329,32 @@ test "a step that's announced that way has its own time" with scenarios {
     expect run_solver("--step-time 10m").exit_code == 0
   })
 }
+
+test "a step that blows up on a second visit isn't the last that settled" with scenarios {
+  var log =
+    "step 1\niteration 1 force=0\nstep 2\niteration 1 force=0\nstep 3\niteration 1 force=5\n"
+  log += "step 2\n"
+  for n in 1..=11 { log += "iteration {n} force=1e{n}\n" }
+  with_tool(() => {
+    result = replay_log("", log)
+    expect result.exit_code == 1
+    expect result.stderr.lines()[..3] == [
+      "Gave up in load step 2, at iteration 11: force is growing.",
+      "Last load step that settled: 1",
+      "Earlier steps that never settled: 1",
+    ]
+  })
+}
+
+test "a step that settles on a second visit isn't counted as never settled" with scenarios {
+  start = "step 1\niteration 1 force=0\nstep 2\niteration 1"
+  with_tool(() => {
+    result = replay_log("", "{start} force=5\n{start} force=0\n")
+    expect result.exit_code == 0
+    expect result.stderr.lines()[..3] == [
+      "The run ended settled in load step 2, at iteration 1.",
+      "Last load step that settled: 2",
+      "",
+    ]
+  })
+}
