@@ -1358,3 +1358,47 @@ test "a step that settles on a second visit isn't counted as never settled" with
     ]
   })
 }
+
+type StepNumber = Int where 1 <= it <= 4
+
+// A step that's none is printed as stars. Each iteration meets its target or misses it.
+data Visit { step: StepNumber?, iterations: List<Bool> }
+
+test "the report judges each step by its latest iteration, however the solver goes among them" (
+  unnumbered: List<Bool>,
+  visits: List<Visit>,
+) with scenarios {
+  // Each visit's line, its step's name in the report, what tells it from others, and its
+  // iterations.
+  var printed: List<(Text, Text, Int, List<Bool>)> = [("", "the unnumbered one", 0, unnumbered)]
+  for at, visit in visits {
+    printed.push(
+      if visit.step is some(number) {
+        ("step {number}\n", "{number}", number, visit.iterations)
+      } else {
+        ("step 9\nstep **\n", "one whose number is unreadable", 10 + at, visit.iterations)
+      }
+    )
+  }
+
+  // It lists only each step's latest iteration, in the order that they came.
+  var log = "", latest = List<(Int, Text, Bool)>(), current = 0
+  for (line, name, id, iterations) in printed {
+    log += line
+    current = id
+    for at, is_met in iterations {
+      log += "iteration {at + 1} force {if is_met { "0" } else { "***" }}\n"
+      latest.retain(entry => entry.0 != id)
+      latest.push((id, name, is_met))
+    }
+  }
+
+  last = latest.last_where(entry => entry.2)?.1 else "none"
+  others = latest.count(entry => not entry.2 and entry.0 != current)
+  with_tool(() => {
+    result = replay_log("-n 100000", log)
+    expect result.stderr.lines()[1] == "Last load step that settled: {last}"
+    expect result.stderr.lines().first_where(line => line.starts_with("Earlier"))
+      == if others > 0 { some("Earlier steps that never settled: {others}") } else { none }
+  })
+}
