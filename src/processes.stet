@@ -3,6 +3,7 @@
 import codec
 import exec
 import io
+import tasks
 import unix
 
 pub data Entry {
@@ -66,8 +67,15 @@ fn sigtimedwait_number() -> Int {
 fn set_at(thread: Int, address: Int) -> SignalSet? {
   memory: Path = "/proc/{thread}/mem"
   command: Command = "dd if={exec.any_argument(memory)} bs=1 skip={address} count=8"
-  finished = exec.run(command, timeout: 1s) catch _ { return none }
-  SignalSet { bits: try finished.output_if_ok()?.le64(0) }
+  :started(reader) = exec.start(command, exec.Start { output: :pipe }) else return none
+  output = try Exec.stream(reader, :output)
+  var bytes = List<u8>()
+  tasks.limit_waits(1s, () => {
+    while Net.read(output, edit bytes, 8) is :ok(_) {}
+  })
+
+  _ = take reader  // This kills it if it's stuck.
+  SignalSet { bits: try bytes.le64(0) }
 }
 
 fn is_signalfd(pid: Pid, fd: Int, kind: unix.SignalKind) -> Bool {
