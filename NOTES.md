@@ -4,6 +4,9 @@
 - After a step's line, text and some ignored rows, should a repeat of that line resume the table? It
   doesn't, since I took the step's "first row" to be any row, even an ignored one. That way
   `Results of step 2` can't settle the step, but its real rows then need a heading.
+- If a step misses a target only after the decision to give up, may `Last load step that settled` still
+  name it? It does, since I took rule 12 to be about the moment that each line speaks of. The line
+  `Last that settled by the end of the output` then gives the right one.
 
 ## Rules that must always hold
 1. The normal jump at the start of a load step never gets my run stopped.
@@ -22,6 +25,7 @@
 9. Rules 1 to 7 hold for tables too. Without `--table`, no heading or row means anything.
 10. A residual that's falling, or is within its ceiling, never gets my run stopped by that ceiling.
 11. A ceiling never delays a stop, or makes a step count as settled.
+12. The report never names a step as the last that settled if its latest iteration missed a target.
 
 ## Other rules
 - Names and labels match whole words, whatever their case and spacing. Color codes are skipped, and a
@@ -79,7 +83,6 @@
 - A ceiling is reported in place of a time-out, if the iteration that still lacks figures has risen
   above it. An interruption is still reported as one.
 - The report of a ceiling shows the figures back to the previous number.
-- The exit code looks only at the last step. The report counts earlier ones that never settled.
 - A decision to give up is final. The report shows the figures up to the deciding iteration, and
   says if the last settled step changed afterward. The exit code is 1 even if the solver had already
   ended.

@@ -3,7 +3,7 @@
 import ./figure { Figure, Magnitude, Target }
 import ./gauge { Breach, Gauge }
 import ./iterations { Event, Iteration }
-import ./labels { Counter }
+import ./ledger { Entry, Ledger, Step }
 import ./track { Track, Trouble }
 import ./trend { Window }
 
@@ -25,13 +25,6 @@ pub data Rules {
 }
   where residuals.any(residual => residual.is_required),
     1 <= opening < allowance <= overall_allowance
-
-// Output that comes before any step's label belongs to an unnumbered step.
-pub type Step = unnumbered | numbered(Int) | unreadable
-
-fn step_of(counter: Counter) -> Step {
-  if counter is :number(number) { :numbered(number) } else { :unreadable }
-}
 
 pub type Verdict =
   | allowance_used
@@ -56,12 +49,13 @@ pub type Monitor {
   pub readonly attempt: Attempt,
   // How many of the step's latest iterations in a row were unsettled, over all its attempts.
   pub readonly unsettled_iterations: Size = 0,
-  // How many steps the solver worked on and then left unsettled.
-  pub readonly abandoned_steps: Size = 0,
-  settled_earlier: Step? = none,
+  ledger: Ledger = Ledger(),
 }
   claim @attempt.tracks.size == @attempt.gauges.size == @rules.residuals.size
   claim if @attempt.is_settled { @unsettled_iterations == 0 }
+  claim if @attempt.is_settled or @attempt.used > 0 {
+    @ledger.entries.last() == Entry { step: @step, is_met: @attempt.is_settled }
+  }
 
   // Every trend is still empty at the end of an opening, so neither the opening's figures nor any
   // from before it can ever count in a trend.
@@ -113,12 +107,18 @@ pub fn Monitor.apply(edit self, event: Event) {
   // Only an iteration that meets all the required targets leaves the current step settled.
   claim @attempt.is_settled == (event is :iteration(it) and @rules.are_met_by(it.figures))
 
-  // A step stays on record as the last that settled only if it was still settled when it ended.
-  claim @settled_earlier
-    == if event is :new_step(_) { (old self).last_settled() } else { old @settled_earlier }
+  // Each iteration goes on its step's record, and a step's label changes nothing there. A retry
+  // counts as a miss until its first iteration is complete.
+  claim if event is :new_step(_) {
+    @ledger.entries == (old @ledger).entries
+  } else {
+    @ledger.entries == (old @ledger).entries + [Entry { step: @step, is_met: @attempt.is_settled }]
+  }
+
+  claim @steps_begun == old @steps_begun + if event is :new_step(_) { 1 } else { 0 }
   claim @step == match event {
     :new_step(:number(number)) => :numbered(number)
-    :new_step(:unreadable) => :unreadable
+    :new_step(:unreadable) => :unreadable(old @steps_begun)
     :new_attempt | :iteration(_) => old @step
   }
 
@@ -153,9 +153,7 @@ pub fn Monitor.apply(edit self, event: Event) {
 
   match event {
     :new_step(counter) => {
-      if @attempt.used > 0 and not @attempt.is_settled { @abandoned_steps += 1 }
-      @settled_earlier = @last_settled()
-      @step = step_of(counter)
+      @step = if counter is :number(number) { :numbered(number) } else { :unreadable(@steps_begun) }
       @steps_begun += 1
       @unsettled_iterations = 0
       @attempt = Attempt(@rules)
@@ -170,6 +168,10 @@ pub fn Monitor.apply(edit self, event: Event) {
       @attempt.add(iteration, @rules)
       if @attempt.is_settled { @unsettled_iterations = 0 } else { @unsettled_iterations += 1 }
     }
+  }
+
+  if event is not :new_step(_) {
+    @ledger.add(Entry { step: @step, is_met: @attempt.is_settled })
   }
 }
 
@@ -202,10 +204,16 @@ fn Attempt.add(edit self, iteration: Iteration, rules: Rules) {
 }
 
 pub fn Monitor.last_settled(self) -> Step? {
-  claim result == if @attempt.is_settled { some(@step) } else { @settled_earlier }
+  claim ledger.is_last_settled(result, @ledger.entries)
 
-  if @attempt.is_settled { @step } else { @settled_earlier }
+  // It agrees with how the current step stands, once that has an iteration.
+  claim if @attempt.is_settled or @attempt.used > 0 { (result == @step) == @attempt.is_settled }
+
+  @ledger.last_settled()
 }
+
+// Counts the other steps whose latest iteration missed a target.
+pub fn Monitor.abandoned_steps(self) -> Size { @ledger.unsettled_besides(@step) }
 
 // Returns why the run should be stopped now, or none if it should go on.
 pub fn Monitor.verdict(self) -> Verdict? {

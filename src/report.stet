@@ -4,7 +4,8 @@ import unicode
 import unix
 import ./figure { Figure }
 import ./iterations { Iteration }
-import ./monitor { Monitor, Residual, Step, Verdict }
+import ./ledger { Step }
+import ./monitor { Monitor, Residual, Verdict }
 import ./solver { End }
 import ./supervisor { Outcome, Plan, Taken, signal_name }
 import ./tables { Table }
@@ -35,19 +36,17 @@ pub fn exit_code(run: Watcher, outcome: Outcome?) -> ExitCode {
 
 pub fn text(run: Watcher, outcome: Outcome?) -> Text {
   evidence = run.decision?.evidence else run.monitor
+  last_settled = step_number(evidence.last_settled())
   var lines: List<Text> = [
     if run.decision is some(decision) { why_stopped(decision) } else { how_it_ended(evidence) },
-    "Last load step that settled: {step_number(evidence.last_settled())}",
+    "Last load step that settled: {last_settled}",
   ]
 
-  if evidence.abandoned_steps > 0 {
-    lines.push("Earlier steps that never settled: {evidence.abandoned_steps}")
-  }
-
-  if run.monitor.last_settled() != evidence.last_settled() {
-    lines.push(
-      "Last that settled by the end of the output: {step_number(run.monitor.last_settled())}"
-    )
+  abandoned = evidence.abandoned_steps()
+  if abandoned > 0 { lines.push("Earlier steps that never settled: {abandoned}") }
+  by_the_end = step_number(run.monitor.last_settled())
+  if by_the_end != last_settled {
+    lines.push("Last that settled by the end of the output: {by_the_end}")
   }
 
   for at, residual in evidence.rules.residuals {
@@ -162,7 +161,7 @@ fn place(monitor: Monitor) -> Text {
   step = match monitor.step {
     :numbered(number) => "in load step {number}"
     :unnumbered => "in an unnumbered load step"
-    :unreadable => "in a load step whose number is unreadable"
+    :unreadable(_) => "in a load step whose number is unreadable"
   }
 
   latest = monitor.attempt.recent.last() else return "{step}, before any iteration"
@@ -174,7 +173,7 @@ fn step_number(step: Step?) -> Text {
   match step {
     some(:numbered(number)) => "{number}"
     some(:unnumbered) => "the unnumbered one"
-    some(:unreadable) => "one whose number is unreadable"
+    some(:unreadable(_)) => "one whose number is unreadable"
     none => "none"
   }
 }

@@ -2,7 +2,8 @@
 import printf
 import ./figure { Magnitude }
 import ./headings { Names }
-import ./monitor { Residual, Step }
+import ./ledger { Step }
+import ./monitor { Residual }
 import ./trend { Window }
 
 // It requires a and b, but not c. Their targets are all 1.

@@ -18,6 +18,17 @@ code=0
 [ "$code" = 1 ]
 grep -q 'step 50000, at iteration 24: force rose above its ceiling of 1.000e+00' report
 
+# The solver goes back over 200,000 steps, and unsettles all but the first.
+awk 'BEGIN {
+  for (step = 1; step <= 200000; step++) print "step", step, "iteration 1 force 0"
+  for (step = 200000; step > 1; step--) print "step", step, "iteration 2 force 5"
+}' > log
+code=0
+timeout 20 "$PROGRAM" -r force=1e-3 replay log 2> report || code=$?
+[ "$code" = 4 ]
+grep -qx 'Last load step that settled: 1' report
+grep -qx 'Earlier steps that never settled: 199998' report
+
 # The longest line that's read, with a label every few bytes and no spaces.
 awk 'BEGIN { for (i = 0; i < 131072; i++) printf "---step1"; print "\niteration 1 force 0" }' > log
 timeout 20 "$PROGRAM" -r force=1e-3 replay log 2> report
