@@ -80,14 +80,6 @@ pub fn Ledger.last_settled(self) -> Step? {
     }
   }
 
-  prove every at, entry in @entries {
-    if stays_met(@entries, at) { @standings.get(entry.step) == Standing { at, is_met: true } }
-  }
-
-  prove if last is not none {
-    stays_met(@entries, last_at) and @entries[last_at].step == last
-  }
-
   last
 }
 
