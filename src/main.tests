@@ -6,10 +6,17 @@ import server/scenarios { CommandResult, read_file, run_command, start_command, 
 fn with_tool(scene: fn()) { scenarios.run(main, autostart: false, scene) }
 
 fn replay_log(options: Str, log: Str) -> CommandResult {
-  run_command("-r force=1e-3 {options} replay -", input: log)
+  run_command("{options} replay -", input: log)
 }
 
-fn headline(result: CommandResult) -> Text { result.stderr.lines().first() else "" }
+// Returns the report's lines above its table of figures.
+fn summary(result: CommandResult) -> List<Str> { result.stderr.cut_text("\n\n").0.lines() }
+
+fn headline(result: CommandResult) -> Text { summary(result)[0] }
+fn last_settled_line(result: CommandResult) -> Text { summary(result)[1] }
+
+// Returns the rest of the summary, after those two lines.
+fn remarks(result: CommandResult) -> Text { summary(result)[2..].join("\n") }
 
 test "reports a run that settled" with scenarios {
   log = """
@@ -29,7 +36,7 @@ test "reports a run that settled" with scenarios {
 
     """
   with_tool(() => {
-    expect replay_log("--optional energy=1", log) == CommandResult { stderr: report }
+    expect replay_log("-r force=1e-3 --optional energy=1", log) == CommandResult { stderr: report }
   })
 }
 
@@ -50,7 +57,7 @@ test "reports the figures as they were at the decision" with scenarios {
 
     """
   with_tool(() => {
-    expect replay_log("-n 4 --line-per-iteration", log)
+    expect replay_log("-r force=1e-3 -n 4 --line-per-iteration", log)
       == CommandResult { exit_code: 1, stderr: report }
   })
 }
@@ -60,11 +67,11 @@ test "a log that ends without a good figure didn't settle" with scenarios {
     for ending in [
       "", "force = \n", "force = ****\n", "force = 0,5\n", "force = 0.", "froce = 0\n",
     ] {
-      result = replay_log("", "step 1\niteration 1\n{ending}")
+      result = replay_log("-r force=1e-3", "step 1\niteration 1\n{ending}")
       expect result.exit_code == 4 and result.stderr.contains("settled: none")
     }
 
-    expect headline(replay_log("", ""))
+    expect headline(replay_log("-r force=1e-3", ""))
       == "The run ended unsettled in an unnumbered load step, before any iteration."
   })
 }
@@ -72,10 +79,16 @@ test "a log that ends without a good figure didn't settle" with scenarios {
 test "a run isn't stopped by the line that settles it" with scenarios {
   log = "iteration 1 force 2\niteration 2 force 2\niteration 3 force 2\niteration 4 force 2\n"
   with_tool(() => {
-    expect replay_log("-n 5 --optional absent=1", "{log}iteration 5 force 0\n").exit_code == 0
+    expect replay_log(
+      "-r force=1e-3 -n 5 --optional absent=1",
+      "{log}iteration 5 force 0\n",
+    ).exit_code == 0
 
     // Here that line comes too late, as it would if no figure were missing.
-    expect replay_log("-n 4 --optional absent=1", "{log}iteration 5 force 0\n").exit_code == 1
+    expect replay_log(
+      "-r force=1e-3 -n 4 --optional absent=1",
+      "{log}iteration 5 force 0\n",
+    ).exit_code == 1
   })
 }
 
@@ -90,18 +103,25 @@ test "a missing figure doesn't lose a stop, whatever comes next" with scenarios 
   start = "step 1\niteration 1 force=1 move=1\n"
   overflows = "iteration 2 force=nan\niteration 3 force=nan\niteration 4 force=nan\n"
   with_tool(() => {
-    spent = replay_log("-r move=1e-4 --opening 1 -n 2", "{start}iteration 2 force=1\n{next}")
+    spent = replay_log(
+      "-r force=1e-3 -r move=1e-4 --opening 1 -n 2",
+      "{start}iteration 2 force=1\n{next}",
+    )
     expect spent.exit_code == 1
     expect headline(spent)
       == "Gave up in load step 1, at iteration 2: it didn't settle in its allowance of 2 iterations."
-    expect headline(replay_log("-r move=1e-4 --opening 1", "{start}{overflows}{next}"))
-      == "Gave up in load step 1, at iteration 4: force is no longer a finite number."
+    expect headline(
+      replay_log("-r force=1e-3 -r move=1e-4 --opening 1", "{start}{overflows}{next}")
+    ) == "Gave up in load step 1, at iteration 4: force is no longer a finite number."
   })
 }
 
 test "the labels can be changed" with scenarios {
   with_tool(() => {
-    result = replay_log("--step-label increment --iteration-label it", "Increment 7 it 3 force 0\n")
+    result = replay_log(
+      "-r force=1e-3 --step-label increment --iteration-label it",
+      "Increment 7 it 3 force 0\n",
+    )
     expect headline(result) == "The run ended settled in load step 7, at iteration 3."
   })
 }
@@ -112,10 +132,10 @@ test "refuses a command line that makes no sense" with scenarios {
       "-r a=0", "-r a=-1", "-r a=nan", "-r a", "-r FORCE=1", "-r step=1", "-n 3", "--opening 0",
       "--window 5",
     ] {
-      expect replay_log(options, "").exit_code == 2
+      expect replay_log("-r force=1e-3 {options}", "").exit_code == 2
     }
 
-    expect run_command("--optional a=1 replay -").stderr.contains("--residual is needed")
+    expect replay_log("--optional a=1", "").stderr.contains("--residual is needed")
     expect run_command("-r a=1 replay absent")
       == CommandResult { exit_code: 2, stderr: "giveup: \"absent\": no such file or folder\n" }
   })
@@ -141,7 +161,7 @@ test "the report shows the trends, and the figures that decided" with scenarios 
 
     """
   with_tool(() => {
-    expect replay_log("-r gap=2e-12 --window 6", log)
+    expect replay_log("-r force=1e-3 -r gap=2e-12 --window 6", log)
       == CommandResult { exit_code: 1, stderr: report }
   })
 }
@@ -150,7 +170,7 @@ test "the report shows the trends, and the figures that decided" with scenarios 
 fn reason_for(force: fn(Int) -> Text) -> Text {
   var log = "step 1\n"
   for n in 1..=50 { log += "iteration {n} force {force(n)}\n" }
-  headline(replay_log("", log)).trim_prefix("Gave up in load step 1, ")
+  headline(replay_log("-r force=1e-3", log)).trim_prefix("Gave up in load step 1, ")
 }
 
 test "the report names each kind of trouble" with scenarios {
@@ -261,12 +281,14 @@ test "a time-out's report has the iteration that still lacks a figure" with scen
   with_tool(() => {
     output = "step 1\niteration 1 force 0\niteration 2 force 500\n"
     Exec.register("solver", Script { steps: [:stdout(output), :sleep(1h)] })
-    report = run_solver("--step-time 10m --optional absent=1").stderr
-    expect report.lines()[..2] == [
+    result = run_solver("--step-time 10m --optional absent=1")
+    expect summary(result) == [
       "Gave up in load step 1, at iteration 2: it didn't settle in its allowance of 600s.",
       "Last load step that settled: none",
+      "Asked the solver to save and stop, by SIGUSR1.",
+      "The command was ended by SIGUSR1.",
     ]
-    expect report.contains("5.000e+02")
+    expect result.stderr.contains("5.000e+02")
   })
 }
 
@@ -441,7 +463,7 @@ test "the solver isn't started if the save file can't be used" with scenarios {
 
 test "no pace is given for a residual that has reached its target" with scenarios {
   with_tool(() => {
-    expect replay_log("--line-per-iteration", "force 1e-9\n".repeat(11)).stderr
+    expect replay_log("-r force=1e-3 --line-per-iteration", "force 1e-9\n".repeat(11)).stderr
       .contains("Trend of force: has lately met its target\n")
   })
 }
@@ -488,7 +510,8 @@ test "targets that are met on either side of an unreadable counter settle nothin
 
     """
   with_tool(() => {
-    expect replay_log("-r move=1e-4", log) == CommandResult { exit_code: 4, stderr: report }
+    expect replay_log("-r force=1e-3 -r move=1e-4", log)
+      == CommandResult { exit_code: 4, stderr: report }
   })
 }
 
@@ -497,7 +520,7 @@ fn replay_overflowed(force: fn(Int) -> Text) -> CommandResult {
   var log = "step 1\n"
   for n in 1..100 { log += "iteration {n} force {0.95.powi(n)}\n" }
   for n in 1..=300 { log += "iteration ** force {force(n)}\n" }
-  replay_log("-n 200", log)
+  replay_log("-r force=1e-3 -n 200", log)
 }
 
 test "a step is still watched after its iteration counter overflows" with scenarios {
@@ -512,7 +535,7 @@ test "a step is still watched after its iteration counter overflows" with scenar
 test "a step isn't credited with the figures of one whose number is unreadable" with scenarios {
   log = "step 99\niteration 1 force 1\nstep **\niteration 1 force 0\n"
   with_tool(() => {
-    expect replay_log("", log).stderr.lines()[..3] == [
+    expect summary(replay_log("-r force=1e-3", log)) == [
       "The run ended settled in a load step whose number is unreadable, at iteration 1.",
       "Last load step that settled: one whose number is unreadable",
       "Earlier steps that never settled: 1",
@@ -591,14 +614,14 @@ test "the solver is asked to save by the signal that was named" with scenarios {
 
 test "the window grows with the allowance" with scenarios {
   with_tool(() => {
-    expect headline(replay_log("-n 200 --line-per-iteration", "force 1\n".repeat(50)))
+    expect headline(replay_log("-r force=1e-3 -n 200 --line-per-iteration", "force 1\n".repeat(50)))
       .ends_with("at iteration 42: force is stuck on a plateau.")
   })
 }
 
 test "a last line with no ending is read, up to its last word" with scenarios {
   with_tool(() => {
-    expect replay_log("", "iteration 1 force 0 converged").exit_code == 0
+    expect replay_log("-r force=1e-3", "iteration 1 force 0 converged").exit_code == 0
   })
 }
 
@@ -606,9 +629,10 @@ test "a run is watched when its counters end in dots" with scenarios {
   var log = "Starting step 1...\niteration 1... force 0\nStarting step 2...\n"
   for n in 1..=11 { log += "iteration {n}... force 1e{n}\n" }
   with_tool(() => {
-    expect replay_log("", log).stderr.lines()[..2] == [
+    expect summary(replay_log("-r force=1e-3", log)) == [
       "Gave up in load step 2, at iteration 11: force is growing.",
       "Last load step that settled: 1",
+      "Trend of force: growing by a factor of 10 each iteration",
     ]
   })
 }
@@ -620,7 +644,8 @@ test "a banner with a time stamp doesn't use up the allowance" with scenarios {
   }
 
   with_tool(() => {
-    expect headline(replay_log("", log)) == "The run ended settled in load step 1, at iteration 30."
+    expect headline(replay_log("-r force=1e-3", log))
+      == "The run ended settled in load step 1, at iteration 30."
   })
 }
 
@@ -636,7 +661,7 @@ test "the report of an overflow shows all that decided it, and no forecast" with
   }
 
   with_tool(() => {
-    report = replay_log("-n 200 --window 8", log).stderr
+    report = replay_log("-r force=1e-3 -n 200 --window 8", log).stderr
     expect report.contains("no longer a finite number") and report.count("not finite") == 3
     expect not report.contains("to reach its target")
   })
@@ -644,10 +669,13 @@ test "the report of an overflow shows all that decided it, and no forecast" with
 
 test "figures under a repeated iteration number replace those that had settled" with scenarios {
   with_tool(() => {
-    expect replay_log("", "step 1\niteration 1 force=1e-9\niteration 1 force=5\n").exit_code == 4
+    expect replay_log(
+      "-r force=1e-3",
+      "step 1\niteration 1 force=1e-9\niteration 1 force=5\n",
+    ).exit_code == 4
 
     log = "step 1\niteration 1 force=1e-9 move=1e-9\niteration 1\nforce=5\nmove=7\n"
-    result = replay_log("-r move=1e-4", log)
+    result = replay_log("-r force=1e-3 -r move=1e-4", log)
     expect result.exit_code == 4 and result.stderr.contains("7.000e+00")
   })
 }
@@ -656,7 +684,7 @@ test "a run is still watched when its counter sticks" with scenarios {
   var log = "step 1\n"
   for n in 0..12 { log += "iteration 99 force={2.pow(n)}\n" }
   with_tool(() => {
-    result = replay_log("", log)
+    result = replay_log("-r force=1e-3", log)
     expect result.exit_code == 1
     expect headline(result) == "Gave up in load step 1, at iteration 99: force is growing."
   })
@@ -664,7 +692,7 @@ test "a run is still watched when its counter sticks" with scenarios {
 
 test "a figure that its own line contradicts settles nothing" with scenarios {
   with_tool(() => {
-    result = replay_log("", "step 1\niteration 1 contact force = 0, force = 500\n")
+    result = replay_log("-r force=1e-3", "step 1\niteration 1 contact force = 0, force = 500\n")
     expect result.exit_code == 4 and result.stderr.contains("unreadable")
   })
 }
@@ -678,7 +706,7 @@ test "figures that agree, or that have names of their own, still settle a step" 
 
     """
   with_tool(() => {
-    result = replay_log("-r move=1e-4 --optional 'contact force=1'", log)
+    result = replay_log("-r force=1e-3 -r move=1e-4 --optional 'contact force=1'", log)
     expect result.exit_code == 0 and result.stderr.contains("Last load step that settled: 1\n")
   })
 }
@@ -688,7 +716,7 @@ const failed_attempt =
 
 test "a step that keeps retrying is given up on" with scenarios {
   with_tool(() => {
-    result = replay_log("-n 6", "step 1\n{failed_attempt.repeat(8)}")
+    result = replay_log("-r force=1e-3 -n 6", "step 1\n{failed_attempt.repeat(8)}")
     expect result.exit_code == 1
     expect headline(result)
       == "Gave up in load step 1, at iteration 2: it didn't settle in its overall allowance of 30 iterations."
@@ -698,7 +726,7 @@ test "a step that keeps retrying is given up on" with scenarios {
 test "the overall allowance starts over at a settled iteration or a new step" with scenarios {
   recovery =
     "iteration 1 force=5\niteration 2 force=1\niteration 3 force=1e-2\niteration 4 force=1e-9\n"
-  options = "-n 6 --step-iterations 8"
+  options = "-r force=1e-3 -n 6 --step-iterations 8"
   with_tool(() => {
     result = replay_log(options, "step 1\n{"{failed_attempt}{recovery}".repeat(2)}")
     expect result.exit_code == 0 and result.stderr.contains("Last load step that settled: 1\n")
@@ -709,20 +737,20 @@ test "the overall allowance starts over at a settled iteration or a new step" wi
 
 test "another reason is reported in place of the overall allowance" with scenarios {
   with_tool(() => {
-    expect headline(replay_log("-n 4 --step-iterations 4", failed_attempt))
+    expect headline(replay_log("-r force=1e-3 -n 4 --step-iterations 4", failed_attempt))
       .ends_with("at iteration 4: it didn't settle in its allowance of 4 iterations.")
     log = "{failed_attempt}iteration 3\n{overflowing}"
-    expect headline(replay_log("-n 6 --opening 1 --step-iterations 8", log))
+    expect headline(replay_log("-r force=1e-3 -n 6 --opening 1 --step-iterations 8", log))
       .ends_with("at iteration 6: force is no longer a finite number.")
   })
 }
 
 test "the overall allowance can be anything from the allowance up" with scenarios {
   with_tool(() => {
-    refused = replay_log("--step-iterations {each("49", "0", "many")}", "")
+    refused = replay_log("-r force=1e-3 --step-iterations {each("49", "0", "many")}", "")
     expect refused.exit_code == 2 and refused.stderr.contains("--step-iterations")
     for options in ["--step-iterations 50", "-n {Int.max_value()}"] {
-      expect replay_log(options, settling).exit_code == 0
+      expect replay_log("-r force=1e-3 {options}", settling).exit_code == 0
     }
   })
 }
@@ -756,9 +784,9 @@ test "the last settled step is right when headings are crowded or decorated" wit
 
     """
   with_tool(() => {
-    result = replay_log("", log)
+    result = replay_log("-r force=1e-3", log)
     expect result.exit_code == 4
-    expect result.stderr.lines()[..3] == [
+    expect summary(result) == [
       "The run ended unsettled in load step 102, at iteration 1.",
       "Last load step that settled: 100",
       "Earlier steps that never settled: 1",
@@ -766,13 +794,7 @@ test "the last settled step is right when headings are crowded or decorated" wit
   })
 }
 
-// Requires force and move, in a table whose iteration label is "iter".
-fn replay_table(log: Str, options: Str = "") -> CommandResult {
-  run_command(
-    "-r force=1e-4 -r move=1e-4 --iteration-label iter --table {options} replay -",
-    input: log,
-  )
-}
+const table_options = "-r force=1e-4 -r move=1e-4 --iteration-label iter --table"
 
 test "a table's steps may be in a column, and its empty cells are missing" with scenarios {
   log = """
@@ -796,7 +818,7 @@ test "a table's steps may be in a column, and its empty cells are missing" with 
 
     """
   with_tool(() => {
-    expect replay_table(log) == CommandResult { exit_code: 4, stderr: report }
+    expect replay_log(table_options, log) == CommandResult { exit_code: 4, stderr: report }
   })
 }
 
@@ -804,7 +826,7 @@ test "a table's retries use up the overall allowance" with scenarios {
   attempt = "Iteration Force Move\n1 5 1\n2 6 1\n3 7 1\n"
   log = "step 1\n{attempt}Cutting back\n{attempt}Cutting back\n{attempt}"
   with_tool(() => {
-    result = replay_log("-r move=1e-4 -n 6 --step-iterations 8 --table", log)
+    result = replay_log("-r force=1e-3 -r move=1e-4 -n 6 --step-iterations 8 --table", log)
     expect result.exit_code == 1
     expect headline(result)
       == "Gave up in load step 1, at iteration 2: it didn't settle in its overall allowance of 8 iterations."
@@ -824,7 +846,8 @@ test "a solver that prints a table is stopped as it runs" with scenarios {
 
 test "rows mean nothing without --table" with scenarios {
   with_tool(() => {
-    expect replay_log("", "step 1\niteration force\n1 0\n") == replay_log("", "step 1\n")
+    expect replay_log("-r force=1e-3", "step 1\niteration force\n1 0\n")
+      == replay_log("-r force=1e-3", "step 1\n")
   })
 }
 
@@ -838,7 +861,7 @@ test "refuses options for a table that make no sense" with scenarios {
   )
 
   with_tool(() => {
-    result = replay_log(options, "")
+    result = replay_log("-r force=1e-3 {options}", "")
     expect result.exit_code == 2 and result.stderr.contains(words)
   })
 }
@@ -870,11 +893,13 @@ test "a table that blows up is stopped, though a warning interrupts it" with sce
 
     """
   with_tool(() => {
-    result = replay_table(log, "--column 'CPU time'")
+    result = replay_log("{table_options} --column 'CPU time'", log)
     expect result.exit_code == 1
-    expect result.stderr.lines()[..2] == [
+    expect summary(result) == [
       "Gave up in load step 2, at iteration 11: force is growing.",
       "Last load step that settled: 1",
+      "Trend of force: growing by a factor of 2 each iteration",
+      "Trend of move: level",
     ]
   })
 }
@@ -898,11 +923,12 @@ test "a table is followed through new headings, results and banners" with scenar
     """
   options = "-r force=1e-4 -r move=1 --optional gap=1 --iteration-label iter --table"
   with_tool(() => {
-    result = run_command("{options} replay -", input: log)
+    result = replay_log(options, log)
     expect result.exit_code == 0 and not result.stderr.contains("never settled")
-    expect result.stderr.lines()[..2] == [
+    expect summary(result) == [
       "The run ended settled in load step 3, at an iteration whose number is unreadable.",
       "Last load step that settled: 3",
+      "Rows ignored outside the table: 1",
     ]
   })
 }
@@ -929,13 +955,8 @@ test "the report counts rows that didn't fit" with scenarios {
 
     """
   with_tool(() => {
-    expect replay_table(log) == CommandResult { exit_code: 4, stderr: report }
+    expect replay_log(table_options, log) == CommandResult { exit_code: 4, stderr: report }
   })
-}
-
-// Returns the report's lines between its first two and its figures.
-fn remarks(result: CommandResult) -> Text {
-  result.stderr.cut_text("\n\n").0.lines()[2..].join("\n")
 }
 
 test "the report counts the rows of another table, which settle nothing" with scenarios {
@@ -953,21 +974,21 @@ test "the report counts the rows of another table, which settle nothing" with sc
 
     """
   with_tool(() => {
-    result = replay_table(log)
+    result = replay_log(table_options, log)
     expect result.exit_code == 4 and remarks(result) == "Rows ignored outside the table: 3"
   })
 }
 
 test "the report says if no heading was found" with scenarios {
   with_tool(() => {
-    result = run_command(
-      "-r forse=1e-4 --iteration-label iter --table replay -",
-      input: "step 1\nIter Force Move\n1 1e-9 1e-9\n",
+    result = replay_log(
+      "-r forse=1e-4 --iteration-label iter --table",
+      "step 1\nIter Force Move\n1 1e-9 1e-9\n",
     )
 
     expect result.exit_code == 4
     expect remarks(result) == "No table heading was found.\nRows ignored outside the table: 1"
-    expect remarks(replay_table("")) == "No table heading was found."
+    expect remarks(replay_log(table_options, "")) == "No table heading was found."
   })
 }
 
@@ -976,7 +997,7 @@ test "rows are counted once, over the whole output, and change no exit code" wit
   rest = "3 5\n4 0 0\nNode Ux\n1 0\n2 0\n"
   with_tool(() => {
     for (options, exit_code) in [("", 0), ("-n 2 --opening 1", 1)] {
-      result = replay_table("{start}{rest}", options)
+      result = replay_log("{table_options} {options}", "{start}{rest}")
       expect result.exit_code == exit_code
       expect remarks(result)
         .ends_with("Rows that didn't fit their heading: 1\nRows ignored outside the table: 2")
@@ -997,7 +1018,7 @@ test "a table is still watched when its first column overflows" with scenarios {
 
     """
   with_tool(() => {
-    result = replay_table(log)
+    result = replay_log(table_options, log)
     expect result.exit_code == 1
     expect headline(result).ends_with("at iteration 6: force is no longer a finite number.")
   })
@@ -1031,7 +1052,7 @@ test "a residual that rises above its ceiling is given up on" with scenarios {
 
     """
   with_tool(() => {
-    expect run_command("-r force=1e-4 --ceiling force=1e6 replay -", input: log)
+    expect replay_log("-r force=1e-4 --ceiling force=1e6", log)
       == CommandResult { exit_code: 1, stderr: report }
   })
 }
@@ -1044,7 +1065,7 @@ test "a figure at its ceiling, an infinity or a settled iteration stops nothing"
 
   options = "-r force=1e-4 --optional gap=1e-3 --ceiling force=1e6 --ceiling gap=10"
   with_tool(() => {
-    result = run_command("{options} replay -", input: log)
+    result = replay_log(options, log)
     expect result.exit_code == 0
     expect headline(result) == "The run ended settled in load step 1, at iteration 8."
   })
@@ -1057,7 +1078,7 @@ test "an optional residual may have a ceiling, which ignores its sign" with scen
   ])
 
   with_tool(() => {
-    result = run_command("-r force=1e-4 --optional gap=1e-3 --ceiling GAP=10 replay -", input: log)
+    result = replay_log("-r force=1e-4 --optional gap=1e-3 --ceiling GAP=10", log)
     expect result.exit_code == 1
     expect headline(result).ends_with("at iteration 6: gap rose above its ceiling of 1.000e+01.")
   })
@@ -1071,8 +1092,7 @@ test "of several reasons, the ceiling that's leftmost in the report is given" wi
 
   residuals = each("-r force=1e-4 -r move=1e-4", "--optional move=1e-4 -r force=1e-4")
   with_tool(() => {
-    result =
-      run_command("{residuals} -n 6 --ceiling move=10 --ceiling force=500 replay -", input: log)
+    result = replay_log("{residuals} -n 6 --ceiling move=10 --ceiling force=500", log)
     expect result.exit_code == 1
     expect headline(result).ends_with("at iteration 6: force rose above its ceiling of 5.000e+02.")
   })
@@ -1082,7 +1102,7 @@ test "a ceiling's name may have any case and spacing" with scenarios {
   log = "{"force 1 contact force 1\n".repeat(3)}force 1 contact force 20\n"
   options = "--optional 'Contact force=1' --ceiling ' contact \t FORCE =10' --line-per-iteration"
   with_tool(() => {
-    expect headline(replay_log(options, log))
+    expect headline(replay_log("-r force=1e-3 {options}", log))
       .ends_with("at iteration 4: Contact force rose above its ceiling of 1.000e+01.")
   })
 }
@@ -1107,7 +1127,7 @@ test "refuses a ceiling that makes no sense" with scenarios {
   )
 
   with_tool(() => {
-    result = run_command("-r force=1e-4 --table --column time --ceiling {ceiling} replay -")
+    result = replay_log("-r force=1e-4 --table --column time --ceiling {ceiling}", "")
     expect result.exit_code == 2 and result.stderr.contains("--ceiling")
   })
 }
@@ -1130,17 +1150,17 @@ test "a ceiling stops a table, unless text between a step's line and its rows hi
 
     """
   with_tool(() => {
-    hidden = replay_table(log, "--ceiling move=1e3")
+    hidden = replay_log("{table_options} --ceiling move=1e3", log)
     expect hidden.exit_code == 4
-    expect hidden.stderr.lines()[..3] == [
+    expect summary(hidden) == [
       "The run ended unsettled in load step 2, before any iteration.",
       "Last load step that settled: 1",
       "Rows ignored outside the table: 6",
     ]
 
-    result = replay_table(log.replace("Applying load\n", ""), "--ceiling move=1e3")
+    result = replay_log("{table_options} --ceiling move=1e3", log.replace("Applying load\n", ""))
     expect result.exit_code == 1
-    expect result.stderr.lines()[..2] == [
+    expect summary(result) == [
       "Gave up in load step 2, at iteration 6: move rose above its ceiling of 1.000e+03.",
       "Last load step that settled: 1",
     ]
@@ -1151,7 +1171,7 @@ test "the report of a ceiling goes back to the previous number" with scenarios {
   var log = "step 1\niteration 1 force 9\niteration 2 force 7\n"
   for n in 3..20 { log += "iteration {n}\n" }
   with_tool(() => {
-    report = replay_log("--ceiling force=10", "{log}iteration 20 force 11\n").stderr
+    report = replay_log("-r force=1e-3 --ceiling force=10", "{log}iteration 20 force 11\n").stderr
     expect report.contains("force\n2          7.000e+00\n") and report.contains("1.100e+01")
   })
 }
@@ -1217,9 +1237,9 @@ test "a list of loads doesn't settle a step that has no iteration" with scenario
 
     """
   with_tool(() => {
-    result = replay_table(log)
+    result = replay_log(table_options, log)
     expect result.exit_code == 4
-    expect result.stderr.lines()[..3] == [
+    expect summary(result) == [
       "The run ended unsettled in load step 2, before any iteration.",
       "Last load step that settled: 1",
       "Rows ignored outside the table: 1",
@@ -1241,9 +1261,9 @@ fn steps_with_loads() -> Text {
 
 test "a list of loads doesn't get a good run stopped" with scenarios {
   with_tool(() => {
-    result = replay_table(steps_with_loads(), "-n 6")
+    result = replay_log("{table_options} -n 6", steps_with_loads())
     expect result.exit_code == 0
-    expect result.stderr.lines()[..3] == [
+    expect summary(result) == [
       "The run ended settled in load step 2, at iteration 2.",
       "Last load step that settled: 2",
       "Rows ignored outside the table: 12",
@@ -1253,18 +1273,19 @@ test "a list of loads doesn't get a good run stopped" with scenarios {
 
 test "a remark that starts with Inf doesn't unsettle a step" with scenarios {
   with_tool(() => {
-    result = replay_table("{steps_with_loads()}Inf norm 1e-9\n", "-n 6")
-    expect result.exit_code == 0 and result == replay_table(steps_with_loads(), "-n 6")
+    options = "{table_options} -n 6"
+    result = replay_log(options, "{steps_with_loads()}Inf norm 1e-9\n")
+    expect result.exit_code == 0 and result == replay_log(options, steps_with_loads())
   })
 }
 
 test "a row whose first two figures have run together unsettles a step" with scenarios {
   row = each("NaN-1.0E-03 2", "5.0E+03-1.0E-03 2")
   with_tool(() => {
-    result = replay_table("Load step 1\nForce Move Iter\n1e-9 1e-9 1\n{row}\n")
+    result = replay_log(table_options, "Load step 1\nForce Move Iter\n1e-9 1e-9 1\n{row}\n")
     expect result.exit_code == 4
-    expect result.stderr.lines()[1..3]
-      == ["Last load step that settled: none", "Rows that didn't fit their heading: 1"]
+    expect last_settled_line(result) == "Last load step that settled: none"
+    expect remarks(result) == "Rows that didn't fit their heading: 1"
   })
 }
 
@@ -1285,9 +1306,9 @@ test "a banner with a frame or a time stamp after it is no iteration or step" wi
 
     """
   with_tool(() => {
-    result = replay_log("-n 6", log)
+    result = replay_log("-r force=1e-3 -n 6", log)
     expect result.exit_code == 0
-    expect result.stderr.lines()[..2]
+    expect summary(result)
       == ["The run ended settled in load step 1, at iteration 5.", "Last load step that settled: 1"]
   })
 }
@@ -1304,9 +1325,9 @@ test "a line that ends one step and announces the next begins it" with scenarios
 
     """
   with_tool(() => {
-    result = replay_log("", log)
+    result = replay_log("-r force=1e-3", log)
     expect result.exit_code == 4
-    expect result.stderr.lines()[..3] == [
+    expect summary(result) == [
       "The run ended unsettled in load step 3, at iteration 1.",
       "Last load step that settled: 2",
       "Earlier steps that never settled: 1",
@@ -1336,12 +1357,13 @@ test "a step that blows up on a second visit isn't the last that settled" with s
   log += "step 2\n"
   for n in 1..=11 { log += "iteration {n} force=1e{n}\n" }
   with_tool(() => {
-    result = replay_log("", log)
+    result = replay_log("-r force=1e-3", log)
     expect result.exit_code == 1
-    expect result.stderr.lines()[..3] == [
+    expect summary(result) == [
       "Gave up in load step 2, at iteration 11: force is growing.",
       "Last load step that settled: 1",
       "Earlier steps that never settled: 1",
+      "Trend of force: growing by a factor of 10 each iteration",
     ]
   })
 }
@@ -1349,13 +1371,10 @@ test "a step that blows up on a second visit isn't the last that settled" with s
 test "a step that settles on a second visit isn't counted as never settled" with scenarios {
   start = "step 1\niteration 1 force=0\nstep 2\niteration 1"
   with_tool(() => {
-    result = replay_log("", "{start} force=5\n{start} force=0\n")
+    result = replay_log("-r force=1e-3", "{start} force=5\n{start} force=0\n")
     expect result.exit_code == 0
-    expect result.stderr.lines()[..3] == [
-      "The run ended settled in load step 2, at iteration 1.",
-      "Last load step that settled: 2",
-      "",
-    ]
+    expect summary(result)
+      == ["The run ended settled in load step 2, at iteration 1.", "Last load step that settled: 2"]
   })
 }
 
@@ -1396,9 +1415,9 @@ test "the report judges each step by its latest iteration, however the solver go
   last = latest.last_where(entry => entry.2)?.1 else "none"
   others = latest.count(entry => not entry.2 and entry.0 != current)
   with_tool(() => {
-    result = replay_log("-n 100000", log)
-    expect result.stderr.lines()[1] == "Last load step that settled: {last}"
-    expect result.stderr.lines().first_where(line => line.starts_with("Earlier"))
+    result = replay_log("-r force=1e-3 -n 100000", log)
+    expect last_settled_line(result) == "Last load step that settled: {last}"
+    expect summary(result).first_where(line => line.starts_with("Earlier"))
       == if others > 0 { some("Earlier steps that never settled: {others}") } else { none }
   })
 }
