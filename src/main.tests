@@ -1,7 +1,9 @@
 // These tests run the real main on a simulated machine.
-import exec { Script }
+import exec { Script, ScriptStep }
 import unix
 import server/scenarios { CommandResult, read_file, run_command, start_command, write_file }
+
+with scenarios
 
 fn with_tool(scene: fn()) { scenarios.run(main, autostart: false, scene) }
 
@@ -18,7 +20,7 @@ fn last_settled_line(result: CommandResult) -> Text { summary(result)[1] }
 // Returns the rest of the summary, after those two lines.
 fn remarks(result: CommandResult) -> Text { summary(result)[2..].join("\n") }
 
-test "reports a run that settled" with scenarios {
+test "reports a run that settled" {
   log = """
     Load step 1
     iteration 1: force = 5.0E+01, energy = *****
@@ -40,7 +42,7 @@ test "reports a run that settled" with scenarios {
   })
 }
 
-test "reports the figures as they were at the decision" with scenarios {
+test "reports the figures as they were at the decision" {
   log = "step 1\nforce 0\nstep 2\nforce 1\nstep 3\n{"force 2\n".repeat(4)}force 0\n"
   report = """
     Gave up in load step 3, at iteration 4: it didn't settle in its allowance of 4 iterations.
@@ -62,7 +64,7 @@ test "reports the figures as they were at the decision" with scenarios {
   })
 }
 
-test "a log that ends without a good figure didn't settle" with scenarios {
+test "a log that ends without a good figure didn't settle" {
   with_tool(() => {
     for ending in [
       "", "force = \n", "force = ****\n", "force = 0,5\n", "force = 0.", "froce = 0\n",
@@ -76,7 +78,7 @@ test "a log that ends without a good figure didn't settle" with scenarios {
   })
 }
 
-test "a run isn't stopped by the line that settles it" with scenarios {
+test "a run isn't stopped by the line that settles it" {
   log = "iteration 1 force 2\niteration 2 force 2\niteration 3 force 2\niteration 4 force 2\n"
   with_tool(() => {
     expect replay_log(
@@ -92,7 +94,7 @@ test "a run isn't stopped by the line that settles it" with scenarios {
   })
 }
 
-test "a missing figure doesn't lose a stop, whatever comes next" with scenarios {
+test "a missing figure doesn't lose a stop, whatever comes next" {
   next = each(
     "",
     "step 2\niteration 1 force=0 move=0\n",
@@ -116,7 +118,7 @@ test "a missing figure doesn't lose a stop, whatever comes next" with scenarios 
   })
 }
 
-test "the labels can be changed" with scenarios {
+test "the labels can be changed" {
   with_tool(() => {
     result = replay_log(
       "-r force=1e-3 --step-label increment --iteration-label it",
@@ -126,7 +128,7 @@ test "the labels can be changed" with scenarios {
   })
 }
 
-test "refuses a command line that makes no sense" with scenarios {
+test "refuses a command line that makes no sense" {
   with_tool(() => {
     for options in [
       "-r a=0", "-r a=-1", "-r a=nan", "-r a", "-r FORCE=1", "-r step=1", "-n 3", "--opening 0",
@@ -141,7 +143,7 @@ test "refuses a command line that makes no sense" with scenarios {
   })
 }
 
-test "the report shows the trends, and the figures that decided" with scenarios {
+test "the report shows the trends, and the figures that decided" {
   var log = "step 1\niteration 1 force 0 gap 0\nstep 2\n"
   for n in 1..=20 { log += "iteration {n} force {2.pow(n)} gap {0.1.powi(n)}\n" }
   report = """
@@ -173,7 +175,7 @@ fn reason_for(force: fn(Int) -> Text) -> Text {
   headline(replay_log("-r force=1e-3", log)).trim_prefix("Gave up in load step 1, ")
 }
 
-test "the report names each kind of trouble" with scenarios {
+test "the report names each kind of trouble" {
   with_tool(() => {
     expect reason_for(_ => "NaN") == "at iteration 6: force is no longer a finite number."
     expect reason_for(n => "{1 + n % 3}") == "at iteration 19: force keeps swinging."
@@ -193,33 +195,43 @@ fn diverging() -> Text {
   output
 }
 
-fn run_solver(options: Str = "") -> CommandResult {
-  run_command("-r force=1e-3 {options} run solver -n 2 --deck 'hinge 7'")
+// Installs the program that `run_solver` and `start_solver` have giveup run.
+fn fake_solver(steps: List<ScriptStep>, code: Int = 0) {
+  Exec.register("solver", Script { steps, code })
 }
 
-test "a good run gets its arguments, and its output is passed on" with scenarios {
+// Only SIGKILL ends this one early.
+fn fake_deaf_solver(steps: List<ScriptStep>) {
+  Exec.register("solver", Script { steps, ignores_signals: true })
+}
+
+fn run_solver(options: Str = "") -> CommandResult { run_command(command_line(options)) }
+fn start_solver(options: Str = "") -> scenarios.HostProcess { start_command(command_line(options)) }
+
+fn command_line(options: Str) -> Text { "-r force=1e-3 {options} run solver -n 2 --deck 'hinge 7'" }
+
+test "a good run gets its arguments, and its output is passed on" {
   with_tool(() => {
-    Exec.register("solver", Script { steps: [:stdout(settling), :sleep(1h), :stderr("done")] })
+    fake_solver([:stdout(settling), :sleep(1h), :stderr("done")])
     result = run_solver()
     expect result.exit_code == 0 and result.stdout == "{settling}done"
     expect Exec.calls == [["solver", "-n", "2", "--deck", "hinge 7"]] and Exec.signals.is_empty()
   })
 }
 
-test "the exit code says whether the solver failed, or ended unsettled" with scenarios {
+test "the exit code says whether the solver failed, or ended unsettled" {
   (output, code, expected) = each((settling, 7, 3), ("step 1\n", 7, 3), ("step 1\n", 0, 4))
   with_tool(() => {
-    Exec.register("solver", Script { steps: [:stdout(output)], code })
+    fake_solver([:stdout(output)], code)
     result = run_solver()
     expect result.exit_code == expected
     expect result.stderr.contains("The command exited with code {code}.")
   })
 }
 
-test "a hopeless solver that stops when it's asked gets nothing harsher" with scenarios {
+test "a hopeless solver that stops when it's asked gets nothing harsher" {
   with_tool(() => {
-    steps: List<exec.ScriptStep> = [:stdout(diverging()), :sleep(59s), :stdout("saved\n")]
-    Exec.register("solver", Script { steps, ignores_signals: true })
+    fake_deaf_solver([:stdout(diverging()), :sleep(59s), :stdout("saved\n")])
     result = run_solver("--save-signal usr2")
     expect result.exit_code == 1 and result.stdout.ends_with("saved\n")
     expect Exec.signals == [:usr2, :cont]
@@ -227,14 +239,10 @@ test "a hopeless solver that stops when it's asked gets nothing harsher" with sc
   })
 }
 
-test "one that ignores the request is terminated and then killed, on time" with scenarios {
+test "one that ignores the request is terminated and then killed, on time" {
   with_tool(() => {
-    Exec.register("solver", Script {
-      steps: [:stdout(diverging()), :sleep(1h)],
-      ignores_signals: true,
-    })
-
-    tool = start_command("-r force=1e-3 run solver")
+    fake_deaf_solver([:stdout(diverging()), :sleep(1h)])
+    tool = start_solver()
     expect tool.wait_for_exit(59s) is none and Exec.signals == [:usr1, :cont]
     expect tool.wait_for_exit(10s) is none and Exec.signals == [:usr1, :cont, :term]
     expect tool.wait_for_exit(2s) == 1 and Exec.signals == [:usr1, :cont, :term, :kill]
@@ -243,20 +251,17 @@ test "one that ignores the request is terminated and then killed, on time" with 
   })
 }
 
-test "the solver goes on when nobody reads its output" with scenarios {
+test "the solver goes on when nobody reads its output" {
   with_tool(() => {
-    Exec.register("solver", Script {
-      steps: [:sleep(1s), :stdout("hi\n"), :sleep(1s), :stdout(settling)],
-    })
-
-    tool = start_command("-r force=1e-3 run solver")
+    fake_solver([:sleep(1s), :stdout("hi\n"), :sleep(1s), :stdout(settling)])
+    tool = start_solver()
     tool.close_output()
     expect tool.wait_for_exit(1m) == 5 and Exec.signals.is_empty()
     expect tool.stderr().contains("settled: 1") and tool.stderr().contains("output was lost")
   })
 }
 
-test "a solver that can't be started is reported" with scenarios {
+test "a solver that can't be started is reported" {
   with_tool(() => {
     Exec.register("solver", Script { runnable: false })
     expect run_solver()
@@ -264,23 +269,23 @@ test "a solver that can't be started is reported" with scenarios {
   })
 }
 
-test "a step that goes silent or keeps retrying is stopped when its time is up" with scenarios {
-  retry: List<exec.ScriptStep> = [:stdout("iteration 1 force 1\niteration 2 force 1\n"), :sleep(4m)]
-  then: List<exec.ScriptStep> = if each(true, false) { [:sleep(1h)] } else { retry + retry + retry }
+test "a step that goes silent or keeps retrying is stopped when its time is up" {
+  retry: List<ScriptStep> = [:stdout("iteration 1 force 1\niteration 2 force 1\n"), :sleep(4m)]
+  then: List<ScriptStep> = if each(true, false) { [:sleep(1h)] } else { retry + retry + retry }
   with_tool(() => {
-    steps: List<exec.ScriptStep> = [:stdout(settling), :sleep(5m), :stdout("step 2\n")]
-    Exec.register("solver", Script { steps: steps + then })
-    tool = start_command("-r force=1e-3 --step-time 10m run solver")
+    steps: List<ScriptStep> = [:stdout(settling), :sleep(5m), :stdout("step 2\n")]
+    fake_solver(steps + then)
+    tool = start_solver("--step-time 10m")
     expect tool.wait_for_exit(15m - 1s) is none and Exec.signals.is_empty()
     expect tool.wait_for_exit(2s) == 1
     expect tool.stderr().contains("allowance of 600s.\nLast load step that settled: 1\n")
   })
 }
 
-test "a time-out's report has the iteration that still lacks a figure" with scenarios {
+test "a time-out's report has the iteration that still lacks a figure" {
   with_tool(() => {
     output = "step 1\niteration 1 force 0\niteration 2 force 500\n"
-    Exec.register("solver", Script { steps: [:stdout(output), :sleep(1h)] })
+    fake_solver([:stdout(output), :sleep(1h)])
     result = run_solver("--step-time 10m --optional absent=1")
     expect summary(result) == [
       "Gave up in load step 1, at iteration 2: it didn't settle in its allowance of 600s.",
@@ -292,24 +297,22 @@ test "a time-out's report has the iteration that still lacks a figure" with scen
   })
 }
 
-test "a step that has settled isn't hurried" with scenarios {
+test "a step that has settled isn't hurried" {
   with_tool(() => {
-    Exec.register("solver", Script { steps: [:stdout(settling), :sleep(1h)] })
+    fake_solver([:stdout(settling), :sleep(1h)])
     expect run_solver("--step-time 10m {each("", "--optional absent=1")}").exit_code == 0
   })
 }
 
-test "a jump isn't stopped for the time that the step spent settled" with scenarios {
+test "a jump isn't stopped for the time that the step spent settled" {
   with_tool(() => {
-    Exec.register("solver", Script {
-      steps: [
-        :stdout(settling),
-        :sleep(1h),
-        :stdout("iteration 1 force 5\n"),
-        :sleep(1s),
-        :stdout("iteration 2 force 0\n"),
-      ],
-    })
+    fake_solver([
+      :stdout(settling),
+      :sleep(1h),
+      :stdout("iteration 1 force 5\n"),
+      :sleep(1s),
+      :stdout("iteration 2 force 0\n"),
+    ])
 
     expect run_solver("--step-time 10m").exit_code == 0
   })
@@ -319,10 +322,11 @@ type Move = new_step | retry | label_only | miss | settle
 type Minutes = Int where 1 <= it <= 12
 type Moves = List<(Move, Minutes)> where it.size <= 8
 
-test "a step is stopped exactly when it has been unsettled for its allowance of time" (moves: Moves)
-    with scenarios {
+test "a step is stopped exactly when it has been unsettled for its allowance of time" (
+  moves: Moves,
+) {
   allowance = 570s
-  var steps = List<exec.ScriptStep>(), now = 0s, left = allowance
+  var steps = List<ScriptStep>(), now = 0s, left = allowance
   var due: Duration? = none
   for n, (move, minutes) in moves {
     line = match move {
@@ -345,23 +349,19 @@ test "a step is stopped exactly when it has been unsettled for its allowance of 
   }
 
   with_tool(() => {
-    Exec.register("solver", Script { steps })
-    tool = start_command("-r force=1e-3 --step-time {allowance} run solver")
+    fake_solver(steps)
+    tool = start_solver("--step-time {allowance}")
     expect tool.wait_for_exit(max((due else now) - 1s, 0s)) != 1 and Exec.signals.is_empty()
     expect tool.wait_for_exit(2s) is some(code) and (code == 1) == (due is not none)
   })
 }
 
-test "a signal to stop asks the solver to save first" with scenarios {
+test "a signal to stop asks the solver to save first" {
   (signal, exit_code) =
     each((unix.SignalKind.int, 130), (unix.SignalKind.term, 143), (unix.SignalKind.hup, 129))
   with_tool(() => {
-    Exec.register("solver", Script {
-      steps: [:stdout(settling), :sleep(30s)],
-      ignores_signals: true,
-    })
-
-    tool = start_command("-r force=1e-3 run solver")
+    fake_deaf_solver([:stdout(settling), :sleep(30s)])
+    tool = start_solver()
     expect tool.wait_for_exit(1s) is none
     tool.signal(signal)
     expect tool.wait_for_exit(1m) == exit_code and Exec.signals == [:usr1, :cont]
@@ -369,14 +369,10 @@ test "a signal to stop asks the solver to save first" with scenarios {
   })
 }
 
-test "SIGXCPU asks the solver to save, escalates, and is reported" with scenarios {
+test "SIGXCPU asks the solver to save, escalates, and is reported" {
   with_tool(() => {
-    Exec.register("solver", Script {
-      steps: [:stdout(settling), :sleep(1h)],
-      ignores_signals: true,
-    })
-
-    tool = start_command("-r force=1e-3 run solver")
+    fake_deaf_solver([:stdout(settling), :sleep(1h)])
+    tool = start_solver()
     expect tool.wait_for_exit(1s) is none
     tool.signal(:xcpu)
     expect tool.wait_for_exit(59s) is none and Exec.signals == [:usr1, :cont]
@@ -385,14 +381,10 @@ test "SIGXCPU asks the solver to save, escalates, and is reported" with scenario
   })
 }
 
-test "only Ctrl-C cuts a save short" with scenarios {
+test "only Ctrl-C cuts a save short" {
   with_tool(() => {
-    Exec.register("solver", Script {
-      steps: [:stdout(diverging()), :sleep(1h)],
-      ignores_signals: true,
-    })
-
-    tool = start_command("-r force=1e-3 run solver")
+    fake_deaf_solver([:stdout(diverging()), :sleep(1h)])
+    tool = start_solver()
     expect tool.wait_for_exit(2s) is none
     tool.signal(:term)
     expect tool.wait_for_exit(2s) is none and Exec.signals == [:usr1, :cont]
@@ -403,46 +395,42 @@ test "only Ctrl-C cuts a save short" with scenarios {
   })
 }
 
-test "a scheduler's warning is passed on" with scenarios {
+test "a scheduler's warning is passed on" {
   warning = each(unix.SignalKind.usr1, unix.SignalKind.usr2)
   with_tool(() => {
-    Exec.register("solver", Script {
-      steps: [:stdout(settling), :sleep(30s)],
-      ignores_signals: true,
-    })
-
-    tool = start_command("-r force=1e-3 run solver")
+    fake_deaf_solver([:stdout(settling), :sleep(30s)])
+    tool = start_solver()
     expect tool.wait_for_exit(1s) is none
     tool.signal(warning)
     expect tool.wait_for_exit(1m) == 0 and Exec.signals == [warning]
   })
 }
 
-test "a signal that wouldn't end us doesn't stop the run" with scenarios {
+test "a signal that wouldn't end us doesn't stop the run" {
   harmless = each(unix.SignalKind.winch, unix.SignalKind.cont, unix.SignalKind.chld)
   with_tool(() => {
-    Exec.register("solver", Script { steps: [:stdout(settling), :sleep(30s)] })
-    tool = start_command("-r force=1e-3 run solver")
+    fake_solver([:stdout(settling), :sleep(30s)])
+    tool = start_solver()
     expect tool.wait_for_exit(1s) is none
     tool.signal(harmless)
     expect tool.wait_for_exit(1m) == 0 and Exec.signals.is_empty()
   })
 }
 
-test "a save file takes the signal's place, and is removed afterward" with scenarios {
+test "a save file takes the signal's place, and is removed afterward" {
   with_tool(() => {
-    Exec.register("solver", Script { steps: [:sleep(10s), :stdout(diverging()), :sleep(10s)] })
-    tool = start_command("-r force=1e-3 --save-file STOP run solver")
+    fake_solver([:sleep(10s), :stdout(diverging()), :sleep(10s)])
+    tool = start_solver("--save-file STOP")
     expect tool.wait_for_exit(5s) is none and read_file("STOP") is none
     expect tool.wait_for_exit(10s) is none and read_file("STOP") == ""
     expect tool.wait_for_exit(10s) == 1 and read_file("STOP") is none and Exec.signals == [:cont]
   })
 }
 
-test "a save file that someone else makes during the run is left alone" with scenarios {
+test "a save file that someone else makes during the run is left alone" {
   with_tool(() => {
-    Exec.register("solver", Script { steps: [:sleep(10s), :stdout(diverging()), :sleep(1h)] })
-    tool = start_command("-r force=1e-3 --save-file STOP run solver")
+    fake_solver([:sleep(10s), :stdout(diverging()), :sleep(1h)])
+    tool = start_solver("--save-file STOP")
     expect tool.wait_for_exit(5s) is none
     write_file("STOP", "mine")
     expect tool.wait_for_exit(2m) == 1 and read_file("STOP") == "mine"
@@ -450,7 +438,7 @@ test "a save file that someone else makes during the run is left alone" with sce
   })
 }
 
-test "the solver isn't started if the save file can't be used" with scenarios {
+test "the solver isn't started if the save file can't be used" {
   with_tool(() => {
     write_file("STOP", "mine")
     for options in ["STOP", "absent/STOP", "other --save-signal int"] {
@@ -461,14 +449,14 @@ test "the solver isn't started if the save file can't be used" with scenarios {
   })
 }
 
-test "no pace is given for a residual that has reached its target" with scenarios {
+test "no pace is given for a residual that has reached its target" {
   with_tool(() => {
     expect replay_log("-r force=1e-3 --line-per-iteration", "force 1e-9\n".repeat(11)).stderr
       .contains("Trend of force: has lately met its target\n")
   })
 }
 
-test "a stop doesn't wait for a missing figure, but the report has it if it comes" with scenarios {
+test "a stop doesn't wait for a missing figure, but the report has it if it comes" {
   (options, output, reason) = each(
     ("-n 2 --opening 1", "iteration 1 force 1\niteration 2 force 1\n", "allowance of 2 iterations"),
     ("", "iteration 1\niteration 2\niteration 3\n{overflowing}", "no longer a finite number"),
@@ -476,9 +464,8 @@ test "a stop doesn't wait for a missing figure, but the report has it if it come
   )
 
   with_tool(() => {
-    steps: List<exec.ScriptStep> = [:stdout(output), :sleep(30s), :stdout("move 7\n")]
-    Exec.register("solver", Script { steps, ignores_signals: true })
-    tool = start_command("-r force=1e-3 -r move=1e-3 --step-time 10s {options} run solver")
+    fake_deaf_solver([:stdout(output), :sleep(30s), :stdout("move 7\n")])
+    tool = start_solver("-r move=1e-3 --step-time 10s {options}")
     expect tool.wait_for_exit(1s) is none and Exec.signals == [:usr1, :cont]
     expect tool.wait_for_exit(1m) == 1
     expect tool.stderr().contains(reason) and tool.stderr().contains("7.000e+00")
@@ -487,17 +474,14 @@ test "a stop doesn't wait for a missing figure, but the report has it if it come
 
 const overflowing = "iteration 4 force nan\niteration 5 force nan\niteration 6 force nan\n"
 
-test "a stop does wait for a figure that may still settle the step" with scenarios {
+test "a stop does wait for a figure that may still settle the step" {
   with_tool(() => {
-    Exec.register("solver", Script {
-      steps: [:stdout("iteration 1\niteration 2 force 0\n"), :sleep(1h), :stdout("move 0\n")],
-    })
-
+    fake_solver([:stdout("iteration 1\niteration 2 force 0\n"), :sleep(1h), :stdout("move 0\n")])
     expect run_solver("-r move=1e-3 -n 2 --opening 1").exit_code == 0 and Exec.signals.is_empty()
   })
 }
 
-test "targets that are met on either side of an unreadable counter settle nothing" with scenarios {
+test "targets that are met on either side of an unreadable counter settle nothing" {
   log = "step 1\niteration 1 force=1e-9\niteration ** force=5 move=1e-9\n"
   report = """
     The run ended unsettled in load step 1, at an iteration whose number is unreadable.
@@ -523,7 +507,7 @@ fn replay_overflowed(force: fn(Int) -> Text) -> CommandResult {
   replay_log("-r force=1e-3 -n 200", log)
 }
 
-test "a step is still watched after its iteration counter overflows" with scenarios {
+test "a step is still watched after its iteration counter overflows" {
   with_tool(() => {
     expect headline(replay_overflowed(n => "{1.5.powi(n)}")).ends_with("force is growing.")
     expect replay_overflowed(n => if n < 101 { "***" } else { "0" }).exit_code == 0
@@ -532,7 +516,7 @@ test "a step is still watched after its iteration counter overflows" with scenar
   })
 }
 
-test "a step isn't credited with the figures of one whose number is unreadable" with scenarios {
+test "a step isn't credited with the figures of one whose number is unreadable" {
   log = "step 99\niteration 1 force 1\nstep **\niteration 1 force 0\n"
   with_tool(() => {
     expect summary(replay_log("-r force=1e-3", log)) == [
@@ -543,14 +527,14 @@ test "a step isn't credited with the figures of one whose number is unreadable" 
   })
 }
 
-test "each step has its own time, even after the step counter overflows" with scenarios {
-  step: List<exec.ScriptStep> = [
+test "each step has its own time, even after the step counter overflows" {
+  step: List<ScriptStep> = [
     :stdout("step **\niteration 1 force 1\n"),
     :sleep(9m),
     :stdout("iteration 2 force 0\n"),
   ]
   with_tool(() => {
-    Exec.register("solver", Script { steps: step + step + step })
+    fake_solver(step + step + step)
     expect run_solver("--step-time 10m").exit_code == 0
   })
 }
@@ -569,13 +553,13 @@ type Interruptions = List<(Tenths, Interruption)> where it.size <= 4
 
 test "whatever signals we get, a deaf solver has its time to save and is then killed" (
   interruptions: Interruptions,
-) with scenarios {
+) {
   with_tool(() => {
     // It goes on printing, and even settles, but the decision is final.
-    var steps: List<exec.ScriptStep> = [:stdout(diverging())]
+    var steps: List<ScriptStep> = [:stdout(diverging())]
     for _ in 0..10 { steps += [:sleep(50s), :stdout(settling)] }
-    Exec.register("solver", Script { steps, ignores_signals: true })
-    tool = start_command("-r force=1e-3 --save-grace 200s --term-grace 100s run solver")
+    fake_deaf_solver(steps)
+    tool = start_solver("--save-grace 200s --term-grace 100s")
     expect tool.wait_for_exit(10ms) is none
     var now = 10ms, term_due = 200s
     for (tenths, interruption) in interruptions {
@@ -599,33 +583,29 @@ test "whatever signals we get, a deaf solver has its time to save and is then ki
   })
 }
 
-test "the solver is asked to save by the signal that was named" with scenarios {
+test "the solver is asked to save by the signal that was named" {
   name = each("usr1", "usr2", "int", "term", "hup", "quit", "xcpu")
   with_tool(() => {
-    Exec.register("solver", Script {
-      steps: [:stdout(diverging()), :sleep(1s)],
-      ignores_signals: true,
-    })
-
+    fake_deaf_solver([:stdout(diverging()), :sleep(1s)])
     expect run_solver("--save-signal {name}").exit_code == 1
     expect Exec.signals is [sent, :cont] and sent.name == name
   })
 }
 
-test "the window grows with the allowance" with scenarios {
+test "the window grows with the allowance" {
   with_tool(() => {
     expect headline(replay_log("-r force=1e-3 -n 200 --line-per-iteration", "force 1\n".repeat(50)))
       .ends_with("at iteration 42: force is stuck on a plateau.")
   })
 }
 
-test "a last line with no ending is read, up to its last word" with scenarios {
+test "a last line with no ending is read, up to its last word" {
   with_tool(() => {
     expect replay_log("-r force=1e-3", "iteration 1 force 0 converged").exit_code == 0
   })
 }
 
-test "a run is watched when its counters end in dots" with scenarios {
+test "a run is watched when its counters end in dots" {
   var log = "Starting step 1...\niteration 1... force 0\nStarting step 2...\n"
   for n in 1..=11 { log += "iteration {n}... force 1e{n}\n" }
   with_tool(() => {
@@ -637,7 +617,7 @@ test "a run is watched when its counters end in dots" with scenarios {
   })
 }
 
-test "a banner with a time stamp doesn't use up the allowance" with scenarios {
+test "a banner with a time stamp doesn't use up the allowance" {
   var log = "step 1\n"
   for n in 1..=30 {
     log += "[12:00:01] iteration {n} force 1e{27 - n}\n[12:00:01] *** end of iteration ***\n"
@@ -649,7 +629,7 @@ test "a banner with a time stamp doesn't use up the allowance" with scenarios {
   })
 }
 
-test "the report of an overflow shows all that decided it, and no forecast" with scenarios {
+test "the report of an overflow shows all that decided it, and no forecast" {
   // The residual is printed once in each `gap`, and falls until it overflows.
   (readings, gap) = (each(3, 8, 12), each(1..=6))
   var log = "step 1\n"
@@ -667,7 +647,7 @@ test "the report of an overflow shows all that decided it, and no forecast" with
   })
 }
 
-test "figures under a repeated iteration number replace those that had settled" with scenarios {
+test "figures under a repeated iteration number replace those that had settled" {
   with_tool(() => {
     expect replay_log(
       "-r force=1e-3",
@@ -680,7 +660,7 @@ test "figures under a repeated iteration number replace those that had settled" 
   })
 }
 
-test "a run is still watched when its counter sticks" with scenarios {
+test "a run is still watched when its counter sticks" {
   var log = "step 1\n"
   for n in 0..12 { log += "iteration 99 force={2.pow(n)}\n" }
   with_tool(() => {
@@ -690,14 +670,14 @@ test "a run is still watched when its counter sticks" with scenarios {
   })
 }
 
-test "a figure that its own line contradicts settles nothing" with scenarios {
+test "a figure that its own line contradicts settles nothing" {
   with_tool(() => {
     result = replay_log("-r force=1e-3", "step 1\niteration 1 contact force = 0, force = 500\n")
     expect result.exit_code == 4 and result.stderr.contains("unreadable")
   })
 }
 
-test "figures that agree, or that have names of their own, still settle a step" with scenarios {
+test "figures that agree, or that have names of their own, still settle a step" {
   log = """
     step 1
     iteration 1 contact force = 500, force = 1e-9 (force = -1.0E-09)
@@ -714,7 +694,7 @@ test "figures that agree, or that have names of their own, still settle a step" 
 const failed_attempt =
   "iteration 1 force=5\niteration 2 force=6\niteration 3 force=7\niteration 4 force=8\n"
 
-test "a step that keeps retrying is given up on" with scenarios {
+test "a step that keeps retrying is given up on" {
   with_tool(() => {
     result = replay_log("-r force=1e-3 -n 6", "step 1\n{failed_attempt.repeat(8)}")
     expect result.exit_code == 1
@@ -723,7 +703,7 @@ test "a step that keeps retrying is given up on" with scenarios {
   })
 }
 
-test "the overall allowance starts over at a settled iteration or a new step" with scenarios {
+test "the overall allowance starts over at a settled iteration or a new step" {
   recovery =
     "iteration 1 force=5\niteration 2 force=1\niteration 3 force=1e-2\niteration 4 force=1e-9\n"
   options = "-r force=1e-3 -n 6 --step-iterations 8"
@@ -735,7 +715,7 @@ test "the overall allowance starts over at a settled iteration or a new step" wi
   })
 }
 
-test "another reason is reported in place of the overall allowance" with scenarios {
+test "another reason is reported in place of the overall allowance" {
   with_tool(() => {
     expect headline(replay_log("-r force=1e-3 -n 4 --step-iterations 4", failed_attempt))
       .ends_with("at iteration 4: it didn't settle in its allowance of 4 iterations.")
@@ -745,7 +725,7 @@ test "another reason is reported in place of the overall allowance" with scenari
   })
 }
 
-test "the overall allowance can be anything from the allowance up" with scenarios {
+test "the overall allowance can be anything from the allowance up" {
   with_tool(() => {
     refused = replay_log("-r force=1e-3 --step-iterations {each("49", "0", "many")}", "")
     expect refused.exit_code == 2 and refused.stderr.contains("--step-iterations")
@@ -755,13 +735,12 @@ test "the overall allowance can be anything from the allowance up" with scenario
   })
 }
 
-test "the overall allowance waits only for a figure that may settle the step" with scenarios {
+test "the overall allowance waits only for a figure that may settle the step" {
   may_settle = each(true, false)
   output = "{failed_attempt}iteration 1 force={if may_settle { 0 } else { 5 }}\n"
   with_tool(() => {
-    steps: List<exec.ScriptStep> = [:stdout(output), :sleep(30s), :stdout("move=0\n")]
-    Exec.register("solver", Script { steps, ignores_signals: true })
-    tool = start_command("-r force=1e-3 -r move=1e-3 -n 5 --step-iterations 5 run solver")
+    fake_deaf_solver([:stdout(output), :sleep(30s), :stdout("move=0\n")])
+    tool = start_solver("-r move=1e-3 -n 5 --step-iterations 5")
     expect tool.wait_for_exit(1s) is none
     expect if may_settle { Exec.signals.is_empty() } else { Exec.signals == [:usr1, :cont] }
     expect tool.wait_for_exit(1m) == if may_settle { 0 } else { 1 }
@@ -769,7 +748,7 @@ test "the overall allowance waits only for a figure that may settle the step" wi
   })
 }
 
-test "the last settled step is right when headings are crowded or decorated" with scenarios {
+test "the last settled step is right when headings are crowded or decorated" {
   log = """
     step 99
     iteration 1 force=1e-9
@@ -796,7 +775,7 @@ test "the last settled step is right when headings are crowded or decorated" wit
 
 const table_options = "-r force=1e-4 -r move=1e-4 --iteration-label iter --table"
 
-test "a table's steps may be in a column, and its empty cells are missing" with scenarios {
+test "a table's steps may be in a column, and its empty cells are missing" {
   log = """
     | Step | Iter | Contact force | Force | Move |
     +------+------+---------------+-------+------+
@@ -822,7 +801,7 @@ test "a table's steps may be in a column, and its empty cells are missing" with 
   })
 }
 
-test "a table's retries use up the overall allowance" with scenarios {
+test "a table's retries use up the overall allowance" {
   attempt = "Iteration Force Move\n1 5 1\n2 6 1\n3 7 1\n"
   log = "step 1\n{attempt}Cutting back\n{attempt}Cutting back\n{attempt}"
   with_tool(() => {
@@ -833,25 +812,25 @@ test "a table's retries use up the overall allowance" with scenarios {
   })
 }
 
-test "a solver that prints a table is stopped as it runs" with scenarios {
+test "a solver that prints a table is stopped as it runs" {
   var output = "step 1\nIteration Force CPU time\n"
   for n in 1..=11 { output += "{n} 1e{n} 0.4\n" }
   with_tool(() => {
-    Exec.register("solver", Script { steps: [:stdout(output), :sleep(1h)] })
-    tool = start_command("-r force=1e-3 --table --column 'CPU time' run solver")
+    fake_solver([:stdout(output), :sleep(1h)])
+    tool = start_solver("--table --column 'CPU time'")
     expect tool.wait_for_exit(1s) == 1 and Exec.signals.first() == :usr1
     expect tool.stderr().contains("at iteration 11: force is growing.")
   })
 }
 
-test "rows mean nothing without --table" with scenarios {
+test "rows mean nothing without --table" {
   with_tool(() => {
     expect replay_log("-r force=1e-3", "step 1\niteration force\n1 0\n")
       == replay_log("-r force=1e-3", "step 1\n")
   })
 }
 
-test "refuses options for a table that make no sense" with scenarios {
+test "refuses options for a table that make no sense" {
   (options, words) = each(
     ("--table --line-per-iteration", "--line-per-iteration"),
     ("--column time", "--column needs --table"),
@@ -866,7 +845,7 @@ test "refuses options for a table that make no sense" with scenarios {
   })
 }
 
-test "a table that blows up is stopped, though a warning interrupts it" with scenarios {
+test "a table that blows up is stopped, though a warning interrupts it" {
   log = """
     Load step 1
      Iter   Force (N)   Move[mm]   CPU time
@@ -904,7 +883,7 @@ test "a table that blows up is stopped, though a warning interrupts it" with sce
   })
 }
 
-test "a table is followed through new headings, results and banners" with scenarios {
+test "a table is followed through new headings, results and banners" {
   log = """
     step 1
     Iter Force Move
@@ -933,7 +912,7 @@ test "a table is followed through new headings, results and banners" with scenar
   })
 }
 
-test "the report counts rows that didn't fit" with scenarios {
+test "the report counts rows that didn't fit" {
   log = """
     step 1
     Iter  Force  Move  Time
@@ -959,7 +938,7 @@ test "the report counts rows that didn't fit" with scenarios {
   })
 }
 
-test "the report counts the rows of another table, which settle nothing" with scenarios {
+test "the report counts the rows of another table, which settle nothing" {
   log = """
     step 1
     Iter Force Move
@@ -979,7 +958,7 @@ test "the report counts the rows of another table, which settle nothing" with sc
   })
 }
 
-test "the report says if no heading was found" with scenarios {
+test "the report says if no heading was found" {
   with_tool(() => {
     result = replay_log(
       "-r forse=1e-4 --iteration-label iter --table",
@@ -992,7 +971,7 @@ test "the report says if no heading was found" with scenarios {
   })
 }
 
-test "rows are counted once, over the whole output, and change no exit code" with scenarios {
+test "rows are counted once, over the whole output, and change no exit code" {
   start = "Iter Force Move\n1 5 5\n2 5 5\n"
   rest = "3 5\n4 0 0\nNode Ux\n1 0\n2 0\n"
   with_tool(() => {
@@ -1005,7 +984,7 @@ test "rows are counted once, over the whole output, and change no exit code" wit
   })
 }
 
-test "a table is still watched when its first column overflows" with scenarios {
+test "a table is still watched when its first column overflows" {
   log = """
     Load step 1
     Force Move Iter
@@ -1031,7 +1010,7 @@ fn step_with(figures: [Str]) -> Text {
   log
 }
 
-test "a residual that rises above its ceiling is given up on" with scenarios {
+test "a residual that rises above its ceiling is given up on" {
   log = step_with([
     "force=100", "force=50", "force=20", "force=30", "force=900", "force=2e6", "force=1e-9",
   ])
@@ -1057,7 +1036,7 @@ test "a residual that rises above its ceiling is given up on" with scenarios {
   })
 }
 
-test "a figure at its ceiling, an infinity or a settled iteration stops nothing" with scenarios {
+test "a figure at its ceiling, an infinity or a settled iteration stops nothing" {
   log = step_with([
     "force=100 gap=1", "force=50 gap=1", "force=20 gap=1", "force=30 gap=1", "force=1e6 gap=2",
     "force=Inf gap=3", "force=5 gap=4", "force=1e-9 gap=50",
@@ -1071,7 +1050,7 @@ test "a figure at its ceiling, an infinity or a settled iteration stops nothing"
   })
 }
 
-test "an optional residual may have a ceiling, which ignores its sign" with scenarios {
+test "an optional residual may have a ceiling, which ignores its sign" {
   log = step_with([
     "force=100 gap=1", "force=50 gap=1", "force=20 gap=1", "force=10 gap=2", "force=5 gap=*****",
     "force=2 gap=-20", "force=1e-9 gap=1",
@@ -1084,7 +1063,7 @@ test "an optional residual may have a ceiling, which ignores its sign" with scen
   })
 }
 
-test "of several reasons, the ceiling that's leftmost in the report is given" with scenarios {
+test "of several reasons, the ceiling that's leftmost in the report is given" {
   log = step_with([
     "force=100 move=5", "force=50 move=4", "force=20 move=3", "force=30 move=2", "force=40 move=1",
     "force=501 move=9e9",
@@ -1098,7 +1077,7 @@ test "of several reasons, the ceiling that's leftmost in the report is given" wi
   })
 }
 
-test "a ceiling's name may have any case and spacing" with scenarios {
+test "a ceiling's name may have any case and spacing" {
   log = "{"force 1 contact force 1\n".repeat(3)}force 1 contact force 20\n"
   options = "--optional 'Contact force=1' --ceiling ' contact \t FORCE =10' --line-per-iteration"
   with_tool(() => {
@@ -1107,7 +1086,7 @@ test "a ceiling's name may have any case and spacing" with scenarios {
   })
 }
 
-test "refuses a ceiling that makes no sense" with scenarios {
+test "refuses a ceiling that makes no sense" {
   ceiling = each(
     "move=1e6",
     "step=1e6",
@@ -1132,8 +1111,7 @@ test "refuses a ceiling that makes no sense" with scenarios {
   })
 }
 
-test "a ceiling stops a table, unless text between a step's line and its rows hides them"
-    with scenarios {
+test "a ceiling stops a table, unless text between a step's line and its rows hides them" {
   log = """
     Iter Force Move
     Load step 1
@@ -1167,7 +1145,7 @@ test "a ceiling stops a table, unless text between a step's line and its rows hi
   })
 }
 
-test "the report of a ceiling goes back to the previous number" with scenarios {
+test "the report of a ceiling goes back to the previous number" {
   var log = "step 1\niteration 1 force 9\niteration 2 force 7\n"
   for n in 3..20 { log += "iteration {n}\n" }
   with_tool(() => {
@@ -1183,15 +1161,11 @@ fn opening_and(last: Str) -> Text {
   step_with([opening, opening, opening, last])
 }
 
-test "a ceiling's stop doesn't wait for a missing figure, and goes as any other" with scenarios {
+test "a ceiling's stop doesn't wait for a missing figure, and goes as any other" {
   (last, name) = each(("force=20", "force"), ("force=5 gap=20", "gap"))
   with_tool(() => {
-    Exec.register("solver", Script {
-      steps: [:stdout(opening_and(last)), :sleep(30s), :stdout("move=7\n"), :sleep(1h)],
-      ignores_signals: true,
-    })
-
-    tool = start_command("-r force=1e-3 {ceilings} run solver")
+    fake_deaf_solver([:stdout(opening_and(last)), :sleep(30s), :stdout("move=7\n"), :sleep(1h)])
+    tool = start_solver("{ceilings}")
     expect tool.wait_for_exit(1s) is none and Exec.signals == [:usr1, :cont]
     expect tool.wait_for_exit(70s) == 1 and Exec.signals == [:usr1, :cont, :term, :kill]
     expect tool.stderr().contains("at iteration 4: {name} rose above its ceiling of 1.000e+01.")
@@ -1199,31 +1173,28 @@ test "a ceiling's stop doesn't wait for a missing figure, and goes as any other"
   })
 }
 
-test "it does wait for a figure that may still settle the step" with scenarios {
+test "it does wait for a figure that may still settle the step" {
   with_tool(() => {
-    Exec.register("solver", Script {
-      steps: [:stdout(opening_and("force=0 gap=20")), :sleep(1h), :stdout("move=0\n")],
-    })
-
+    fake_solver([:stdout(opening_and("force=0 gap=20")), :sleep(1h), :stdout("move=0\n")])
     expect run_solver(ceilings).exit_code == 0 and Exec.signals.is_empty()
   })
 }
 
-test "if time runs out during that wait, the ceiling is reported" with scenarios {
+test "if time runs out during that wait, the ceiling is reported" {
   (gap, reason) = each(
     (20, "gap rose above its ceiling of 1.000e+01"),
     (10, "it didn't settle in its allowance of 600s"),
   )
 
   with_tool(() => {
-    Exec.register("solver", Script { steps: [:stdout(opening_and("gap={gap}")), :sleep(1h)] })
-    tool = start_command("-r force=1e-3 {ceilings} --step-time 10m run solver")
+    fake_solver([:stdout(opening_and("gap={gap}")), :sleep(1h)])
+    tool = start_solver("{ceilings} --step-time 10m")
     expect tool.wait_for_exit(10m - 1s) is none and Exec.signals.is_empty()
     expect tool.wait_for_exit(2s) == 1 and tool.stderr().contains("at iteration 4: {reason}.")
   })
 }
 
-test "a list of loads doesn't settle a step that has no iteration" with scenarios {
+test "a list of loads doesn't settle a step that has no iteration" {
   log = """
     Load step 1
     Iter Force Move
@@ -1259,7 +1230,7 @@ fn steps_with_loads() -> Text {
   log
 }
 
-test "a list of loads doesn't get a good run stopped" with scenarios {
+test "a list of loads doesn't get a good run stopped" {
   with_tool(() => {
     result = replay_log("{table_options} -n 6", steps_with_loads())
     expect result.exit_code == 0
@@ -1271,7 +1242,7 @@ test "a list of loads doesn't get a good run stopped" with scenarios {
   })
 }
 
-test "a remark that starts with Inf doesn't unsettle a step" with scenarios {
+test "a remark that starts with Inf doesn't unsettle a step" {
   with_tool(() => {
     options = "{table_options} -n 6"
     result = replay_log(options, "{steps_with_loads()}Inf norm 1e-9\n")
@@ -1279,7 +1250,7 @@ test "a remark that starts with Inf doesn't unsettle a step" with scenarios {
   })
 }
 
-test "a row whose first two figures have run together unsettles a step" with scenarios {
+test "a row whose first two figures have run together unsettles a step" {
   row = each("NaN-1.0E-03 2", "5.0E+03-1.0E-03 2")
   with_tool(() => {
     result = replay_log(table_options, "Load step 1\nForce Move Iter\n1e-9 1e-9 1\n{row}\n")
@@ -1289,7 +1260,7 @@ test "a row whose first two figures have run together unsettles a step" with sce
   })
 }
 
-test "a banner with a frame or a time stamp after it is no iteration or step" with scenarios {
+test "a banner with a frame or a time stamp after it is no iteration or step" {
   log = """
     step 1
     iteration 1 force=5
@@ -1313,7 +1284,7 @@ test "a banner with a frame or a time stamp after it is no iteration or step" wi
   })
 }
 
-test "a line that ends one step and announces the next begins it" with scenarios {
+test "a line that ends one step and announces the next begins it" {
   log = """
     Step 1
     iteration 1 force=5
@@ -1335,23 +1306,21 @@ test "a line that ends one step and announces the next begins it" with scenarios
   })
 }
 
-test "a step that's announced that way has its own time" with scenarios {
+test "a step that's announced that way has its own time" {
   with_tool(() => {
-    Exec.register("solver", Script {
-      steps: [
-        :stdout("Step 1\n"),
-        :sleep(9m),
-        :stdout("iteration 1 force 0\nStep 1 converged, starting step 2\niteration 1 force 5\n"),
-        :sleep(9m),
-        :stdout("iteration 2 force 0\n"),
-      ],
-    })
+    fake_solver([
+      :stdout("Step 1\n"),
+      :sleep(9m),
+      :stdout("iteration 1 force 0\nStep 1 converged, starting step 2\niteration 1 force 5\n"),
+      :sleep(9m),
+      :stdout("iteration 2 force 0\n"),
+    ])
 
     expect run_solver("--step-time 10m").exit_code == 0
   })
 }
 
-test "a step that blows up on a second visit isn't the last that settled" with scenarios {
+test "a step that blows up on a second visit isn't the last that settled" {
   var log =
     "step 1\niteration 1 force=0\nstep 2\niteration 1 force=0\nstep 3\niteration 1 force=5\n"
   log += "step 2\n"
@@ -1368,7 +1337,7 @@ test "a step that blows up on a second visit isn't the last that settled" with s
   })
 }
 
-test "a step that settles on a second visit isn't counted as never settled" with scenarios {
+test "a step that settles on a second visit isn't counted as never settled" {
   start = "step 1\niteration 1 force=0\nstep 2\niteration 1"
   with_tool(() => {
     result = replay_log("-r force=1e-3", "{start} force=5\n{start} force=0\n")
@@ -1386,7 +1355,7 @@ data Visit { step: StepNumber?, iterations: List<Bool> }
 test "the report judges each step by its latest iteration, however the solver goes among them" (
   unnumbered: List<Bool>,
   visits: List<Visit>,
-) with scenarios {
+) {
   // Each visit's line, its step's name in the report, what tells it from others, and its
   // iterations.
   var printed: List<(Text, Text, Int, List<Bool>)> = [("", "the unnumbered one", 0, unnumbered)]
