@@ -1,24 +1,49 @@
-// These tests run the real main on a simulated machine.
+// Helpers for the tests in end_to_end/, which run the real main on a simulated machine.
 import exec { Script, ScriptStep }
-import unix
-import server/scenarios { CommandResult, read_file, run_command, start_command, write_file }
+import server/scenarios { CommandResult, run_command, start_command }
 
 with scenarios
 
-fn with_tool(scene: fn()) { scenarios.run(main, autostart: false, scene) }
+pub fn with_tool(scene: fn()) { scenarios.run(main, autostart: false, scene) }
 
-fn replay_log(options: Str, log: Str) -> CommandResult {
+pub fn replay_log(options: Str, log: Str) -> CommandResult {
   run_command("{options} replay -", input: log)
 }
 
-// Returns the report's lines above its table of figures.
-fn summary(result: CommandResult) -> List<Str> { result.stderr.cut_text("\n\n").0.lines() }
+// Installs the program that `run_solver` and `start_solver` have giveup run.
+pub fn fake_solver(steps: List<ScriptStep>, code: Int = 0) {
+  Exec.register("solver", Script { steps, code })
+}
 
-fn headline(result: CommandResult) -> Text { summary(result)[0] }
-fn last_settled_line(result: CommandResult) -> Text { summary(result)[1] }
+// Only SIGKILL ends this one early.
+pub fn fake_deaf_solver(steps: List<ScriptStep>) {
+  Exec.register("solver", Script { steps, ignores_signals: true })
+}
+
+pub fn run_solver(options: Str = "") -> CommandResult { run_command(command_line(options)) }
+
+pub fn start_solver(options: Str = "") -> scenarios.HostProcess {
+  start_command(command_line(options))
+}
+
+fn command_line(options: Str) -> Text { "-r force=1e-3 {options} run solver -n 2 --deck 'hinge 7'" }
+
+pub const settling = "step 1\niteration 1 force 1\niteration 2 force 0\n"
+
+pub fn diverging() -> Text {
+  var output = "{settling}step 2\n"
+  for n in 1..=11 { output += "iteration {n} force 1e{n}\n" }
+  output
+}
+
+// Returns the report's lines above its table of figures.
+pub fn summary(result: CommandResult) -> List<Str> { result.stderr.cut_text("\n\n").0.lines() }
+
+pub fn headline(result: CommandResult) -> Text { summary(result)[0] }
+pub fn last_settled_line(result: CommandResult) -> Text { summary(result)[1] }
 
 // Returns the rest of the summary, after those two lines.
-fn remarks(result: CommandResult) -> Text { summary(result)[2..].join("\n") }
+pub fn remarks(result: CommandResult) -> Text { summary(result)[2..].join("\n") }
 
 test "reports a run that settled" {
   log = """
@@ -187,88 +212,6 @@ test "the report names each kind of trouble" {
   })
 }
 
-const settling = "step 1\niteration 1 force 1\niteration 2 force 0\n"
-
-fn diverging() -> Text {
-  var output = "{settling}step 2\n"
-  for n in 1..=11 { output += "iteration {n} force 1e{n}\n" }
-  output
-}
-
-// Installs the program that `run_solver` and `start_solver` have giveup run.
-fn fake_solver(steps: List<ScriptStep>, code: Int = 0) {
-  Exec.register("solver", Script { steps, code })
-}
-
-// Only SIGKILL ends this one early.
-fn fake_deaf_solver(steps: List<ScriptStep>) {
-  Exec.register("solver", Script { steps, ignores_signals: true })
-}
-
-fn run_solver(options: Str = "") -> CommandResult { run_command(command_line(options)) }
-fn start_solver(options: Str = "") -> scenarios.HostProcess { start_command(command_line(options)) }
-
-fn command_line(options: Str) -> Text { "-r force=1e-3 {options} run solver -n 2 --deck 'hinge 7'" }
-
-test "a good run gets its arguments, and its output is passed on" {
-  with_tool(() => {
-    fake_solver([:stdout(settling), :sleep(1h), :stderr("done")])
-    result = run_solver()
-    expect result.exit_code == 0 and result.stdout == "{settling}done"
-    expect Exec.calls == [["solver", "-n", "2", "--deck", "hinge 7"]] and Exec.signals.is_empty()
-  })
-}
-
-test "the exit code says whether the solver failed, or ended unsettled" {
-  (output, code, expected) = each((settling, 7, 3), ("step 1\n", 7, 3), ("step 1\n", 0, 4))
-  with_tool(() => {
-    fake_solver([:stdout(output)], code)
-    result = run_solver()
-    expect result.exit_code == expected
-    expect result.stderr.contains("The command exited with code {code}.")
-  })
-}
-
-test "a hopeless solver that stops when it's asked gets nothing harsher" {
-  with_tool(() => {
-    fake_deaf_solver([:stdout(diverging()), :sleep(59s), :stdout("saved\n")])
-    result = run_solver("--save-signal usr2")
-    expect result.exit_code == 1 and result.stdout.ends_with("saved\n")
-    expect Exec.signals == [:usr2, :cont]
-    expect result.stderr.contains("by SIGUSR2.\nThe command exited with code 0.\n")
-  })
-}
-
-test "one that ignores the request is terminated and then killed, on time" {
-  with_tool(() => {
-    fake_deaf_solver([:stdout(diverging()), :sleep(1h)])
-    tool = start_solver()
-    expect tool.wait_for_exit(59s) is none and Exec.signals == [:usr1, :cont]
-    expect tool.wait_for_exit(10s) is none and Exec.signals == [:usr1, :cont, :term]
-    expect tool.wait_for_exit(2s) == 1 and Exec.signals == [:usr1, :cont, :term, :kill]
-    expect tool.stderr()
-      .contains("10.0 s later, so it was sent SIGKILL.\nThe command was ended by SIGKILL.")
-  })
-}
-
-test "the solver goes on when nobody reads its output" {
-  with_tool(() => {
-    fake_solver([:sleep(1s), :stdout("hi\n"), :sleep(1s), :stdout(settling)])
-    tool = start_solver()
-    tool.close_output()
-    expect tool.wait_for_exit(1m) == 5 and Exec.signals.is_empty()
-    expect tool.stderr().contains("settled: 1") and tool.stderr().contains("output was lost")
-  })
-}
-
-test "a solver that can't be started is reported" {
-  with_tool(() => {
-    Exec.register("solver", Script { runnable: false })
-    expect run_solver()
-      == CommandResult { exit_code: 2, stderr: "giveup: can't run solver: it isn't a program\n" }
-  })
-}
-
 test "a step that goes silent or keeps retrying is stopped when its time is up" {
   retry: List<ScriptStep> = [:stdout("iteration 1 force 1\niteration 2 force 1\n"), :sleep(4m)]
   then: List<ScriptStep> = if each(true, false) { [:sleep(1h)] } else { retry + retry + retry }
@@ -297,7 +240,7 @@ test "a time-out's report has the iteration that still lacks a figure" {
   })
 }
 
-test "a step that has settled isn't hurried" {
+test "a step that has settled may outlast its allowance of time" {
   with_tool(() => {
     fake_solver([:stdout(settling), :sleep(1h)])
     expect run_solver("--step-time 10m {each("", "--optional absent=1")}").exit_code == 0
@@ -356,99 +299,6 @@ test "a step is stopped exactly when it has been unsettled for its allowance of 
   })
 }
 
-test "a signal to stop asks the solver to save first" {
-  (signal, exit_code) =
-    each((unix.SignalKind.int, 130), (unix.SignalKind.term, 143), (unix.SignalKind.hup, 129))
-  with_tool(() => {
-    fake_deaf_solver([:stdout(settling), :sleep(30s)])
-    tool = start_solver()
-    expect tool.wait_for_exit(1s) is none
-    tool.signal(signal)
-    expect tool.wait_for_exit(1m) == exit_code and Exec.signals == [:usr1, :cont]
-    expect tool.stderr().contains("interrupted by SIG") and tool.stderr().contains("settled: 1")
-  })
-}
-
-test "SIGXCPU asks the solver to save, escalates, and is reported" {
-  with_tool(() => {
-    fake_deaf_solver([:stdout(settling), :sleep(1h)])
-    tool = start_solver()
-    expect tool.wait_for_exit(1s) is none
-    tool.signal(:xcpu)
-    expect tool.wait_for_exit(59s) is none and Exec.signals == [:usr1, :cont]
-    expect tool.wait_for_exit(12s) == 152 and Exec.signals == [:usr1, :cont, :term, :kill]
-    expect tool.stderr().contains("interrupted by SIGXCPU.\nLast load step that settled: 1\n")
-  })
-}
-
-test "only Ctrl-C cuts a save short" {
-  with_tool(() => {
-    fake_deaf_solver([:stdout(diverging()), :sleep(1h)])
-    tool = start_solver()
-    expect tool.wait_for_exit(2s) is none
-    tool.signal(:term)
-    expect tool.wait_for_exit(2s) is none and Exec.signals == [:usr1, :cont]
-    tool.signal(:int)
-    expect tool.wait_for_exit(2s) is none and Exec.signals == [:usr1, :cont, :term]
-    tool.signal(:int)
-    expect tool.wait_for_exit(1s) == 143 and Exec.signals == [:usr1, :cont, :term, :kill]
-  })
-}
-
-test "a scheduler's warning is passed on" {
-  warning = each(unix.SignalKind.usr1, unix.SignalKind.usr2)
-  with_tool(() => {
-    fake_deaf_solver([:stdout(settling), :sleep(30s)])
-    tool = start_solver()
-    expect tool.wait_for_exit(1s) is none
-    tool.signal(warning)
-    expect tool.wait_for_exit(1m) == 0 and Exec.signals == [warning]
-  })
-}
-
-test "a signal that wouldn't end us doesn't stop the run" {
-  harmless = each(unix.SignalKind.winch, unix.SignalKind.cont, unix.SignalKind.chld)
-  with_tool(() => {
-    fake_solver([:stdout(settling), :sleep(30s)])
-    tool = start_solver()
-    expect tool.wait_for_exit(1s) is none
-    tool.signal(harmless)
-    expect tool.wait_for_exit(1m) == 0 and Exec.signals.is_empty()
-  })
-}
-
-test "a save file takes the signal's place, and is removed afterward" {
-  with_tool(() => {
-    fake_solver([:sleep(10s), :stdout(diverging()), :sleep(10s)])
-    tool = start_solver("--save-file STOP")
-    expect tool.wait_for_exit(5s) is none and read_file("STOP") is none
-    expect tool.wait_for_exit(10s) is none and read_file("STOP") == ""
-    expect tool.wait_for_exit(10s) == 1 and read_file("STOP") is none and Exec.signals == [:cont]
-  })
-}
-
-test "a save file that someone else makes during the run is left alone" {
-  with_tool(() => {
-    fake_solver([:sleep(10s), :stdout(diverging()), :sleep(1h)])
-    tool = start_solver("--save-file STOP")
-    expect tool.wait_for_exit(5s) is none
-    write_file("STOP", "mine")
-    expect tool.wait_for_exit(2m) == 1 and read_file("STOP") == "mine"
-    expect tool.stderr().contains("couldn't be created") and Exec.signals == [:cont, :term]
-  })
-}
-
-test "the solver isn't started if the save file can't be used" {
-  with_tool(() => {
-    write_file("STOP", "mine")
-    for options in ["STOP", "absent/STOP", "other --save-signal int"] {
-      expect run_solver("--save-file {options}").exit_code == 2
-    }
-
-    expect Exec.calls.is_empty() and read_file("STOP") == "mine"
-  })
-}
-
 test "no pace is given for a residual that has reached its target" {
   with_tool(() => {
     expect replay_log("-r force=1e-3 --line-per-iteration", "force 1e-9\n".repeat(11)).stderr
@@ -474,7 +324,7 @@ test "a stop doesn't wait for a missing figure, but the report has it if it come
 
 const overflowing = "iteration 4 force nan\niteration 5 force nan\niteration 6 force nan\n"
 
-test "a stop does wait for a figure that may still settle the step" {
+test "a stop waits for a figure that may still settle the step" {
   with_tool(() => {
     fake_solver([:stdout("iteration 1\niteration 2 force 0\n"), :sleep(1h), :stdout("move 0\n")])
     expect run_solver("-r move=1e-3 -n 2 --opening 1").exit_code == 0 and Exec.signals.is_empty()
@@ -536,59 +386,6 @@ test "each step has its own time, even after the step counter overflows" {
   with_tool(() => {
     fake_solver(step + step + step)
     expect run_solver("--step-time 10m").exit_code == 0
-  })
-}
-
-type Tenths = Int where 0 <= it <= 400
-
-table Interruption | kind: unix.SignalKind {
-  int              | :int
-  term             | :term
-  hup              | :hup
-  quit             | :quit
-  xcpu             | :xcpu
-}
-
-type Interruptions = List<(Tenths, Interruption)> where it.size <= 4
-
-test "whatever signals we get, a deaf solver has its time to save and is then killed" (
-  interruptions: Interruptions,
-) {
-  with_tool(() => {
-    // It goes on printing, and even settles, but the decision is final.
-    var steps: List<ScriptStep> = [:stdout(diverging())]
-    for _ in 0..10 { steps += [:sleep(50s), :stdout(settling)] }
-    fake_deaf_solver(steps)
-    tool = start_solver("--save-grace 200s --term-grace 100s")
-    expect tool.wait_for_exit(10ms) is none
-    var now = 10ms, term_due = 200s
-    for (tenths, interruption) in interruptions {
-      expect tool.wait_for_exit(100ms * tenths + 1ms) is none and Exec.signals == [:usr1, :cont]
-      now += 100ms * tenths + 1ms
-      tool.signal(interruption.kind)
-      if interruption is :int and now >= 1s {
-        term_due = now
-        break
-      }
-    }
-
-    if now < term_due {
-      expect tool.wait_for_exit(term_due - now - 1s) is none and Exec.signals == [:usr1, :cont]
-      now = term_due - 1s
-    }
-
-    expect tool.wait_for_exit(term_due + 99s - now) is none
-      and Exec.signals == [:usr1, :cont, :term]
-    expect tool.wait_for_exit(2s) is not none and Exec.signals == [:usr1, :cont, :term, :kill]
-  })
-}
-
-test "the solver is asked to save by the signal that was named" {
-  name = each("usr1", "usr2", "int", "term", "hup", "quit", "xcpu")
-  with_tool(() => {
-    fake_deaf_solver([:stdout(diverging()), :sleep(1s)])
-    expect run_solver("--save-signal {name}").exit_code == 1
-    expect Exec.signals is [sent, :cont] and sent.name == name
   })
 }
 
@@ -748,7 +545,7 @@ test "the overall allowance waits only for a figure that may settle the step" {
   })
 }
 
-test "the last settled step is right when headings are crowded or decorated" {
+test "the last settled step is right when steps' labels are crowded or decorated" {
   log = """
     step 99
     iteration 1 force=1e-9
@@ -1173,14 +970,14 @@ test "a ceiling's stop doesn't wait for a missing figure, and goes as any other"
   })
 }
 
-test "it does wait for a figure that may still settle the step" {
+test "a ceiling's stop waits for a figure that may still settle the step" {
   with_tool(() => {
     fake_solver([:stdout(opening_and("force=0 gap=20")), :sleep(1h), :stdout("move=0\n")])
     expect run_solver(ceilings).exit_code == 0 and Exec.signals.is_empty()
   })
 }
 
-test "if time runs out during that wait, the ceiling is reported" {
+test "a ceiling is reported if time runs out while its stop waits for a figure" {
   (gap, reason) = each(
     (20, "gap rose above its ceiling of 1.000e+01"),
     (10, "it didn't settle in its allowance of 600s"),
@@ -1306,7 +1103,7 @@ test "a line that ends one step and announces the next begins it" {
   })
 }
 
-test "a step that's announced that way has its own time" {
+test "a step has its own time if the line that ends the last one announces it" {
   with_tool(() => {
     fake_solver([
       :stdout("Step 1\n"),
