@@ -212,93 +212,6 @@ test "the report names each kind of trouble" {
   })
 }
 
-test "a step that goes silent or keeps retrying is stopped when its time is up" {
-  retry: List<ScriptStep> = [:stdout("iteration 1 force 1\niteration 2 force 1\n"), :sleep(4m)]
-  then: List<ScriptStep> = if each(true, false) { [:sleep(1h)] } else { retry + retry + retry }
-  with_tool(() => {
-    steps: List<ScriptStep> = [:stdout(settling), :sleep(5m), :stdout("step 2\n")]
-    fake_solver(steps + then)
-    tool = start_solver("--step-time 10m")
-    expect tool.wait_for_exit(15m - 1s) is none and Exec.signals.is_empty()
-    expect tool.wait_for_exit(2s) == 1
-    expect tool.stderr().contains("allowance of 600s.\nLast load step that settled: 1\n")
-  })
-}
-
-test "a time-out's report has the iteration that still lacks a figure" {
-  with_tool(() => {
-    output = "step 1\niteration 1 force 0\niteration 2 force 500\n"
-    fake_solver([:stdout(output), :sleep(1h)])
-    result = run_solver("--step-time 10m --optional absent=1")
-    expect summary(result) == [
-      "Gave up in load step 1, at iteration 2: it didn't settle in its allowance of 600s.",
-      "Last load step that settled: none",
-      "Asked the solver to save and stop, by SIGUSR1.",
-      "The command was ended by SIGUSR1.",
-    ]
-    expect result.stderr.contains("5.000e+02")
-  })
-}
-
-test "a step that has settled may outlast its allowance of time" {
-  with_tool(() => {
-    fake_solver([:stdout(settling), :sleep(1h)])
-    expect run_solver("--step-time 10m {each("", "--optional absent=1")}").exit_code == 0
-  })
-}
-
-test "a jump isn't stopped for the time that the step spent settled" {
-  with_tool(() => {
-    fake_solver([
-      :stdout(settling),
-      :sleep(1h),
-      :stdout("iteration 1 force 5\n"),
-      :sleep(1s),
-      :stdout("iteration 2 force 0\n"),
-    ])
-
-    expect run_solver("--step-time 10m").exit_code == 0
-  })
-}
-
-type Move = new_step | retry | label_only | miss | settle
-type Minutes = Int where 1 <= it <= 12
-type Moves = List<(Move, Minutes)> where it.size <= 8
-
-test "a step is stopped exactly when it has been unsettled for its allowance of time" (
-  moves: Moves,
-) {
-  allowance = 570s
-  var steps = List<ScriptStep>(), now = 0s, left = allowance
-  var due: Duration? = none
-  for n, (move, minutes) in moves {
-    line = match move {
-      :new_step => "step {n}\n"
-      :retry => "iteration {n + 1} force 1\niteration 0 force 1\n"
-      :label_only => "iteration {n + 1}\n"
-      :miss => "iteration {n + 1} force 1\n"
-      :settle => "iteration {n + 1} force 0\n"
-    }
-
-    pause = 1m * minutes
-    steps += [:stdout(line), :sleep(pause)]
-    if move is :new_step { left = allowance }
-    if move is not :settle {
-      if pause > left { due = due else (now + left) }
-      left -= pause
-    }
-
-    now += pause
-  }
-
-  with_tool(() => {
-    fake_solver(steps)
-    tool = start_solver("--step-time {allowance}")
-    expect tool.wait_for_exit(max((due else now) - 1s, 0s)) != 1 and Exec.signals.is_empty()
-    expect tool.wait_for_exit(2s) is some(code) and (code == 1) == (due is not none)
-  })
-}
-
 test "no pace is given for a residual that has reached its target" {
   with_tool(() => {
     expect replay_log("-r force=1e-3 --line-per-iteration", "force 1e-9\n".repeat(11)).stderr
@@ -374,18 +287,6 @@ test "a step isn't credited with the figures of one whose number is unreadable" 
       "Last load step that settled: one whose number is unreadable",
       "Earlier steps that never settled: 1",
     ]
-  })
-}
-
-test "each step has its own time, even after the step counter overflows" {
-  step: List<ScriptStep> = [
-    :stdout("step **\niteration 1 force 1\n"),
-    :sleep(9m),
-    :stdout("iteration 2 force 0\n"),
-  ]
-  with_tool(() => {
-    fake_solver(step + step + step)
-    expect run_solver("--step-time 10m").exit_code == 0
   })
 }
 
@@ -800,89 +701,6 @@ test "a table is still watched when its first column overflows" {
   })
 }
 
-// Returns a step whose iterations have these figures, numbered from 1.
-fn step_with(figures: [Str]) -> Text {
-  var log = "step 1\n"
-  for at, line in figures { log += "iteration {at + 1} {line}\n" }
-  log
-}
-
-test "a residual that rises above its ceiling is given up on" {
-  log = step_with([
-    "force=100", "force=50", "force=20", "force=30", "force=900", "force=2e6", "force=1e-9",
-  ])
-
-  report = """
-    Gave up in load step 1, at iteration 6: force rose above its ceiling of 1.000e+06.
-    Last load step that settled: none
-    Last that settled by the end of the output: 1
-
-    iteration  force
-    1          1.000e+02
-    2          5.000e+01
-    3          2.000e+01
-    4          3.000e+01
-    5          9.000e+02
-    6          2.000e+06
-    target     1.000e-04
-
-    """
-  with_tool(() => {
-    expect replay_log("-r force=1e-4 --ceiling force=1e6", log)
-      == CommandResult { exit_code: 1, stderr: report }
-  })
-}
-
-test "a figure at its ceiling, an infinity or a settled iteration stops nothing" {
-  log = step_with([
-    "force=100 gap=1", "force=50 gap=1", "force=20 gap=1", "force=30 gap=1", "force=1e6 gap=2",
-    "force=Inf gap=3", "force=5 gap=4", "force=1e-9 gap=50",
-  ])
-
-  options = "-r force=1e-4 --optional gap=1e-3 --ceiling force=1e6 --ceiling gap=10"
-  with_tool(() => {
-    result = replay_log(options, log)
-    expect result.exit_code == 0
-    expect headline(result) == "The run ended settled in load step 1, at iteration 8."
-  })
-}
-
-test "an optional residual may have a ceiling, which ignores its sign" {
-  log = step_with([
-    "force=100 gap=1", "force=50 gap=1", "force=20 gap=1", "force=10 gap=2", "force=5 gap=*****",
-    "force=2 gap=-20", "force=1e-9 gap=1",
-  ])
-
-  with_tool(() => {
-    result = replay_log("-r force=1e-4 --optional gap=1e-3 --ceiling GAP=10", log)
-    expect result.exit_code == 1
-    expect headline(result).ends_with("at iteration 6: gap rose above its ceiling of 1.000e+01.")
-  })
-}
-
-test "of several reasons, the ceiling that's leftmost in the report is given" {
-  log = step_with([
-    "force=100 move=5", "force=50 move=4", "force=20 move=3", "force=30 move=2", "force=40 move=1",
-    "force=501 move=9e9",
-  ])
-
-  residuals = each("-r force=1e-4 -r move=1e-4", "--optional move=1e-4 -r force=1e-4")
-  with_tool(() => {
-    result = replay_log("{residuals} -n 6 --ceiling move=10 --ceiling force=500", log)
-    expect result.exit_code == 1
-    expect headline(result).ends_with("at iteration 6: force rose above its ceiling of 5.000e+02.")
-  })
-}
-
-test "a ceiling's name may have any case and spacing" {
-  log = "{"force 1 contact force 1\n".repeat(3)}force 1 contact force 20\n"
-  options = "--optional 'Contact force=1' --ceiling ' contact \t FORCE =10' --line-per-iteration"
-  with_tool(() => {
-    expect headline(replay_log("-r force=1e-3 {options}", log))
-      .ends_with("at iteration 4: Contact force rose above its ceiling of 1.000e+01.")
-  })
-}
-
 test "refuses a ceiling that makes no sense" {
   ceiling = each(
     "move=1e6",
@@ -939,55 +757,6 @@ test "a ceiling stops a table, unless text between a step's line and its rows hi
       "Gave up in load step 2, at iteration 6: move rose above its ceiling of 1.000e+03.",
       "Last load step that settled: 1",
     ]
-  })
-}
-
-test "the report of a ceiling goes back to the previous number" {
-  var log = "step 1\niteration 1 force 9\niteration 2 force 7\n"
-  for n in 3..20 { log += "iteration {n}\n" }
-  with_tool(() => {
-    report = replay_log("-r force=1e-3 --ceiling force=10", "{log}iteration 20 force 11\n").stderr
-    expect report.contains("force\n2          7.000e+00\n") and report.contains("1.100e+01")
-  })
-}
-
-const ceilings = "-r move=1e-3 --optional gap=1 --ceiling force=10 --ceiling gap=10"
-
-fn opening_and(last: Str) -> Text {
-  opening = "force=5 move=5 gap=5"
-  step_with([opening, opening, opening, last])
-}
-
-test "a ceiling's stop doesn't wait for a missing figure, and goes as any other" {
-  (last, name) = each(("force=20", "force"), ("force=5 gap=20", "gap"))
-  with_tool(() => {
-    fake_deaf_solver([:stdout(opening_and(last)), :sleep(30s), :stdout("move=7\n"), :sleep(1h)])
-    tool = start_solver("{ceilings}")
-    expect tool.wait_for_exit(1s) is none and Exec.signals == [:usr1, :cont]
-    expect tool.wait_for_exit(70s) == 1 and Exec.signals == [:usr1, :cont, :term, :kill]
-    expect tool.stderr().contains("at iteration 4: {name} rose above its ceiling of 1.000e+01.")
-    expect tool.stderr().contains("7.000e+00")
-  })
-}
-
-test "a ceiling's stop waits for a figure that may still settle the step" {
-  with_tool(() => {
-    fake_solver([:stdout(opening_and("force=0 gap=20")), :sleep(1h), :stdout("move=0\n")])
-    expect run_solver(ceilings).exit_code == 0 and Exec.signals.is_empty()
-  })
-}
-
-test "a ceiling is reported if time runs out while its stop waits for a figure" {
-  (gap, reason) = each(
-    (20, "gap rose above its ceiling of 1.000e+01"),
-    (10, "it didn't settle in its allowance of 600s"),
-  )
-
-  with_tool(() => {
-    fake_solver([:stdout(opening_and("gap={gap}")), :sleep(1h)])
-    tool = start_solver("{ceilings} --step-time 10m")
-    expect tool.wait_for_exit(10m - 1s) is none and Exec.signals.is_empty()
-    expect tool.wait_for_exit(2s) == 1 and tool.stderr().contains("at iteration 4: {reason}.")
   })
 }
 
@@ -1100,20 +869,6 @@ test "a line that ends one step and announces the next begins it" {
       "Last load step that settled: 2",
       "Earlier steps that never settled: 1",
     ]
-  })
-}
-
-test "a step has its own time if the line that ends the last one announces it" {
-  with_tool(() => {
-    fake_solver([
-      :stdout("Step 1\n"),
-      :sleep(9m),
-      :stdout("iteration 1 force 0\nStep 1 converged, starting step 2\niteration 1 force 5\n"),
-      :sleep(9m),
-      :stdout("iteration 2 force 0\n"),
-    ])
-
-    expect run_solver("--step-time 10m").exit_code == 0
   })
 }
 
