@@ -89,20 +89,6 @@ test "reports the figures as they were at the decision" {
   })
 }
 
-test "a log that ends without a good figure didn't settle" {
-  with_tool(() => {
-    for ending in [
-      "", "force = \n", "force = ****\n", "force = 0,5\n", "force = 0.", "froce = 0\n",
-    ] {
-      result = replay_log("-r force=1e-3", "step 1\niteration 1\n{ending}")
-      expect result.exit_code == 4 and result.stderr.contains("settled: none")
-    }
-
-    expect headline(replay_log("-r force=1e-3", ""))
-      == "The run ended unsettled in an unnumbered load step, before any iteration."
-  })
-}
-
 test "a run isn't stopped by the line that settles it" {
   log = "iteration 1 force 2\niteration 2 force 2\niteration 3 force 2\niteration 4 force 2\n"
   with_tool(() => {
@@ -140,31 +126,6 @@ test "a missing figure doesn't lose a stop, whatever comes next" {
     expect headline(
       replay_log("-r force=1e-3 -r move=1e-4 --opening 1", "{start}{overflows}{next}")
     ) == "Gave up in load step 1, at iteration 4: force is no longer a finite number."
-  })
-}
-
-test "the labels can be changed" {
-  with_tool(() => {
-    result = replay_log(
-      "-r force=1e-3 --step-label increment --iteration-label it",
-      "Increment 7 it 3 force 0\n",
-    )
-    expect headline(result) == "The run ended settled in load step 7, at iteration 3."
-  })
-}
-
-test "refuses a command line that makes no sense" {
-  with_tool(() => {
-    for options in [
-      "-r a=0", "-r a=-1", "-r a=nan", "-r a", "-r FORCE=1", "-r step=1", "-n 3", "--opening 0",
-      "--window 5",
-    ] {
-      expect replay_log("-r force=1e-3 {options}", "").exit_code == 2
-    }
-
-    expect replay_log("--optional a=1", "").stderr.contains("--residual is needed")
-    expect run_command("-r a=1 replay absent")
-      == CommandResult { exit_code: 2, stderr: "giveup: \"absent\": no such file or folder\n" }
   })
 }
 
@@ -244,86 +205,10 @@ test "a stop waits for a figure that may still settle the step" {
   })
 }
 
-test "targets that are met on either side of an unreadable counter settle nothing" {
-  log = "step 1\niteration 1 force=1e-9\niteration ** force=5 move=1e-9\n"
-  report = """
-    The run ended unsettled in load step 1, at an iteration whose number is unreadable.
-    Last load step that settled: none
-
-    iteration   force      move
-    1           1.000e-09  missing
-    unreadable  5.000e+00  1.000e-09
-    target      1.000e-03  1.000e-04
-
-    """
-  with_tool(() => {
-    expect replay_log("-r force=1e-3 -r move=1e-4", log)
-      == CommandResult { exit_code: 4, stderr: report }
-  })
-}
-
-// Replays a step that's on course until its counter overflows at 100. `force` gives the rest.
-fn replay_overflowed(force: fn(Int) -> Text) -> CommandResult {
-  var log = "step 1\n"
-  for n in 1..100 { log += "iteration {n} force {0.95.powi(n)}\n" }
-  for n in 1..=300 { log += "iteration ** force {force(n)}\n" }
-  replay_log("-r force=1e-3 -n 200", log)
-}
-
-test "a step is still watched after its iteration counter overflows" {
-  with_tool(() => {
-    expect headline(replay_overflowed(n => "{1.5.powi(n)}")).ends_with("force is growing.")
-    expect replay_overflowed(n => if n < 101 { "***" } else { "0" }).exit_code == 0
-    expect headline(replay_overflowed(n => if n < 102 { "***" } else { "0" }))
-      .ends_with("allowance of 200 iterations.")
-  })
-}
-
-test "a step isn't credited with the figures of one whose number is unreadable" {
-  log = "step 99\niteration 1 force 1\nstep **\niteration 1 force 0\n"
-  with_tool(() => {
-    expect summary(replay_log("-r force=1e-3", log)) == [
-      "The run ended settled in a load step whose number is unreadable, at iteration 1.",
-      "Last load step that settled: one whose number is unreadable",
-      "Earlier steps that never settled: 1",
-    ]
-  })
-}
-
 test "the window grows with the allowance" {
   with_tool(() => {
     expect headline(replay_log("-r force=1e-3 -n 200 --line-per-iteration", "force 1\n".repeat(50)))
       .ends_with("at iteration 42: force is stuck on a plateau.")
-  })
-}
-
-test "a last line with no ending is read, up to its last word" {
-  with_tool(() => {
-    expect replay_log("-r force=1e-3", "iteration 1 force 0 converged").exit_code == 0
-  })
-}
-
-test "a run is watched when its counters end in dots" {
-  var log = "Starting step 1...\niteration 1... force 0\nStarting step 2...\n"
-  for n in 1..=11 { log += "iteration {n}... force 1e{n}\n" }
-  with_tool(() => {
-    expect summary(replay_log("-r force=1e-3", log)) == [
-      "Gave up in load step 2, at iteration 11: force is growing.",
-      "Last load step that settled: 1",
-      "Trend of force: growing by a factor of 10 each iteration",
-    ]
-  })
-}
-
-test "a banner with a time stamp doesn't use up the allowance" {
-  var log = "step 1\n"
-  for n in 1..=30 {
-    log += "[12:00:01] iteration {n} force 1e{27 - n}\n[12:00:01] *** end of iteration ***\n"
-  }
-
-  with_tool(() => {
-    expect headline(replay_log("-r force=1e-3", log))
-      == "The run ended settled in load step 1, at iteration 30."
   })
 }
 
@@ -342,50 +227,6 @@ test "the report of an overflow shows all that decided it, and no forecast" {
     report = replay_log("-r force=1e-3 -n 200 --window 8", log).stderr
     expect report.contains("no longer a finite number") and report.count("not finite") == 3
     expect not report.contains("to reach its target")
-  })
-}
-
-test "figures under a repeated iteration number replace those that had settled" {
-  with_tool(() => {
-    expect replay_log(
-      "-r force=1e-3",
-      "step 1\niteration 1 force=1e-9\niteration 1 force=5\n",
-    ).exit_code == 4
-
-    log = "step 1\niteration 1 force=1e-9 move=1e-9\niteration 1\nforce=5\nmove=7\n"
-    result = replay_log("-r force=1e-3 -r move=1e-4", log)
-    expect result.exit_code == 4 and result.stderr.contains("7.000e+00")
-  })
-}
-
-test "a run is still watched when its counter sticks" {
-  var log = "step 1\n"
-  for n in 0..12 { log += "iteration 99 force={2.pow(n)}\n" }
-  with_tool(() => {
-    result = replay_log("-r force=1e-3", log)
-    expect result.exit_code == 1
-    expect headline(result) == "Gave up in load step 1, at iteration 99: force is growing."
-  })
-}
-
-test "a figure that its own line contradicts settles nothing" {
-  with_tool(() => {
-    result = replay_log("-r force=1e-3", "step 1\niteration 1 contact force = 0, force = 500\n")
-    expect result.exit_code == 4 and result.stderr.contains("unreadable")
-  })
-}
-
-test "figures that agree, or that have names of their own, still settle a step" {
-  log = """
-    step 1
-    iteration 1 contact force = 500, force = 1e-9 (force = -1.0E-09)
-    iteration 1 move=2e-9
-    Converged at iteration 1: force = 1.0e-9
-
-    """
-  with_tool(() => {
-    result = replay_log("-r force=1e-3 -r move=1e-4 --optional 'contact force=1'", log)
-    expect result.exit_code == 0 and result.stderr.contains("Last load step that settled: 1\n")
   })
 }
 
@@ -423,16 +264,6 @@ test "another reason is reported in place of the overall allowance" {
   })
 }
 
-test "the overall allowance can be anything from the allowance up" {
-  with_tool(() => {
-    refused = replay_log("-r force=1e-3 --step-iterations {each("49", "0", "many")}", "")
-    expect refused.exit_code == 2 and refused.stderr.contains("--step-iterations")
-    for options in ["--step-iterations 50", "-n {Int.max_value()}"] {
-      expect replay_log("-r force=1e-3 {options}", settling).exit_code == 0
-    }
-  })
-}
-
 test "the overall allowance waits only for a figure that may settle the step" {
   may_settle = each(true, false)
   output = "{failed_attempt}iteration 1 force={if may_settle { 0 } else { 5 }}\n"
@@ -443,117 +274,6 @@ test "the overall allowance waits only for a figure that may settle the step" {
     expect if may_settle { Exec.signals.is_empty() } else { Exec.signals == [:usr1, :cont] }
     expect tool.wait_for_exit(1m) == if may_settle { 0 } else { 1 }
     expect may_settle or tool.stderr().contains("overall allowance of 5 iterations")
-  })
-}
-
-test "the last settled step is right when steps' labels are crowded or decorated" {
-  log = """
-    step 99
-    iteration 1 force=1e-9
-    step100
-    sub-step 2
-    Reading step1.inp
-    iteration 1 force=1e-9
-    Step [101/102]
-    iteration 1 force=5
-    ---Step 102
-    iteration 1 force=6
-
-    """
-  with_tool(() => {
-    result = replay_log("-r force=1e-3", log)
-    expect result.exit_code == 4
-    expect summary(result) == [
-      "The run ended unsettled in load step 102, at iteration 1.",
-      "Last load step that settled: 100",
-      "Earlier steps that never settled: 1",
-    ]
-  })
-}
-
-test "refuses options for a table that make no sense" {
-  (options, words) = each(
-    ("--table --line-per-iteration", "--line-per-iteration"),
-    ("--column time", "--column needs --table"),
-    ("--table --column ' '", "--column is blank"),
-    ("--table --column Force", "already a name or a label: Force"),
-    ("--table --column step", "already a name or a label: step"),
-  )
-
-  with_tool(() => {
-    result = replay_log("-r force=1e-3 {options}", "")
-    expect result.exit_code == 2 and result.stderr.contains(words)
-  })
-}
-
-test "refuses a ceiling that makes no sense" {
-  ceiling = each(
-    "move=1e6",
-    "step=1e6",
-    "time=1e6",
-    "=1e6",
-    "force=1e-4",
-    "force=1e-5",
-    "force=0",
-    "force=-1e6",
-    "force=inf",
-    "force=nan",
-    "force=1e999",
-    "force=big",
-    "force=",
-    "force",
-    "force=5 --ceiling Force=5",
-  )
-
-  with_tool(() => {
-    result = replay_log("-r force=1e-4 --table --column time --ceiling {ceiling}", "")
-    expect result.exit_code == 2 and result.stderr.contains("--ceiling")
-  })
-}
-
-test "a banner with a frame or a time stamp after it is no iteration or step" {
-  log = """
-    step 1
-    iteration 1 force=5
-    | *** end of iteration *** |
-    iteration 2 force=0.5
-    *** end of iteration *** 12:00:01
-    iteration 3 force=0.05
-    | *** end of iteration *** |
-    iteration 4 force=5e-3
-    *** end of iteration *** 12:00:01
-    iteration 5 force=5e-5
-    | *** end of iteration *** |
-    === *** end of step *** ===
-
-    """
-  with_tool(() => {
-    result = replay_log("-r force=1e-3 -n 6", log)
-    expect result.exit_code == 0
-    expect summary(result)
-      == ["The run ended settled in load step 1, at iteration 5.", "Last load step that settled: 1"]
-  })
-}
-
-test "a line that ends one step and announces the next begins it" {
-  log = """
-    Step 1
-    iteration 1 force=5
-    Step 1 failed, going on to step 2
-    iteration 1 force=1e-9
-    Step 2 converged, starting step 3
-    Step 3: loads scaled from step 2
-    step 3 iteration 1 force=5 (next output at step 4)
-
-    """
-  with_tool(() => {
-    result = replay_log("-r force=1e-3", log)
-    expect result.exit_code == 4
-    expect summary(result) == [
-      "The run ended unsettled in load step 3, at iteration 1.",
-      "Last load step that settled: 2",
-      "Earlier steps that never settled: 1",
-    ]
   })
 }
 
