@@ -70,6 +70,14 @@ def read_screen(screen):
     return shown
 
 
+def write_log(forces):
+    """Writes one step to the file `log`, for a shell to print, and returns its bytes."""
+    text = "step 1\n" + "".join(f"iteration {n} force={force}\n" for n, force in enumerate(forces, 1))
+    with open("log", "w") as log:
+        log.write(text)
+    return text.encode()
+
+
 def test_bytes_pass_through_unchanged():
     data = bytes(range(256)) * 20_000 + b"\nstep 1 iteration 1 force 0\n"
     output, _ = finish(start(["cat"]), 0, data)
@@ -254,6 +262,18 @@ save()
     assert os.listdir() == ["saved"] and "by creating STOP" in report, report
 
 
+def test_a_stop_by_save_file_is_reported_and_leaves_no_file():
+    log = write_log(["5"] * 18)
+    command = ["sh", "-c", "cat log; until test -e STOP; do sleep 0.1; done; echo SAVED"]
+    output, report = finish(start(command, "--save-file STOP --step-time 30s --save-grace 10s"), 1)
+    assert output == log + b"SAVED\n" and not os.path.exists("STOP")
+    assert report.startswith("Gave up in load step 1, at iteration 18: force is stuck on a plateau.\n"
+                             "Last load step that settled: none\n"
+                             "Trend of force: level\n"
+                             "Asked the solver to save and stop, by creating STOP.\n"
+                             "The command exited with code 0."), report
+
+
 def test_a_solver_in_the_background_is_still_watched():
     command = solver("signal.signal(signal.SIGUSR1, save); time.sleep(1); diverge(); time.sleep(60)")
     finish(start(["sh", "-c", shlex.join(command) + " &"]), 1)
@@ -271,6 +291,13 @@ time.sleep(60)
 """)
     finish(start(command), 1)
     assert os.path.exists("saved")
+
+
+def test_a_deaf_solver_is_killed():
+    log = write_log(["9", "8", "7", "NaN", "NaN", "NaN"])
+    command = ["sh", "-c", "trap '' USR1 TERM; cat log; exec sleep 60"]
+    output, report = finish(start(command, "--save-grace 300ms --term-grace 300ms"), 1)
+    assert output == log and "sent SIGKILL.\nThe command was ended by SIGKILL." in report, report
 
 
 def test_a_deaf_solver_is_killed_with_a_worker_that_left_its_group():
@@ -424,6 +451,12 @@ def test_the_solver_does_not_outlive_a_killed_wrapper():
     tool.kill()
     tool.wait()
     wait_until(lambda: not is_running(pid))
+
+
+def test_a_solver_that_settles_and_then_fails_is_reported():
+    log = write_log(["5", "1e-9"])
+    output, report = finish(start(["sh", "-c", "cat log; exit 7"]), 3)
+    assert output == log and "settled: 1\nThe command exited with code 7." in report, report
 
 
 def test_a_missing_program_is_reported():

@@ -1,7 +1,7 @@
 // Giving up on a residual that rises above its --ceiling.
 import server/scenarios { CommandResult }
 import ../main {
-  fake_deaf_solver, fake_solver, headline, replay_log, run_solver, start_solver, with_tool,
+  fake_deaf_solver, fake_solver, headline, replay_log, run_solver, start_solver, summary, with_tool,
 }
 
 with scenarios
@@ -57,6 +57,28 @@ test "a figure at its ceiling, an infinity or a settled iteration stops nothing"
     result = replay_log(options, log)
     expect result.exit_code == 0
     expect headline(result) == "The run ended settled in load step 1, at iteration 8."
+  })
+}
+
+test "a new load may rise above its ceiling in the opening, stay level and then settle" {
+  log = """
+    step 1
+    iteration 1 force=5
+    iteration 2 force=1e-9
+    step 2
+    iteration 1 force=1e7
+    iteration 2 force=1e8
+    iteration 3 force=1e9
+    iteration 4 force=1e9
+    iteration 5 force=1e7
+    iteration 6 force=1e-9
+
+    """
+  with_tool(() => {
+    result = replay_log("-r force=1e-4 --ceiling force=1e6", log)
+    expect result.exit_code == 0
+    expect summary(result)
+      == ["The run ended settled in load step 2, at iteration 6.", "Last load step that settled: 2"]
   })
 }
 

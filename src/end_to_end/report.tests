@@ -92,6 +92,33 @@ test "the report names each kind of trouble" {
   })
 }
 
+test "the report of a slow fall says how many more iterations it would take" {
+  var log = "step 1\niteration 1 force=1e-9\nstep 2\n"
+  for n in 1..=20 { log += "iteration {n} force={1000.0 / 1.1.powi(n)}\n" }
+  with_tool(() => {
+    result = replay_log("-r force=1e-4", log)
+    expect result.exit_code == 1
+    expect summary(result) == [
+      "Gave up in load step 2, at iteration 18: force is falling too slowly, with 32 iterations left.",
+      "Last load step that settled: 1",
+      "Trend of force: falling by a factor of 1.1 each iteration, which would take 152 more to reach its target",
+    ]
+  })
+}
+
+test "the report of a swing gives its size and its period" {
+  log = "Increment 6\nforce=1e-9\nIncrement 7\n{"force=1\nforce=10\n".repeat(10)}"
+  with_tool(() => {
+    result = replay_log("-r force=1e-4 --step-label increment --line-per-iteration", log)
+    expect result.exit_code == 1
+    expect summary(result) == [
+      "Gave up in load step 7, at iteration 18: force keeps swinging.",
+      "Last load step that settled: 6",
+      "Trend of force: swinging by a factor of 10, and repeating every 2 readings",
+    ]
+  })
+}
+
 test "no pace is given for a residual that has reached its target" {
   with_tool(() => {
     expect replay_log("-r force=1e-3 --line-per-iteration", "force 1e-9\n".repeat(11)).stderr
@@ -141,6 +168,31 @@ test "a step that settles on a second visit isn't counted as never settled" {
     expect result.exit_code == 0
     expect summary(result)
       == ["The run ended settled in load step 2, at iteration 1.", "Last load step that settled: 2"]
+  })
+}
+
+test "a step that's unsettled after the decision changes only the line about the output's end" {
+  log = """
+    step 1
+    iteration 1 force=5
+    iteration 2 force=1e-9
+    step 2
+    iteration 1 force=5
+    iteration 2 force=4
+    iteration 3 force=3
+    iteration 4 force=2
+    step 1
+    iteration 1 force=5
+
+    """
+  with_tool(() => {
+    result = replay_log("-r force=1e-4 -n 4", log)
+    expect result.exit_code == 1
+    expect summary(result) == [
+      "Gave up in load step 2, at iteration 4: it didn't settle in its allowance of 4 iterations.",
+      "Last load step that settled: 1",
+      "Last that settled by the end of the output: none",
+    ]
   })
 }
 

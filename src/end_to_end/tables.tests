@@ -219,6 +219,19 @@ test "a list of loads doesn't settle a step that has no iteration" {
   })
 }
 
+test "after ignored rows, a repeat of the step's number doesn't resume the table" {
+  log = "step 1\nIteration Force\n1 1e-9\nstep 2\nNode FX\n1 100.0\nResults of step 2\n1 0.0\n"
+  with_tool(() => {
+    result = replay_log("-r force=1e-4 --table", log)
+    expect result.exit_code == 4
+    expect summary(result) == [
+      "The run ended unsettled in load step 2, before any iteration.",
+      "Last load step that settled: 1",
+      "Rows ignored outside the table: 2",
+    ]
+  })
+}
+
 test "a list of loads doesn't get a good run stopped" {
   with_tool(() => {
     result = replay_log("{table_options} -n 6", steps_with_loads())
