@@ -36,7 +36,7 @@ test "a row starts with a number, NaN, Inf or stars" {
   expect not is_row("{each("12:00:01", "2027-01-07", "07.01.2027")} 5.0 1.0")
 }
 
-test "its first cell may have run into the next" {
+test "a row's first cell may have run into the next" {
   expect is_row("{each("2-1.0e-03", "2-1.0e-03-2.0e-05", "2*****", "**1.0e-03", "**-.1d+01")} 1.0")
 }
 

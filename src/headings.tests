@@ -24,7 +24,7 @@ test "a heading has its columns in any order, case, spacing and color" {
   expect outline("| Step | Iter | Contact force | | Force |") == "si..0"
 }
 
-test "it needs the iteration and every required residual, and can't have a number" {
+test "a heading needs the iteration and every required residual, and can't have a number" {
   expect outline("iter force") == "i0"
   expect outline(each("", "step force move", "iter move", "iter forces", "iter force/ref")) is none
   expect outline(each("iter force 3", "iter | force | 1e-4", "iter force 5 (N)")) is none

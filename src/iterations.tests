@@ -89,7 +89,7 @@ test "a second unreadable step begins only where the iterations start over" {
   expect outline("step **/iteration 1/step **/iteration 2/iteration 1") == "SiiAi"
 }
 
-test "by line, it begins after a heading of its own" {
+test "by line, a second unreadable step begins after a label on a line of its own" {
   expect outline("step **/a=1/a=1/step ** done/step **/a=1/step ** done", :by_line) == "SiiSi"
   expect outline("step ** a=1/step ** a=1", :by_line) == "Sii"
 }
@@ -101,7 +101,7 @@ test "a line that differs from an iteration's figures adds none to it" {
   expect events_of(["iteration 1 a=5", "{label} a=0", "b=2"]) == [row(1, :value(5.0), :value(2.0))]
 }
 
-test "under the same number again, it begins an iteration that takes nothing from the last" {
+test "a changed figure under the same number begins an iteration that takes nothing from the last" {
   expect events_of(["iteration 1 a=0", "iteration 1 a=5 b=0"])
     == [row(1, :value(0.0), :missing), row(1, :value(5.0), :value(0.0))]
   expect events_of(["iteration 1 a=5", "iteration 1 a=5 b=0"]) == [row(1, :value(5.0), :value(0.0))]

@@ -210,7 +210,7 @@ test "a line has a figure for a residual only if all that it prints for it agree
 type StepNumber = Int where it >= 1
 
 // Each of the ways to print a step's label and its number.
-fn heading(number: StepNumber) -> Text {
+fn labeled_step(number: StepNumber) -> Text {
   label = each("Step", "Step ", "STEP: ")
   (before, after) = each(
     ("", ""),
@@ -224,17 +224,18 @@ fn heading(number: StepNumber) -> Text {
   "{label}{before}{number}{after}"
 }
 
-test "a step's heading is read however it's spaced, bracketed or ruled" (number: StepNumber) {
+test "a step's number is read however it's spaced, bracketed or ruled" (number: StepNumber) {
   border = each("", "-", "---", "===", " *** ")
-  expect read("{each("", "[12:00:01] ")}{border}{heading(number)}{border}")
+  expect read("{each("", "[12:00:01] ")}{border}{labeled_step(number)}{border}")
     == Findings { step: :number(number) }
 }
 
-test "no heading is read from the end of a longer word" (number: StepNumber) {
-  expect read("{each("sub", "sub-", "---sub-", "time_", "2-")}{heading(number)}") == Findings {}
+test "no step is read from the end of a longer word" (number: StepNumber) {
+  expect read("{each("sub", "sub-", "---sub-", "time_", "2-")}{labeled_step(number)}")
+    == Findings {}
 }
 
-test "no heading is read from a file's name" (number: StepNumber) {
+test "no step is read from a file's name" (number: StepNumber) {
   (before, after) =
     each(("", ".inp"), ("", "_a"), ("", "/mesh.inp"), ("", "/1.vtk"), ("out/", ""), ("hinge.", ""))
   expect read("Reading {before}step{number}{after}") == Findings {}

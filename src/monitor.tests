@@ -165,7 +165,7 @@ test "a steady fall that arrives within the allowance is left alone" (
   expect stop_of(n => F64(start) * (1.0 - n / F64(needed))) is none
 }
 
-test "so is one that jumps once on the way" (jump_at: Iterations, jump: Decades) {
+test "a fall that jumps once on the way is left alone" (jump_at: Iterations, jump: Decades) {
   // After the jump it falls as fast as it has to.
   before = F64(jump_at)
   expect stop_of(n => if n < before {
@@ -175,12 +175,12 @@ test "so is one that jumps once on the way" (jump_at: Iterations, jump: Decades)
   }) is none
 }
 
-test "so is one that's noisy" (seed: u64) {
+test "a noisy fall that arrives within the allowance is left alone" (seed: u64) {
   var rng = random.new(seed)
   expect stop_of(n => 4.0 - 0.1 * n + 0.6 * (rng.float() - 0.5)) is none
 }
 
-test "so is Newton's method, which starts slowly and doubles its pace" {
+test "Newton's method, which starts slowly and doubles its pace, is left alone" {
   delay = F64(each(1..=20))
   expect stop_of(n => 12.0 - 2.0.pow(n - delay)) is none
 }
@@ -245,7 +245,7 @@ test "an unfinished iteration dooms a run exactly when any ending would bring a 
   expect monitor.is_doomed_by([a, b, :missing]) == monitor.is_sure_to_stop(a, b)
 }
 
-test "that holds with ceilings too, in an opening and after it" {
+test "a ceiling dooms an unfinished iteration exactly when any ending would bring a verdict" {
   var monitor = monitor_with(allowance: 50, ceiling: 100.0)
   earlier = each(met, unmet, Figure.value(1e11))
   for _ in 0..each(2, 3) { monitor.see(earlier, earlier, earlier) }

@@ -36,7 +36,7 @@ test "if a thread's call is hidden, any wait for a signal counts" {
   expect is_waiting(7, :usr1) == expected
 }
 
-test "so it does if the signals that it's waiting for can't be read" {
+test "if the signals that a thread waits for can't be read, any wait for a signal counts" {
   (number, expected) = each((sigtimedwait_number(), true), (0, false))
   Fs.files["/proc/7/syscall"] = concat(["{number} 0x7ffecd8ee940 0x0 0x0 0x8\n"])
   Exec.register("dd", exec.Script { code: 1, runnable: each(true, false) })

@@ -97,7 +97,7 @@ test "after other text, the table goes on at the next iteration or step" {
     == labeled("step 3 iter 8 a=5/iter 4 a=5/iter ** a=5/{line} a=0/step 7 iter 7 a=7/")
 }
 
-test "any other row ends it, and not even the next iteration resumes it" {
+test "after other text, a row out of sequence ends the table, and no later row resumes it" {
   row = each("3 4 0", "3 6 0", "3 1 0", "3 ** 0", "5 1 0", "** 1 0", "3 5", "4 5 0 0")
   expect tabled("step iter a/3 4 5/{interruption()}/{row}/3 5 0/{interruption()}/3 5 0/4 1 0/")
     == labeled("step 3 iter 4 a=5/")

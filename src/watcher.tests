@@ -195,7 +195,7 @@ test "agrees with a plain model, however a run is printed and split up" (
   expect_as_modeled(steps.map(rows => List.filled(1, rows)), layout, chunk_size)
 }
 
-test "agrees however often its steps are retried" (
+test "agrees with a plain model, however often steps are retried" (
   steps: List<Attempts>,
   layout: Layout,
   chunk_size: Small,
@@ -203,7 +203,7 @@ test "agrees however often its steps are retried" (
   expect_as_modeled(steps, layout, chunk_size, for_retries: each(0, 3))
 }
 
-test "agrees when the run is a table, among warnings and tables of results" (
+test "agrees with a plain model when the run is a table, among warnings and tables of results" (
   steps: List<Attempts>,
   layout: Layout,
   chunk_size: Small,
@@ -211,7 +211,7 @@ test "agrees when the run is a table, among warnings and tables of results" (
   expect_as_modeled(steps, layout, chunk_size, for_retries: each(0, 20), is_table: true)
 }
 
-test "agrees when the residuals have ceilings" (
+test "agrees with a plain model when the residuals have ceilings" (
   steps: List<Attempts>,
   layout: Layout,
   chunk_size: Small,
@@ -221,13 +221,13 @@ test "agrees when the residuals have ceilings" (
   expect_as_modeled(steps, layout, chunk_size, for_retries: 3, is_table, ceiling)
 }
 
-test "agrees on every four figures in a row, under a ceiling" {
+test "agrees with a plain model on every four figures in a row, under a ceiling" {
   rows = List.filled_by(4, _ => Row { a: each(Cell.all), b: :zero, c: :absent })
   layout = Layout { is_line_per_figure: false, repeats_step: false, last_readable: 9 }
   expect_as_modeled([[rows]], layout, chunk_size: 9, ceiling: 100.0)
 }
 
-test "agrees on every pair of figures, in a step that's near a limit" {
+test "agrees with a plain model on every pair of figures, in a step that's near a limit" {
   earlier = Row { a: each(Cell.high, Cell.nan), b: :absent, c: :absent }
   last = Row { a: each(Cell.all), b: each(Cell.all), c: :absent }
   good = Row { a: :zero, b: :zero, c: :absent }
@@ -282,7 +282,7 @@ test "a jump at a new load is left alone, however its label is printed" {
   expect watcher.is_settled() and not watcher.must_stop()
 }
 
-test "so is one that goes far above its ceiling" {
+test "a jump at a new load is left alone, even far above its ceiling" {
   label = each("step 2", "step **", "stp 2")
   var watcher = watcher_with(allowance: 50, opening: 3, window: 8, ceiling: 100.0)
   watcher.feed("step 1\n")
@@ -297,7 +297,7 @@ test "so is one that goes far above its ceiling" {
   expect watcher.is_settled()
 }
 
-test "so is one in a table, whether a line or a column gives its step" {
+test "a jump in a table is left alone, whether a line or a column gives its step" {
   start = each("step 2\n", "step **\n", "Converged\n", "step iteration a b\n", "")
   step = if start == "step **\n" { "**" } else { "2" }
   var watcher = watcher_with(allowance: 50, opening: 3, window: 8, is_table: true)
