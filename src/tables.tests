@@ -1,37 +1,18 @@
+import ./helpers { known_labels, labeled }
 import ./iterations { Event }
-import ./labels { Labels }
-import ./lines { Splitter }
-
-fn known() -> Labels {
-  Labels("step", "iter", ["a", "b"]) catch _ { panic("the labels differ") }
-}
 
 // It requires a, but not b.
-fn new_table() -> Table { Table(Names { labels: known(), is_required: [true, false] }) }
-
-// In these logs a slash ends each line, and a last line without one is cut off.
-fn lines_of(log: Str) -> List<Line> {
-  var splitter = Splitter()
-  splitter.split(log.replace("/", "\n")) + [splitter.finish()]
+fn new_table() -> Table {
+  Table(Names { labels: known_labels(), is_required: [true, false] })
 }
 
 fn Table.events_of(edit self, log: Str) -> List<Event> {
-  var collector = Collector(2, :by_number), events = List<Event>()
-  for line in lines_of(log) {
-    events += collector.add(@read(line, known().read(line).step, collector))
-  }
-
-  events + collector.finish()
+  helpers.events_of(log, :by_number, (line, findings, so_far) => @read(line, findings.step, so_far))
 }
 
 fn tabled(log: Str) -> List<Event> {
   var table = new_table()
   table.events_of(log)
-}
-
-fn labeled(log: Str) -> List<Event> {
-  var collector = Collector(2, :by_number)
-  lines_of(log).flat_map(line => collector.add(known().read(line))) + collector.finish()
 }
 
 const misfit = "iter ** a=? b=?"
@@ -188,7 +169,8 @@ fn Row.cell(self, column: Str) -> (Text, Reading) {
   }
 }
 
-// The ticket's rules, on items and not on text. It writes the labeled log that means the same.
+// The rules for tables in README.md and NOTES.md, on items and not on text. It writes the labeled
+// log that means the same.
 data Model {
   log: Text = "",
   labeled: Text = "",
