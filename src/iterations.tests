@@ -1,4 +1,4 @@
-import ./helpers { labeled }
+import ./helpers { Present, labeled }
 
 fn row(number: Int?, a: Figure, b: Figure) -> Event {
   :iteration(Iteration { number, figures: [a, b] })
@@ -109,30 +109,23 @@ test "only the first line of figures after a repeated number can begin an iterat
   expect outline("iter 1 a=1 b=1/iter 1/iter 2/a=2") == "ii"
 }
 
-table Reading | text: Str | figure: Figure {
-  low         | "1e-9"    | :value(1e-9)
-  high        | "5"       | :value(5.0)
-  nan         | "NaN"     | :not_finite
-  stars       | "***"     | :unreadable
-}
-
 type Number = Int where 1 <= it <= 3
 
 test "every iteration whose figures change is handed on, however it's numbered and laid out" (
-  printed: List<(Number, Reading, Reading)>,
+  printed: List<(Number, Present, Present)>,
 ) {
   after_label = each(" ", "/", "/solving/")
   (is_split, repeats_label) = (each(true, false), each(true, false))
-  var log = "", expected = List<Event>(), previous: (Number, Reading)? = none
+  var log = "", expected = List<Event>(), previous: (Number, Figure)? = none
   for (number, a, b) in printed {
     // Nothing on its first line would tell this one from a summary of the one before.
-    if previous == (number, a) { continue }
+    if previous == (number, a.figure) { continue }
     label = "iter {number}{after_label}"
     between = "{if is_split { "/" } else { " " }}{if repeats_label { label } else { "" }}"
     log += "{label}a={a.text}{between}b={b.text}/".repeat(2)
     if previous is some((before, _)) and number < before { expected.push(:new_attempt) }
     expected.push(row(number, a.figure, b.figure))
-    previous = (number, a)
+    previous = (number, a.figure)
   }
 
   expect labeled(log) == expected

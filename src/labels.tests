@@ -1,3 +1,5 @@
+import ./helpers { Present, Printed }
+
 fn labels() -> Labels {
   Labels("step", "iteration", ["force", "Contact  Force", "|du|"]) catch _ { panic("all differ") }
 }
@@ -183,28 +185,25 @@ test "only a line's first counter of each kind counts" {
     == Findings { step: :number(2), iteration: :number(5) }
 }
 
-// Ways to print each of several figures.
-table Printed | figure: Figure | forms: Str {
-  zero        | :value(0.0)    | "0 -0.0 0.0E+00"
-  small       | :value(1e-9)   | "1e-9 -0.1D-08 .000000001"
-  large       | :value(500.0)  | "500 +5.0E2 -0.5+003"
-  overflow    | :not_finite    | "NaN -nan Inf"
-  damaged     | :unreadable    | "*** 0,5 n/a"
-}
-
-type Form = Int where 0 <= it <= 2
-
 test "a line has a figure for a residual only if all that it prints for it agree" (
-  first: Printed,
-  others: List<(Printed, Form)>,
+  first: Present,
+  others: List<(Present, u8)>,
 ) {
-  var text = "force = {first.forms.words().list()[each(0..=2)]}"
-  for (other, form) in others {
-    text += ", contact force = 7, max force = {other.forms.words().list()[form]}"
+  var text = "force = {each(first.forms())}"
+  for (other, pick) in others {
+    forms = other.forms()
+    text += ", contact force = 7, max force = {forms[pick % forms.size]}"
   }
 
-  all_agree = others.all(((other, _)) => other == first)
+  all_agree = others.all(((other, _)) => other.figure == first.figure)
   expect read(text).figure(0) == if all_agree { first.figure } else { :unreadable }
+}
+
+test "any two ways to print the same figure agree" {
+  first = each(Printed.all.filter(it => it is not :absent))
+  second = each(Printed.all.filter(it => it.figure == first.figure))
+  expect read("force = {each(first.forms())}, force = {each(second.forms())}").figure(0)
+    == first.figure
 }
 
 type StepNumber = Int where it >= 1

@@ -1,4 +1,4 @@
-import ./helpers { known_labels, labeled }
+import ./helpers { Printed, known_labels, labeled }
 import ./iterations { Event }
 
 // It requires a, but not b.
@@ -127,20 +127,13 @@ test "a second unreadable step is like any step's line" {
   expect tabled("{start}/applying load/{number} 0/{each("", "1 0/")}") == labeled("{before}/")
 }
 
-table Reading | text: Str | is_numeric: Bool | starts_row: Bool {
-  zero        | "0.0"     | true             | true
-  five        | "5D+00"   | true             | true
-  nan         | "NaN"     | true             | true
-  inf         | "-Inf"    | true             | true
-  stars       | "***"     | false            | true
-  dash        | "-"       | false            | false
-  empty       | ""        | false            | false
-}
+fn Printed.is_numeric(self) -> Bool { self is not :stars | :dash | :absent }
+fn Printed.starts_row(self) -> Bool { self is not :damaged | :dash | :absent }
 
 type Number = Int where 0 <= it <= 3
 
 // A step that's none is an empty cell, and an iteration that's none is stars.
-data Row { step: Number?, iteration: Number?, a: Reading, b: Reading }
+data Row { step: Number?, iteration: Number?, a: Printed, b: Printed }
 
 table Order | columns: Str {
   plain     | "iter a"
@@ -158,10 +151,10 @@ fn Layout.line(self, texts: [Text]) -> Text {
   if @has_bars { "| {texts.join(" | ")} |/" } else { "{texts.join("  ")}/" }
 }
 
-// Returns the cell's text, and a reading of the same kind.
-fn Row.cell(self, column: Str) -> (Text, Reading) {
+// Returns the cell's text, and a printed figure of the same kind.
+fn Row.cell(self, column: Str) -> (Text, Printed) {
   match column {
-    "step" => if @step is some(number) { ("{number}", :zero) } else { ("", :empty) }
+    "step" => if @step is some(number) { ("{number}", :zero) } else { ("", :absent) }
     "iter" => if @iteration is some(number) { ("{number}", :zero) } else { ("**", :stars) }
     "a" => (@a.text, @a)
     "b" => (@b.text, @b)
@@ -235,9 +228,9 @@ fn Model.add_row(edit self, row: Row, is_wide: Bool) {
   var printed = columns.map(column => row.cell(column))
   if is_wide { printed.grow_by(4, ("1", :zero)) }
   @log += layout.line(printed.map(cell => cell.0))
-  filled = printed.map(cell => cell.1).filter(reading => reading is not :empty)
-  counted = filled.filter(reading => reading is not :stars)
-  if not filled[0].starts_row or 2 * counted.count(it => it.is_numeric) <= counted.size {
+  filled = printed.map(cell => cell.1).filter(it => it is not :absent)
+  counted = filled.filter(it => it is not :stars)
+  if not filled[0].starts_row() or 2 * counted.count(it => it.is_numeric()) <= counted.size {
     @note_text()
     return
   }

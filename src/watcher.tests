@@ -2,6 +2,7 @@
 import printf
 import ./figure { Magnitude }
 import ./headings { Names }
+import ./helpers { Printed }
 import ./ledger { Step }
 import ./monitor { Residual }
 import ./trend { Window }
@@ -24,17 +25,11 @@ fn watcher_with(
   Watcher(rules, labels, :by_number, if is_table { table } else { none })
 }
 
-table Cell  | text: Str | number: Int? {
-  zero      | "0.0"     | 0
-  at_target | "0.1D+01" | 1
-  high      | "0.5E+03" | 500
-  higher    | "-900"    | 900
-  nan       | "NaN"     | none
-  damaged   | "0,5"     | none
-  absent    | ""        | none
+fn Printed.number(self) -> Magnitude? {
+  if @figure is :value(size) { size } else { none }
 }
 
-data Row { a: Cell, b: Cell, c: Cell }
+data Row { a: Printed, b: Printed, c: Printed }
 
 // An attempt's counters after its `last_readable` iteration are printed as stars.
 data Layout {
@@ -113,7 +108,7 @@ fn modeled(steps: [Attempts], overall_allowance: Int, ceiling: Magnitude?) -> Ex
       var start = 0
       for at, row in rows {
         was_settled = is_settled
-        is_settled = row.a is :zero | :at_target and row.b is :zero | :at_target
+        is_settled = row.a is :zero | :tiny | :one and row.b is :zero | :tiny | :one
         unsettled = if is_settled { 0 } else { unsettled + 1 }
         if is_settled { continue }
         if was_settled { start = at }
@@ -144,16 +139,17 @@ fn first_risen(rows: [Row], ceiling: Magnitude?) -> Text? {
     ("b", rows.map(it => it.b)),
     ("c", rows.map(it => it.c)),
   ]) {
-    if cells.last()?.number is none { continue }
-    [previous, size] = cells.filter_map(cell => cell.number).last_items(2) else continue
-    if F64(size) > limit and size > previous { return name }
+    if cells.last()?.number() is none { continue }
+    [previous, size] = cells.filter_map(cell => cell.number()).last_items(2) else continue
+    if size > limit and size > previous { return name }
   }
 
   none
 }
 
-fn ends_in_nans(cells: [Cell]) -> Bool {
-  cells.filter(cell => cell is not :damaged | :absent).last_items(3) is [:nan, :nan, :nan]
+fn ends_in_nans(cells: [Printed]) -> Bool {
+  readings = cells.map(cell => cell.figure).filter(figure => figure is not :unreadable | :missing)
+  readings.last_items(3) is [:not_finite, :not_finite, :not_finite]
 }
 
 fn expect_as_modeled(
@@ -221,15 +217,16 @@ test "agrees with a plain model when the residuals have ceilings" (
   expect_as_modeled(steps, layout, chunk_size, for_retries: 3, is_table, ceiling)
 }
 
-test "agrees with a plain model on every four figures in a row, under a ceiling" {
-  rows = List.filled_by(4, _ => Row { a: each(Cell.all), b: :zero, c: :absent })
+test "agrees with a plain model on any four kinds of figure in a row, under a ceiling" {
+  kinds: List<Printed> = [:zero, :one, :high, :higher, :nan, :damaged, :absent]
+  rows = List.filled_by(4, _ => Row { a: each(kinds), b: :zero, c: :absent })
   layout = Layout { is_line_per_figure: false, repeats_step: false, last_readable: 9 }
   expect_as_modeled([[rows]], layout, chunk_size: 9, ceiling: 100.0)
 }
 
 test "agrees with a plain model on every pair of figures, in a step that's near a limit" {
-  earlier = Row { a: each(Cell.high, Cell.nan), b: :absent, c: :absent }
-  last = Row { a: each(Cell.all), b: each(Cell.all), c: :absent }
+  earlier = Row { a: each(Printed.high, Printed.nan), b: :absent, c: :absent }
+  last = Row { a: each(Printed.all), b: each(Printed.all), c: :absent }
   good = Row { a: :zero, b: :zero, c: :absent }
   layout = Layout { is_line_per_figure: true, repeats_step: false, last_readable: 3 }
   expect_as_modeled([[List.filled(each(3, 4), earlier) + [last]], [[good]]], layout, chunk_size: 1)
@@ -317,8 +314,8 @@ fn Row.text(self) -> Text {
 }
 
 test "no step stays settled once its iteration's number comes again with a miss" (earlier: Row) {
-  miss = each(Cell.high, Cell.nan, Cell.damaged)
-  later = Row { a: each(Cell.zero, Cell.absent), b: miss, c: earlier.c }
+  miss = each(Printed.high, Printed.nan, Printed.damaged)
+  later = Row { a: each(Printed.zero, Printed.absent), b: miss, c: earlier.c }
   var watcher = watcher_with(allowance: 50, opening: 3, window: 8)
   watcher.feed("iteration 1 {earlier.text()}\niteration 1 a = 0, b = 0\n")
   expect watcher.is_settled()
