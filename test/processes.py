@@ -10,6 +10,8 @@ import sys
 import termios
 import time
 
+import workers
+
 # Every solver below begins with this. None of them flushes its output, and none outlasts a minute.
 PRELUDE = """
 import os, signal, sys, time
@@ -29,6 +31,11 @@ def save(*_):
 
 def solver(code):
     return [sys.executable, "-E", "-c", PRELUDE + code]
+
+
+def solver_with_workers(code):
+    folder = os.path.dirname(os.path.abspath(workers.__file__))
+    return solver(f"sys.path.insert(0, {folder!r})\nimport workers\n{code}")
 
 
 def under_shell(command):
@@ -109,85 +116,17 @@ print("SAVED")
         assert output.endswith(b"SAVED\n") and "by SIGUSR1.\nThe command" in report, report
 
 
-# Each worker leaves the group, prepares for `kind` in its own way, and then runs its second part.
-# That returns once it has the signal. A helper's returns only when it's told to.
-LISTENERS = {
-    "sigwait": ("block({kind})", "signal.sigwait({kind})"),
-    "several": ("block({kind, signal.SIGALRM})", "signal.sigwaitinfo({kind, signal.SIGALRM})"),
-    "short_waits": ("block({kind})", "while not signal.sigtimedwait({kind}, 0.0002): pass"),
-    "polling": ("block({kind})", "while kind not in signal.sigpending(): time.sleep(0.02)"),
-    "thread": ("block({kind})", "in_thread(signal.sigwait, {kind})"),
-    "signalfd": ("block({kind})", "os.read(signalfd(kind), 128)"),
-    "all_sigwait": ("block(everything)", "signal.sigwait({kind})"),
-    "all_thread": ("block(everything)", "in_thread(signal.sigwait, {kind})"),
-    "all_signalfd": ("block(everything)", "os.read(signalfd(kind), 128)"),
-}
-HELPERS = {
-    "asleep": ("pass", "until_told()"),
-    "busy": ("pass", "while not os.path.exists('told'): pass"),
-    "other_sigwait": ("block({other})", "until_told(lambda: signal.sigtimedwait({other}, 0.2))"),
-    "other_short_waits": ("block({other})",
-                          "until_told(lambda: signal.sigtimedwait({other}, 0.001))"),
-    "inherited_signalfd": ("signalfd(kind)", "until_told()"),
-    "all_asleep": ("block(everything)", "until_told()"),
-    "all_other_thread": ("block(everything)",
-                         "in_thread(until_told, lambda: signal.sigtimedwait({other}, 0.2))"),
-    "all_other_signalfd": ("block(everything); signalfd(other)", "until_told()"),
-}
-WORKERS = """
-import ctypes, threading
-other = signal.SIGUSR2 if kind == signal.SIGUSR1 else signal.SIGUSR1
-everything = signal.valid_signals() - {signal.SIGALRM}
-
-def block(kinds):
-    signal.pthread_sigmask(signal.SIG_BLOCK, kinds)
-
-def in_thread(function, argument):
-    thread = threading.Thread(target=function, args=[argument])
-    thread.start()
-    thread.join()
-
-def signalfd(kind):
-    return ctypes.CDLL(None).signalfd(-1, (ctypes.c_ulong * 16)(1 << (kind - 1)), 0)
-
-def until_told(pause=lambda: time.sleep(0.02)):
-    while not os.path.exists("told"):
-        pause()
-
-ready, announce = os.pipe()
-for name, (prepare, wait) in (listeners | helpers).items():
-    if os.fork() == 0:
-        os.setsid()
-        signal.alarm(60)
-        exec(prepare)
-        os.close(announce)
-        exec(wait)
-        if name in helpers:  # It dies here if it was sent the signal.
-            signal.pthread_sigmask(signal.SIG_SETMASK, [])
-        os.write(1, f"done {name}\\n".encode())
-        os._exit(0)
-signal.signal(kind, signal.SIG_IGN)
-os.close(announce)
-os.read(ready, 1)
-time.sleep(0.5)
-print(flush=True)
-if is_request:
-    diverge()
-deadline = time.monotonic() + 10
-left = len(listeners)
-while left > 0 and time.monotonic() < deadline:
-    left -= os.waitpid(-1, os.WNOHANG)[0] != 0
-    time.sleep(0.02)
-time.sleep(0.5)
-open("told", "w").close()
-"""
-
-
 def test_a_signal_reaches_all_that_wait_for_it_and_spares_all_others():
     for name, is_request in ("usr1", True), ("xcpu", True), ("usr1", False), ("usr2", False):
         kind = signal.Signals[f"SIG{name.upper()}"]
-        command = solver(f"kind, is_request = {kind.value}, {is_request}\n"
-                         f"listeners, helpers = {LISTENERS}, {HELPERS}\n{WORKERS}")
+        command = solver_with_workers(f"""
+workers.start_listeners_and_helpers(signal.{kind.name})
+signal.signal(signal.{kind.name}, signal.SIG_IGN)
+print(flush=True)
+if {is_request}:
+    diverge()
+workers.dismiss_helpers_after_listeners(signal.{kind.name})
+""")
         tool = start(command, f"--save-signal {name} --save-grace 20s --term-grace 1s"
                      if is_request else "--step-time 20s --save-file STOP --save-grace 1s")
         if not is_request:
@@ -195,38 +134,19 @@ def test_a_signal_reaches_all_that_wait_for_it_and_spares_all_others():
             tool.send_signal(kind)
         output, _ = tool.communicate(timeout=50)
         done = {line[5:] for line in output.decode().splitlines() if line.startswith("done ")}
-        assert done == {*LISTENERS, *HELPERS}, (name, {*LISTENERS, *HELPERS} - done)
+        everyone = {*workers.listeners(kind), *workers.helpers(kind)}
+        assert done == everyone, (name, everyone - done)
         assert tool.returncode == (1 if is_request else 4)
         os.remove("told")
 
 
 def test_every_save_signal_reaches_every_worker_once():
-    # Each worker begins in a place of its own, and the last is suspended.
-    places = ["pass", "os.setpgid(0, 0)", "os.setsid()", "os.setsid(); os.fork() and os._exit(0)",
-              "os.setsid()"]
     for name in "usr1", "usr2", "int", "term", "hup", "quit", "xcpu":
-        command = solver(f"""
-ready, announce = os.pipe()
-for number, place in enumerate({places}):
-    if (worker := os.fork()) == 0:
-        exec(place)
-        signal.alarm(60)
-        heard = []
-        signal.signal(signal.SIG{name.upper()}, lambda *_: heard.append(1))
-        os.close(announce)
-        while not heard:
-            time.sleep(0.02)
-        time.sleep(0.3)
-        os.write(1, f"worker {{number}} heard {{len(heard)}}\\n".encode())
-        os._exit(0)
-os.close(announce)
-os.read(ready, 1)
-os.kill(worker, signal.SIGSTOP)
-diverge()
-""")
+        command = solver_with_workers(f"workers.start_counters(signal.SIG{name.upper()}); diverge()")
         output, _ = finish(start(command, f"--save-signal {name} --save-grace 10s"), 1)
         heard = sorted(line for line in output.decode().splitlines() if line.startswith("worker"))
-        assert heard == [f"worker {number} heard 1" for number in range(len(places))], (name, heard)
+        expected = [f"worker {number} heard 1" for number in range(len(workers.MOVES))]
+        assert heard == expected, (name, heard)
 
 
 def test_the_request_spares_a_helper_that_left_the_group_and_would_die_of_it():

@@ -1,7 +1,8 @@
 #!/bin/sh
-# Replays a log of a million iterations through the built program.
+# Replays the largest logs and the longest lines through the built program, labeled and as tables.
 set -eu
 
+# A million iterations.
 awk 'BEGIN {
   for (step = 1; step <= 50000; step++) {
     print "Load step", step
