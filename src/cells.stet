@@ -2,7 +2,7 @@
 // with one space for each run of blanks.
 import unicode
 import ./figure { Figure }
-import ./labels { Counter }
+import ./findings { Counter }
 
 // `is_cut` says that the line was cut off in this cell, so that it may be only part of a number.
 pub data Cell { text: [u8], is_cut: Bool = false }

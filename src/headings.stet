@@ -1,7 +1,8 @@
 // Recognizes a table's heading, and reads rows by its columns.
 import ./cells { Cell }
 import ./figure
-import ./labels { Findings, Labels, Meaning, Mention }
+import ./findings { Findings, Mention }
+import ./labels { Labels, Meaning }
 
 pub data Heading { columns: List<Meaning> }
 

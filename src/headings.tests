@@ -1,3 +1,5 @@
+import ./plain_text
+
 // The first residual is required, and the others are optional.
 fn names(residuals: [Text], columns: [Text] = []) -> Names {
   known = Labels("step", "iter", residuals).with_unwatched(columns) catch _ { panic("all differ") }
@@ -6,7 +8,7 @@ fn names(residuals: [Text], columns: [Text] = []) -> Names {
 
 // Returns a character for each column: s, i, a residual's position, or a dot if it's unwatched.
 fn Names.outline(self, line: Str) -> Text? {
-  heading = try @heading_in(labels.simplified(line.bytes))
+  heading = try @heading_in(plain_text.simplified(line.bytes))
   heading.columns
     .map(column => match column {
       :step => "s"

@@ -1,7 +1,8 @@
 // What the tests of several modules share.
 import ./figure { Figure }
+import ./findings { Findings }
 import ./iterations { Collector, Event, Grouping }
-import ./labels { Findings, Labels }
+import ./labels { Labels }
 import ./lines { Line, Splitter }
 
 // What a solver may print in a figure's place, and what that stands for.

@@ -1,6 +1,6 @@
 // Gathers figures into iterations, since a solver may print each residual on a line of its own.
 import ./figure { Figure }
-import ./labels { Counter, Findings }
+import ./findings { Counter, Findings }
 
 // It has one figure for each residual. `number` is none if that was unreadable.
 pub data Iteration { number: Int?, figures: List<Figure> }

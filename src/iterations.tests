@@ -31,7 +31,7 @@ test "a lower iteration number begins a new attempt" {
 
 test "an iteration is reported as soon as it has all its figures" {
   var collector = Collector(1, :by_number)
-  mentions = [labels.Mention { residual: 0, figure: :not_finite }]
+  mentions = [findings.Mention { residual: 0, figure: :not_finite }]
   expect collector.add(Findings { iteration: :number(1), mentions: copy mentions[..] }).size == 1
 }
 

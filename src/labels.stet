@@ -1,7 +1,9 @@
 // Finds the labeled numbers in a line, such as "Step 2, iteration 5: force = 1.2E-03".
 import unicode
 import ./figure { Figure }
+import ./findings { Counter, Findings, Mention, is_next }
 import ./lines { Line }
+import ./plain_text
 
 // What a label stands for. A residual is known by its position on the command line. Only a table's
 // column can be `unwatched`.
@@ -10,51 +12,6 @@ pub data Label { words: List<u8>, meaning: Meaning }
 
 // The longest comes first, so that "force ratio" isn't taken for "force".
 pub type Labels { pub readonly all: List<Label> }
-
-pub data Mention { residual: Size, figure: Figure }
-
-// What follows a step's or an iteration's label. Fortran prints stars for a number that's too wide
-// for its field.
-pub type Counter = number(Int) | unreadable
-
-pub fn Counter.value(self) -> Int? {
-  if self is :number(number) { number } else { none }
-}
-
-pub fn is_next(counter: Counter?, latest: Int?) -> Bool {
-  counter is some(:number(number)) and latest is some(before) and before.checked_add(1) == number
-}
-
-// What one line says.
-pub data Findings {
-  step: Counter? = none,
-  iteration: Counter? = none,
-  mentions: List<Mention> = [],
-}
-
-// Returns the line's figure for the residual, which is unreadable if it gives several that differ.
-pub fn Findings.figure(self, residual: Int) -> Figure {
-  claim result is :missing
-    or (any mention in @mentions { mention.residual == residual and mention.figure == result })
-    or (result is :unreadable and @contradicts_itself(residual))
-
-  // No figure is believed, and none is called missing, if the line says otherwise anywhere.
-  claim result is :unreadable or every mention in @mentions {
-    if mention.residual == residual { mention.figure == result }
-  }
-
-  first = @mentions.first_where(mention => mention.residual == residual) else return :missing
-  differs = @mentions.any(other => other.residual == residual and other.figure != first.figure)
-  if differs { :unreadable } else { first.figure }
-}
-
-spec fn Findings.contradicts_itself(self, residual: Int) -> Bool {
-  any one in @mentions {
-    any other in @mentions {
-      one.residual == residual and other.residual == residual and one.figure != other.figure
-    }
-  }
-}
 
 // A label is blank, or can't be told from another.
 pub data BadLabel { label: Text }
@@ -76,21 +33,21 @@ pub fn Labels.with_unwatched(self, columns: [Text]) -> Labels {
 }
 
 fn Labels.add(edit self, label: Str, meaning: Meaning) {
-  words = copy simplified(label.bytes).trim()
+  words = copy plain_text.simplified(label.bytes).trim()
   if words.is_empty() or @all.any(other => other.words == words) { fail BadLabel { label } }
   @all.push(Label { words, meaning })
 }
 
 // Looks up a whole name or label, whatever its case and spacing.
 pub fn Labels.meaning_of(self, name: Str) -> Meaning? {
-  simple = simplified(name.bytes)
+  simple = plain_text.simplified(name.bytes)
   @all.first_where(label => label.words == simple.trim())?.meaning
 }
 
 // A line's first step number counts, unless it only goes on from the current step to the next, as
 // "Step 1 failed, going on to step 2" does.
 pub fn Labels.read(self, line: Line, current_step: Int? = none) -> Findings {
-  @find(simplified(line.bytes), line.is_cut, current_step)
+  @find(plain_text.simplified(line.bytes), line.is_cut, current_step)
 }
 
 // Whether the text has the residual's name, with a whole number after it.
@@ -149,39 +106,6 @@ fn Labels.find(self, text: [u8], is_cut: Bool, current_step: Int?) -> Findings {
 
   findings
 }
-
-// Returns the text in lower case, with one space for each run of blanks, and without color codes.
-pub fn simplified(text: [u8]) -> List<u8> {
-  var simple = List<u8>(), at = 0
-  while at < text.size {
-    if code_size(text[at..]) is some(size) {
-      at += size
-      continue
-    }
-
-    byte = text[at]
-    at += 1
-    if not byte.is_space() {
-      simple.push(byte.lower_ascii())
-    } else if simple.last() != ' ' {
-      simple.push(' ')
-    }
-  }
-
-  simple
-}
-
-// Returns the size of the color code that the text starts with, if it starts with a whole one. A
-// terminal's code for plain text may also choose the usual character set, in one of two ways.
-fn code_size(text: [u8]) -> Size? {
-  if text.starts_with("\u{f}") { return 1 }
-  if text.starts_with("\u{1b}(B") { return 3 }
-  if not text.starts_with("\u{1b}[") { return none }
-  end = text.skip(2, code_parameters)
-  if text.get(end) is some(last) and last.is_letter() { end + 1 } else { none }
-}
-
-const code_parameters = ascii_set("0123456789;:?")
 
 // Whether the label is there, and isn't part of a longer word, as "step" is of "sub-step".
 fn Label.stands_at(self, text: [u8], at: Int) -> Bool {

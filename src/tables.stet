@@ -1,10 +1,11 @@
 // Follows a table of residuals through a solver's output, and turns each of its rows into what one
 // labeled line would say.
 import ./cells { Cell }
+import ./findings { Counter, Findings, Mention, is_next }
 import ./headings { Heading, Names }
 import ./iterations { Collector }
-import ./labels { Counter, Findings, Mention, is_next }
 import ./lines { Line }
+import ./plain_text
 
 // Text that has interrupted the table may be a warning, or may head a table of results. Text right
 // after a step's line may head a list of loads, whose numbers start at 1 just as iterations do.
@@ -27,7 +28,7 @@ pub fn Table.new(names: Names) -> Table { Table { names } }
 // `step` is the number after a step's label, if the line has one. `so_far` has had every earlier
 // line's findings.
 pub fn Table.read(edit self, line: Line, step: Counter?, so_far: Collector) -> Findings {
-  spec simple = labels.simplified(line.bytes)
+  spec simple = plain_text.simplified(line.bytes)
 
   // A figure is only ever taken from its own column of the latest heading, in a row that fits.
   claim (every mention in result.mentions { mention.figure is :unreadable })
@@ -52,7 +53,7 @@ pub fn Table.read(edit self, line: Line, step: Counter?, so_far: Collector) -> F
     @ignored_rows == old @ignored_rows + if result.iteration is none { 1 } else { 0 }
   }
 
-  text = labels.simplified(line.bytes)
+  text = plain_text.simplified(line.bytes)
   if step is none and cells.is_blank_or_border(text) { return Findings {} }
   row = cells.split(text, line.is_cut)
   var findings = Findings { step }
