@@ -1,3 +1,4 @@
+import ./figure { Figure }
 import ./helpers { Present, Printed }
 
 fn labels() -> Labels {
