@@ -4,6 +4,7 @@ import ./findings { Findings }
 import ./iterations { Collector, Event, Grouping }
 import ./labels { Labels }
 import ./lines { Line, Splitter }
+import ./scanner
 
 // What a solver may print in a figure's place, and what that stands for.
 pub table Printed | text: Str | figure: Figure | other_forms: Str {
@@ -44,7 +45,7 @@ pub fn events_of(
 ) -> List<Event> {
   var splitter = Splitter(), collector = Collector(2, grouping), events = List<Event>()
   for line in splitter.split(log.replace("/", "\n")) + [splitter.finish()] {
-    findings = known_labels().read(line, collector.step?.value())
+    findings = scanner.findings_in(line, known_labels(), collector.step)
     events += collector.add(interpret(line, findings, collector))
   }
 

@@ -4,6 +4,7 @@ import ./iterations { Collector, Event, Grouping }
 import ./labels { Labels }
 import ./lines { Line, Splitter }
 import ./monitor { Monitor, Rules, Verdict }
+import ./scanner
 import ./tables { Table }
 
 pub type Cause = hopeless(Verdict) | out_of_time(Duration) | interrupted(unix.SignalKind)
@@ -75,7 +76,7 @@ pub fn Watcher.finish(edit self) {
 }
 
 fn Watcher.read(edit self, line: Line) {
-  labeled = @labels.read(line, @collector.step?.value())
+  labeled = scanner.findings_in(line, @labels, @collector.step)
   findings = if edit @table is some(table) {
     table.read(line, labeled.step, @collector)
   } else {
