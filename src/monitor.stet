@@ -32,13 +32,15 @@ pub type Verdict =
   | above_ceiling(name: Text, Breach)
   | residual(name: Text, Trouble)
 
+// What an attempt has seen of one residual. The gauge is unused if that has no ceiling.
+pub data History { track: Track = Track(), gauge: Gauge = Gauge() }
+
 // One try at a step. A step has several if the solver begins counting its iterations again, or
 // leaves its targets after it has met them.
 pub data Attempt {
   used: Size = 0,
   recent: Deque<Iteration> = Deque(),  // for the report
-  tracks: List<Track>,                 // one for each residual
-  gauges: List<Gauge>,                 // likewise, but unused if it has no ceiling
+  histories: List<History>,            // one for each residual
   is_settled: Bool = false,
 }
 
@@ -51,7 +53,7 @@ pub type Monitor {
   pub readonly unsettled_iterations: Size = 0,
   ledger: Ledger = Ledger(),
 }
-  claim @attempt.tracks.size == @attempt.gauges.size == @rules.residuals.size
+  claim @attempt.histories.size == @rules.residuals.size
   claim if @attempt.is_settled { @unsettled_iterations == 0 }
   claim if @attempt.is_settled or @attempt.used > 0 {
     @ledger.entries.last() == Entry { step: @step, is_met: @attempt.is_settled }
@@ -60,12 +62,14 @@ pub type Monitor {
   // Every trend is still empty at the end of an opening, so neither the opening's figures nor any
   // from before it can ever count in a trend.
   claim if @attempt.used <= @rules.opening {
-    every track in @attempt.tracks { identical(track, Track()) }
+    every history in @attempt.histories { identical(history.track, Track()) }
   }
 
   // No gauge holds a number from before its attempt, or a breach of a ceiling that wasn't given.
-  claim every at, gauge in @attempt.gauges {
-    if @attempt.used == 0 or @rules.residuals[at].ceiling is none { identical(gauge, Gauge()) }
+  claim every at, history in @attempt.histories {
+    if @attempt.used == 0 or @rules.residuals[at].ceiling is none {
+      identical(history.gauge, Gauge())
+    }
   }
 
 // This covers the largest window, even for a residual that's printed only every tenth time.
@@ -78,8 +82,7 @@ pub fn Monitor.new(rules: Rules) -> Monitor {
 }
 
 fn Attempt.new(rules: Rules) -> Attempt {
-  count = rules.residuals.size
-  Attempt { tracks: List.filled(count, Track()), gauges: List.filled(count, Gauge()) }
+  Attempt { histories: List.filled(rules.residuals.size, History {}) }
 }
 
 pub fn Rules.are_met_by(self, figures: [Figure]) -> Bool {
@@ -145,8 +148,8 @@ pub fn Monitor.apply(edit self, event: Event) {
   claim if event is :iteration(it) {
     every at, residual in @rules.residuals {
       if residual.ceiling is some(ceiling) {
-        previous = if @attempt.used == 1 { none } else { (old @attempt).gauges[at].latest }
-        @attempt.gauges[at].follows(previous, it.figures[at], ceiling)
+        previous = if @attempt.used == 1 { none } else { (old @attempt).histories[at].gauge.latest }
+        @attempt.histories[at].gauge.follows(previous, it.figures[at], ceiling)
       }
     }
   }
@@ -185,21 +188,23 @@ pub fn Monitor.after(self, iteration: Iteration) -> Monitor {
 }
 
 fn Attempt.add(edit self, iteration: Iteration, rules: Rules) {
-  proved require iteration.figures.size == rules.residuals.size == @tracks.size == @gauges.size
+  proved require iteration.figures.size == rules.residuals.size == @histories.size
 
   @used += 1
   @is_settled = rules.are_met_by(iteration.figures)
   @recent.push_back(iteration)
   if @recent.size > kept_iterations { @recent.pop_front() }
   for at, residual in rules.residuals {
-    if residual.ceiling is some(ceiling) { @gauges[at].add(iteration.figures[at], @used, ceiling) }
+    if residual.ceiling is some(ceiling) {
+      @histories[at].gauge.add(iteration.figures[at], @used, ceiling)
+    }
   }
 
   // A new load makes the residuals jump, and they may take a few iterations to turn around.
   if @used <= rules.opening { return }
   left = rules.allowance - @used
   for at, residual in rules.residuals {
-    @tracks[at].add(iteration.figures[at], @used, residual.target, rules.window, left)
+    @histories[at].track.add(iteration.figures[at], @used, residual.target, rules.window, left)
   }
 }
 
@@ -213,7 +218,7 @@ pub fn Monitor.last_settled(self) -> Step? {
 }
 
 // Counts the other steps whose latest iteration missed a target.
-pub fn Monitor.abandoned_steps(self) -> Size { @ledger.unsettled_besides(@step) }
+pub fn Monitor.other_unsettled_steps(self) -> Size { @ledger.unsettled_besides(@step) }
 
 // Returns why the run should be stopped now, or none if it should go on.
 pub fn Monitor.verdict(self) -> Verdict? {
@@ -229,12 +234,12 @@ pub fn Monitor.verdict(self) -> Verdict? {
   claim (result is some(:above_ceiling(_, _)))
     == (not @attempt.is_settled
       and @attempt.used > @rules.opening
-      and any gauge in @attempt.gauges { gauge.breach is not none })
+      and any history in @attempt.histories { history.gauge.breach is not none })
   claim if result is some(:above_ceiling(name, breach)) {
     any at, residual in @rules.residuals {
       residual.name == name
-        and identical(@attempt.gauges[at].breach, some(breach))
-        and every left in 0..at { @attempt.gauges[left].breach is none }
+        and identical(@attempt.histories[at].gauge.breach, some(breach))
+        and every left in 0..at { @attempt.histories[left].gauge.breach is none }
     }
   }
 
@@ -260,11 +265,13 @@ pub proof fn only_a_rise_is_stopped(start: Monitor, first: Iteration, second: It
 fn Monitor.attempt_verdict(self) -> Verdict? {
   if @attempt.is_settled or @attempt.used <= @rules.opening { return none }
   for at, residual in @rules.residuals {
-    if @attempt.gauges[at].breach is some(breach) { return :above_ceiling(residual.name, breach) }
+    if @attempt.histories[at].gauge.breach is some(breach) {
+      return :above_ceiling(residual.name, breach)
+    }
   }
 
   for at, residual in @rules.residuals {
-    if @attempt.tracks[at].trouble(residual.is_required, @rules.window) is some(trouble) {
+    if @attempt.histories[at].track.trouble(residual.is_required, @rules.window) is some(trouble) {
       return :residual(residual.name, trouble)
     }
   }
@@ -292,11 +299,11 @@ pub fn Monitor.is_doomed_by(self, figures: [Figure]) -> Bool {
   if used >= @rules.allowance { return true }
   for at, residual in @rules.residuals {
     if residual.ceiling is some(ceiling)
-        and @attempt.gauges[at].breach_by(figures[at], ceiling) is not none {
+        and @attempt.histories[at].gauge.breach_by(figures[at], ceiling) is not none {
       return true
     }
 
-    var track = copy @attempt.tracks[at]
+    var track = copy @attempt.histories[at].track
     track.add(figures[at], used, residual.target, @rules.window, @rules.allowance - used)
     if figures[at] is not :missing
         and track.trouble(residual.is_required, @rules.window) is not none {

@@ -40,7 +40,7 @@ test "the last step that settled is remembered past those that didn't" {
   }
 
   monitor.apply(:new_step(:number(5)))
-  expect monitor.last_settled() == :numbered(3) and monitor.abandoned_steps() == 2
+  expect monitor.last_settled() == :numbered(3) and monitor.other_unsettled_steps() == 2
 }
 
 test "a step that leaves its targets again, or is tried again, is no longer settled" {

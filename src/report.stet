@@ -42,15 +42,15 @@ pub fn text(run: Watcher, outcome: Outcome?) -> Text {
     "Last load step that settled: {last_settled}",
   ]
 
-  abandoned = evidence.abandoned_steps()
-  if abandoned > 0 { lines.push("Earlier steps that never settled: {abandoned}") }
+  unsettled = evidence.other_unsettled_steps()
+  if unsettled > 0 { lines.push("Earlier steps that never settled: {unsettled}") }
   by_the_end = step_number(run.monitor.last_settled())
   if by_the_end != last_settled {
     lines.push("Last that settled by the end of the output: {by_the_end}")
   }
 
   for at, residual in evidence.rules.residuals {
-    track = evidence.attempt.tracks[at]
+    track = evidence.attempt.histories[at].track
     if track.trend is some(trend) and track.overflows == 0 {
       lines.push("Trend of {residual.name}: {outlook(trend)}")
     }

@@ -1,4 +1,4 @@
-// One residual's history within an attempt at a step, and the case against it so far.
+// One residual's trend and overflows within an attempt at a step, and the case against it so far.
 import ./figure { Figure, Target }
 import ./trend { Point, Trend, Window }
 
