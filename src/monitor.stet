@@ -37,11 +37,14 @@ pub data History { track: Track = Track(), gauge: Gauge = Gauge() }
 
 // One try at a step. A step has several if the solver begins counting its iterations again, or
 // leaves its targets after it has met them.
+//
+// It holds all that a verdict rests on and no more, so that a copy is cheap to try figures on.
 pub data Attempt {
   used: Size = 0,
-  recent: Deque<Iteration> = Deque(),  // for the report
-  histories: List<History>,            // one for each residual
+  histories: List<History>,  // one for each residual
   is_settled: Bool = false,
+  // How many of the step's latest iterations in a row were unsettled, counting earlier attempts'.
+  unsettled_iterations: Size = 0,
 }
 
 pub type Monitor {
@@ -49,12 +52,11 @@ pub type Monitor {
   pub readonly step: Step = :unnumbered,
   pub readonly steps_begun: Size = 0,
   pub readonly attempt: Attempt,
-  // How many of the step's latest iterations in a row were unsettled, over all its attempts.
-  pub readonly unsettled_iterations: Size = 0,
+  pub readonly recent: Deque<Iteration> = Deque(),  // the attempt's iterations, for the report
   ledger: Ledger = Ledger(),
 }
   claim @attempt.histories.size == @rules.residuals.size
-  claim if @attempt.is_settled { @unsettled_iterations == 0 }
+  claim if @attempt.is_settled { @attempt.unsettled_iterations == 0 }
   claim if @attempt.is_settled or @attempt.used > 0 {
     @ledger.entries.last() == Entry { step: @step, is_met: @attempt.is_settled }
   }
@@ -79,28 +81,6 @@ pub fn Monitor.new(rules: Rules) -> Monitor {
   claim result.last_settled() is none and identical(result.rules, rules)
 
   Monitor { rules, attempt: Attempt(rules) }
-}
-
-fn Attempt.new(rules: Rules) -> Attempt {
-  Attempt { histories: List.filled(rules.residuals.size, History {}) }
-}
-
-pub fn Rules.are_met_by(self, figures: [Figure]) -> Bool {
-  require figures.size == @residuals.size
-  claim result == every at, residual in @residuals {
-    if residual.is_required { figures[at] is :value(size) and size <= residual.target }
-  }
-
-  // An iteration whose figures are all lost or damaged settles nothing.
-  claim if result {
-    any figure in figures { figure is :value(_) }
-  }
-
-  for at, residual in @residuals {
-    if residual.is_required and not figures[at].meets(residual.target) { return false }
-  }
-
-  true
 }
 
 pub fn Monitor.apply(edit self, event: Event) {
@@ -137,10 +117,10 @@ pub fn Monitor.apply(edit self, event: Event) {
     }
 
   // The overall allowance starts over only at a new step or a settled iteration.
-  claim @unsettled_iterations == match event {
+  claim @attempt.unsettled_iterations == match event {
     :new_step(_) => 0
-    :new_attempt => old @unsettled_iterations
-    :iteration(_) => if @attempt.is_settled { 0 } else { old @unsettled_iterations + 1 }
+    :new_attempt => old @attempt.unsettled_iterations
+    :iteration(_) => if @attempt.is_settled { 0 } else { old @attempt.unsettled_iterations + 1 }
   }
 
   // Each residual that has a ceiling is gauged by its own figure, against its own attempt's
@@ -158,21 +138,16 @@ pub fn Monitor.apply(edit self, event: Event) {
     :new_step(counter) => {
       @step = if counter is :number(number) { :numbered(number) } else { :unreadable(@steps_begun) }
       @steps_begun += 1
-      @unsettled_iterations = 0
       @attempt = Attempt(@rules)
     }
-    :new_attempt => @attempt = Attempt(@rules)
+    :new_attempt => @attempt.start_over(@rules)
     :iteration(iteration) => {
-      // A jump away from the targets is most likely a new load, whose label was lost or damaged.
-      if @attempt.is_settled and not @rules.are_met_by(iteration.figures) {
-        @attempt = Attempt(@rules)
-      }
-
-      @attempt.add(iteration, @rules)
-      if @attempt.is_settled { @unsettled_iterations = 0 } else { @unsettled_iterations += 1 }
+      @attempt.add(iteration.figures, @rules)
+      @recent.push_back(iteration)
     }
   }
 
+  while @recent.size > min(@attempt.used, kept_iterations) { @recent.pop_front() }
   if event is not :new_step(_) {
     @ledger.add(Entry { step: @step, is_met: @attempt.is_settled })
   }
@@ -185,27 +160,6 @@ pub fn Monitor.after(self, iteration: Iteration) -> Monitor {
   var later = copy self
   later.apply(:iteration(iteration))
   later
-}
-
-fn Attempt.add(edit self, iteration: Iteration, rules: Rules) {
-  proved require iteration.figures.size == rules.residuals.size == @histories.size
-
-  @used += 1
-  @is_settled = rules.are_met_by(iteration.figures)
-  @recent.push_back(iteration)
-  if @recent.size > kept_iterations { @recent.pop_front() }
-  for at, residual in rules.residuals {
-    if residual.ceiling is some(ceiling) {
-      @histories[at].gauge.add(iteration.figures[at], @used, ceiling)
-    }
-  }
-
-  // A new load makes the residuals jump, and they may take a few iterations to turn around.
-  if @used <= rules.opening { return }
-  left = rules.allowance - @used
-  for at, residual in rules.residuals {
-    @histories[at].track.add(iteration.figures[at], @used, residual.target, rules.window, left)
-  }
 }
 
 pub fn Monitor.last_settled(self) -> Step? {
@@ -222,7 +176,7 @@ pub fn Monitor.other_unsettled_steps(self) -> Size { @ledger.unsettled_besides(@
 
 // Returns why the run should be stopped now, or none if it should go on.
 pub fn Monitor.verdict(self) -> Verdict? {
-  spec is_spent = @unsettled_iterations >= @rules.overall_allowance
+  spec is_spent = @attempt.unsettled_iterations >= @rules.overall_allowance
   claim if @attempt.is_settled { result is none }
   claim if @attempt.used <= @rules.opening { result is none or result == :overall_allowance_used }
   claim if is_spent { result is not none } else { result != :overall_allowance_used }
@@ -243,8 +197,7 @@ pub fn Monitor.verdict(self) -> Verdict? {
     }
   }
 
-  if @attempt_verdict() is some(verdict) { return verdict }
-  if @unsettled_iterations >= @rules.overall_allowance { :overall_allowance_used } else { none }
+  @attempt.verdict(@rules)
 }
 
 // A residual that's within its ceiling, or is no larger than in the iteration before, never gets a
@@ -262,28 +215,11 @@ pub proof fn only_a_rise_is_stopped(start: Monitor, first: Iteration, second: It
   }
 }
 
-fn Monitor.attempt_verdict(self) -> Verdict? {
-  if @attempt.is_settled or @attempt.used <= @rules.opening { return none }
-  for at, residual in @rules.residuals {
-    if @attempt.histories[at].gauge.breach is some(breach) {
-      return :above_ceiling(residual.name, breach)
-    }
-  }
-
-  for at, residual in @rules.residuals {
-    if @attempt.histories[at].track.trouble(residual.is_required, @rules.window) is some(trouble) {
-      return :residual(residual.name, trouble)
-    }
-  }
-
-  if @attempt.used >= @rules.allowance { :allowance_used } else { none }
-}
-
 // Whether an iteration that has these figures so far is sure to bring a verdict, whatever its
 // missing ones turn out to be. They may never come, so a stop can't wait for them.
 pub fn Monitor.is_doomed_by(self, figures: [Figure]) -> Bool {
   require figures.size == @rules.residuals.size
-  spec is_last_overall = @unsettled_iterations + 1 >= @rules.overall_allowance
+  spec is_last_overall = @attempt.unsettled_iterations + 1 >= @rules.overall_allowance
   claim if result {
     (@attempt.used >= @rules.opening or is_last_overall) and not @rules.are_met_by(figures)
   }
@@ -293,25 +229,81 @@ pub fn Monitor.is_doomed_by(self, figures: [Figure]) -> Bool {
   }
 
   if not @rules.are_missed_by(figures) { return false }
-  if @unsettled_iterations + 1 >= @rules.overall_allowance { return true }
-  used = Size.of(@attempt.used + 1) else panic("no step has 2^56 iterations")
-  if @attempt.is_settled or used <= @rules.opening { return false }
-  if used >= @rules.allowance { return true }
-  for at, residual in @rules.residuals {
-    if residual.ceiling is some(ceiling)
-        and @attempt.histories[at].gauge.breach_by(figures[at], ceiling) is not none {
-      return true
-    }
 
-    var track = copy @attempt.histories[at].track
-    track.add(figures[at], used, residual.target, @rules.window, @rules.allowance - used)
-    if figures[at] is not :missing
-        and track.trouble(residual.is_required, @rules.window) is not none {
-      return true
-    }
+  // The missing figures can't settle the step now, so they could only add reasons to give up.
+  var trial = copy @attempt
+  trial.add(figures, @rules)
+  trial.verdict(@rules) is not none
+}
+
+fn Attempt.new(rules: Rules) -> Attempt {
+  Attempt { histories: List.filled(rules.residuals.size, History {}) }
+}
+
+// Begins the same step's next attempt.
+fn Attempt.start_over(edit self, rules: Rules) {
+  self = Attempt { ..Attempt(rules), unsettled_iterations: @unsettled_iterations }
+}
+
+fn Attempt.add(edit self, figures: [Figure], rules: Rules) {
+  proved require figures.size == rules.residuals.size == @histories.size
+
+  // A jump away from the targets is most likely a new load, whose label was lost or damaged.
+  is_met = rules.are_met_by(figures)
+  if @is_settled and not is_met { @start_over(rules) }
+
+  @used += 1
+  @is_settled = is_met
+  if is_met { @unsettled_iterations = 0 } else { @unsettled_iterations += 1 }
+  for at, residual in rules.residuals {
+    if residual.ceiling is some(ceiling) { @histories[at].gauge.add(figures[at], @used, ceiling) }
   }
 
-  false
+  // A new load makes the residuals jump, and they may take a few iterations to turn around.
+  if @used <= rules.opening { return }
+  left = rules.allowance - @used
+  for at, residual in rules.residuals {
+    @histories[at].track.add(figures[at], @used, residual.target, rules.window, left)
+  }
+}
+
+// These are all the reasons to find a step hopeless, and the first that applies is reported.
+fn Attempt.verdict(self, rules: Rules) -> Verdict? {
+  proved require rules.residuals.size == @histories.size
+
+  if not @is_settled and @used > rules.opening {
+    for at, residual in rules.residuals {
+      breach = @histories[at].gauge.breach else continue
+      return :above_ceiling(residual.name, breach)
+    }
+
+    for at, residual in rules.residuals {
+      trouble = @histories[at].track.trouble(residual.is_required, rules.window) else continue
+      return :residual(residual.name, trouble)
+    }
+
+    if @used >= rules.allowance { return :allowance_used }
+  }
+
+  if @unsettled_iterations >= rules.overall_allowance { :overall_allowance_used } else { none }
+}
+
+pub fn Rules.are_met_by(self, figures: [Figure]) -> Bool {
+  require figures.size == @residuals.size
+  claim result == every at, residual in @residuals {
+    if residual.is_required { figures[at] is :value(size) and size <= residual.target }
+  }
+
+  // An iteration whose figures are all lost or damaged settles nothing.
+  claim if result {
+    any figure in figures { figure is :value(_) }
+  }
+
+  for at, residual in @residuals {
+    if residual.is_required and not figures[at].meets(residual.target) { return false }
+  }
+
+  true
 }
 
 fn Rules.are_missed_by(self, figures: [Figure]) -> Bool {

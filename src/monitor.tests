@@ -256,7 +256,7 @@ test "a ceiling dooms an unfinished iteration exactly when any ending would brin
 test "a long attempt keeps its latest iterations for the report" {
   var monitor = monitor_with(allowance: 2 * kept_iterations)
   for _ in 0..=kept_iterations { monitor.see(:missing, :missing) }
-  recent = monitor.attempt.recent
+  recent = monitor.recent
   expect recent.size == kept_iterations and recent.last()?.number == kept_iterations + 1
 }
 

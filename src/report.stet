@@ -164,7 +164,7 @@ fn place(monitor: Monitor) -> Text {
     :unreadable(_) => "in a load step whose number is unreadable"
   }
 
-  latest = monitor.attempt.recent.last() else return "{step}, before any iteration"
+  latest = monitor.recent.last() else return "{step}, before any iteration"
   number = latest.number else return "{step}, at an iteration whose number is unreadable"
   "{step}, at iteration {number}"
 }
@@ -180,7 +180,8 @@ fn step_number(step: Step?) -> Text {
 
 // Returns the iterations to show, which are all that the decision rests on.
 fn shown_iterations(run: Watcher) -> List<Iteration> {
-  attempt = run.decision?.evidence.attempt else run.monitor.attempt
+  evidence = run.decision?.evidence else run.monitor
+  attempt = evidence.attempt
   count = match run.decision?.cause {
     some(:hopeless(:residual(_, :trend(trend)))) =>
       Size.of(attempt.used - trend.since + 1) else panic("a trend lies within its attempt")
@@ -189,7 +190,7 @@ fn shown_iterations(run: Watcher) -> List<Iteration> {
     else => usual_rows
   }
 
-  copy attempt.recent.into_list().last_items(count)
+  copy evidence.recent.into_list().last_items(count)
 }
 
 const usual_rows = 8

@@ -35,15 +35,16 @@ pub type Watcher {
     or @monitor.attempt.used < @monitor.rules.allowance
 
   // Nor past its overall allowance, however often it retries.
-  claim @decision is not none or @monitor.unsettled_iterations < @monitor.rules.overall_allowance
+  claim @decision is not none
+    or @monitor.attempt.unsettled_iterations < @monitor.rules.overall_allowance
 
   // No run is found hopeless while its step is settled. Only the overall allowance can stop it in
   // an opening, and that outlasts the opening at the start of a step.
   claim if @decision is some(Decision { cause: :hopeless(verdict), evidence }) {
     not evidence.attempt.is_settled
       and if verdict is :overall_allowance_used {
-        evidence.unsettled_iterations == evidence.rules.overall_allowance
-          and evidence.unsettled_iterations > evidence.rules.opening
+        evidence.attempt.unsettled_iterations == evidence.rules.overall_allowance
+          and evidence.attempt.unsettled_iterations > evidence.rules.opening
       } else {
         evidence.attempt.used > evidence.rules.opening
       }
@@ -109,7 +110,7 @@ pub fn Watcher.must_stop(self) -> Bool {
   claim if result and @decision is none {
     not @is_settled()
       and (@monitor.attempt.used >= @monitor.rules.opening
-        or @monitor.unsettled_iterations + 1 == @monitor.rules.overall_allowance)
+        or @monitor.attempt.unsettled_iterations + 1 == @monitor.rules.overall_allowance)
   }
 
   @decision is not none or (@collector.open() is some(open) and @monitor.is_doomed_by(open.figures))
