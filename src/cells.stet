@@ -42,16 +42,16 @@ pub fn is_blank_or_border(line: [u8]) -> Bool {
   line.all(byte => byte is ' ' | '-' | '=' | '+' | '|')
 }
 
-pub fn form_row(cells: [Cell]) -> Bool {
+pub fn is_row(cells: [Cell]) -> Bool {
   start = cells.find_where(cell => not cell.text.is_empty()) else return false
   first = cells[start]
   is_figure = figure.parse(first.text) is :value(_) | :not_finite
-  if not (is_figure or first.is_stars() or first.is_run_together() or first.has_two_figures()) {
-    return false
-  }
+  if not (is_figure or first.is_stars() or first.is_run_together()) { return false }
 
   // As in "inf norm 1e-9".
-  if figure.is_nan_or_inf(first.text) and cells.get(start + 1) is some(next) and next.is_word() {
+  if figure.spells_nan_or_inf(first.text)
+      and cells.get(start + 1) is some(next)
+      and next.is_word() {
     return false
   }
 
@@ -63,38 +63,42 @@ fn Cell.is_stars(self) -> Bool { not @text.is_empty() and @text.all(byte => byte
 
 fn Cell.is_word(self) -> Bool {
   not @text.is_empty()
-    and not figure.is_nan_or_inf(@text)
+    and not figure.spells_nan_or_inf(@text)
     and @text.utf8_lossy().chars.all(char => unicode.is_letter(char))
 }
 
-fn Cell.is_numeric(self) -> Bool {
-  @text.any(byte => byte.is_digit()) or figure.parse(@text) is :not_finite
-}
+fn Cell.is_numeric(self) -> Bool { has_digit(@text) or figure.spells_nan_or_inf(@text) }
 
-// Whether a counter has run into the next cell, as in "2-1.0e-03" and "2*****", but not in a date.
+// Whether it's two cells with no blank between them, because the second has overflowed into stars,
+// as in "2*****", or has a sign, as in "2-1.0e-03" and "nan-1.0e-03". The first may be stars too.
 fn Cell.is_run_together(self) -> Bool {
-  end = @text.skip(0, digits_or_stars)
-  end > 0
-    and has_only_number_bytes(@text)
-    and (@text.has('*') or (@text[end..] is ['+' | '-', ..] and @text.has('.')))
-}
-
-// Whether a figure has run into a signed one, as in "nan-1.0e-03" and "5.0e+03-1.0e-03". With no
-// point, two numbers may be a date or a range.
-fn Cell.has_two_figures(self) -> Bool {
-  for at in 1..@text.size {
-    if @text[at] is not '+' | '-' or @text[at - 1] is 'e' | 'd' { continue }
-    (first, rest) = (@text[..at], @text[at..])
-    is_number = has_only_number_bytes(rest) and rest.any(byte => byte.is_digit())
-    return (figure.is_nan_or_inf(first) or (figure.is_numeral(first) and @text.has('.')))
-      and (figure.is_nan_or_inf(rest) or is_number)
+  if @text is ['0'..='9' | '*', ..] and @text.has('*') and has_only_number_bytes(@text) {
+    return true
   }
 
-  false
+  (first, second) = cut_before_sign(@text) else return false
+
+  // With no point, two numbers may be a date or a range.
+  is_first_figure = figure.spells_nan_or_inf(first) or (figure.is_numeral(first) and @text.has('.'))
+
+  // After a counter, even a figure that has lost its digits will do, as in "2-.".
+  is_after_counter = first.all(byte => byte.is_digit())
+  is_second_figure = figure.spells_nan_or_inf(second)
+    or (has_only_number_bytes(second) and (has_digit(second) or is_after_counter))
+  is_first_figure and is_second_figure
 }
+
+// Cuts at the first sign that's neither the text's own nor an exponent's.
+fn cut_before_sign(text: [u8]) -> ([u8], [u8])? {
+  for at in 1..text.size {
+    if text[at] is '+' | '-' and text[at - 1] is not 'e' | 'd' { return (text[..at], text[at..]) }
+  }
+
+  none
+}
+
+fn has_digit(text: [u8]) -> Bool { text.any(byte => byte.is_digit()) }
 
 fn has_only_number_bytes(text: [u8]) -> Bool {
-  text.all(byte => digits_or_stars.has(byte) or byte is '.' | '+' | '-' | 'e' | 'd')
+  text.all(byte => byte is '0'..='9' | '*' | '.' | '+' | '-' | 'e' | 'd')
 }
-
-const digits_or_stars = ascii_set("0123456789*")

@@ -5,7 +5,7 @@ fn shown(line: Str, is_cut: Bool = false) -> Text {
     .join("")
 }
 
-fn is_row(line: Str) -> Bool { form_row(split(line.bytes)) }
+fn reads_as_row(line: Str) -> Bool { is_row(split(line.bytes)) }
 
 test "a line is split at its bars, or else at its blanks" {
   expect shown(" 1 4.1e+02 - ") == "1/4.1e+02/-/"
@@ -29,22 +29,30 @@ test "a border has nothing but its own characters" {
 }
 
 test "a row starts with a number, NaN, Inf or stars" {
-  expect is_row("{each("1", "-2.5", ".5d+02", "1e999", "*", "***")} 5.0 1.0")
-  expect is_row("| | | 2 | 5.0 |")
-  expect is_row("{each("", "-", "+")}{each("nan", "nan(ind)", "inf", "infinity")} 5.0 1.0")
-  expect not is_row("{each("n1", "-", "nano", "info", "3rd", "***error", "**end**")} 5.0 1.0 2.0")
-  expect not is_row("{each("12:00:01", "2027-01-07", "07.01.2027")} 5.0 1.0")
+  expect reads_as_row("{each("1", "-2.5", ".5d+02", "1e999", "*", "***")} 5.0 1.0")
+  expect reads_as_row("| | | 2 | 5.0 |")
+  expect reads_as_row("{each("", "-", "+")}{each("nan", "nan(ind)", "inf", "infinity")} 5.0 1.0")
+  expect not reads_as_row(
+    "{each("n1", "-", "nano", "info", "3rd", "***error", "**end**")} 5.0 1.0 2.0"
+  )
+  expect not reads_as_row("{each("12:00:01", "2027-01-07", "07.01.2027")} 5.0 1.0")
 }
 
 test "a row's first cell may have run into the next" {
-  expect is_row("{each("2-1.0e-03", "2-1.0e-03-2.0e-05", "2*****", "**1.0e-03", "**-.1d+01")} 1.0")
+  expect reads_as_row(
+    "{each("2-1.0e-03", "2-1.0e-03-2.0e-05", "2*****", "**1.0e-03", "**-.1d+01")} 1.0"
+  )
+}
+
+test "a figure that has lost its digits may run into a counter, but not into another figure" {
+  expect reads_as_row("2-. 1.0") and not reads_as_row("{each("2.0", "-2", "nan")}-. 1.0 1.0")
 }
 
 test "more than half of a row's cells are numeric, apart from empty ones and stars" {
-  expect is_row(each("1", "1 nan -inf", "1 5.0 -", "1 0,5 ok", "1 *** ***", "| 1 | | | |"))
-  expect not is_row(each("1 -", "1 5.0 - -", "3 elements are distorted", "| 1 | | ok |"))
-  expect not is_row(each("", "| |", "*** warning ***", "*****", "** *** ***"))
-  expect not is_row(each("nan detected", "nan found in element 12", "inf norm = 1e-3"))
+  expect reads_as_row(each("1", "1 nan -inf", "1 5.0 -", "1 0,5 ok", "1 *** ***", "| 1 | | | |"))
+  expect not reads_as_row(each("1 -", "1 5.0 - -", "3 elements are distorted", "| 1 | | ok |"))
+  expect not reads_as_row(each("", "| |", "*** warning ***", "*****", "** *** ***"))
+  expect not reads_as_row(each("nan detected", "nan found in element 12", "inf norm = 1e-3"))
 }
 
 fn nan_or_inf() -> Text { "{each("", "-", "+")}{each("nan", "inf", "infinity")}" }
@@ -62,13 +70,13 @@ test "a word after NaN or Inf makes its line text, and any other cell doesn't" (
 ) {
   word = first.text + others.map(letter => letter.text).join("")
   (start, gap) = (nan_or_inf(), each(" ", " | "))
-  expect not is_row("{start}{gap}{word}{gap}1e-9{gap}2")
-  expect is_row("5{gap}{word}{gap}1e-9{gap}2") and is_row("{start}{gap}2{gap}{word}")
+  expect not reads_as_row("{start}{gap}{word}{gap}1e-9{gap}2")
+  expect reads_as_row("5{gap}{word}{gap}1e-9{gap}2") and reads_as_row("{start}{gap}2{gap}{word}")
   for cell in ["nan", "infinity", "-inf", "-", "—", "n/a", "***", "{word}2"] {
-    expect is_row("{start}{gap}{cell}{gap}2")
+    expect reads_as_row("{start}{gap}{cell}{gap}2")
   }
 
-  expect is_row("| {start} | | {word} | 2 |")
+  expect reads_as_row("| {start} | | {word} | 2 |")
 }
 
 test "a row is still one when a signed figure runs into its first" (whole: u16, fraction: u8) {
@@ -76,15 +84,15 @@ test "a row is still one when a signed figure runs into its first" (whole: u16, 
   for first in forms + ["{whole}", "-{whole}.5e+00", "nan", "-nan", "inf", "+infinity"] {
     for second in forms {
       for rest in ["-{second}", "+{second}", "-{second}-{second}", "-{second}****"] {
-        expect is_row("{first} {rest} 2") and is_row("{first}{rest} 2")
+        expect reads_as_row("{first} {rest} 2") and reads_as_row("{first}{rest} 2")
       }
     }
   }
 
-  expect is_row("{each("nan", "-inf", "1.5")}{each("-{whole}", "+1e-9", "-inf")} 5.0 2")
+  expect reads_as_row("{each("nan", "-inf", "1.5")}{each("-{whole}", "+1e-9", "-inf")} 5.0 2")
 }
 
 test "a word with a hyphen in it doesn't start a row" {
-  expect not is_row("{nan_or_inf()}{each("-", "-norm", "-2norm", "-e", "o-1.0")} 1e-9 2")
-  expect not is_row("{each("1.5-fold", "3-4", "1.2.3-1", "2027-01-07")} 1e-9 2")
+  expect not reads_as_row("{nan_or_inf()}{each("-", "-norm", "-2norm", "-e", "o-1.0")} 1e-9 2")
+  expect not reads_as_row("{each("1.5-fold", "3-4", "1.2.3-1", "2027-01-07")} 1e-9 2")
 }

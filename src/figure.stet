@@ -4,7 +4,8 @@
 pub type Magnitude = F64 where 0.0 <= it <= F64.max_value()
 pub type Target = F64 where 0.0 < it <= F64.max_value(), "needs a target above zero"
 
-// `not_finite` is a NaN or an infinity, which is what a solver prints once its numbers overflow.
+// `not_finite` is a NaN or an infinity, which is what a solver prints once its numbers overflow, or
+// a number in digits that's too large for a float, such as 1e999.
 pub type Figure = missing | unreadable | not_finite | value(Magnitude)
 
 pub fn Figure.meets(self, target: Target) -> Bool {
@@ -42,8 +43,8 @@ pub fn parse(word: [u8]) -> Figure {
   claim result is not :missing
 
   unsigned = without_sign(word)
-  if is_not_finite(unsigned) { return :not_finite }
   end = unsigned.skip(0, mantissa_bytes)
+  if end == 0 and spells_nan_or_inf(word) { return :not_finite }
   mantissa = unsigned[..end]
   points = mantissa.count(byte => byte == '.')
   if points > 1 or points == mantissa.size { return :unreadable }
@@ -55,17 +56,19 @@ pub fn parse(word: [u8]) -> Figure {
 }
 
 // Whether the word is a number in digits, even one that's too large for a float.
-pub fn is_numeral(word: [u8]) -> Bool { parse(word) is not :unreadable and not is_nan_or_inf(word) }
+pub fn is_numeral(word: [u8]) -> Bool {
+  parse(word) is not :unreadable and not spells_nan_or_inf(word)
+}
 
-pub fn is_nan_or_inf(word: [u8]) -> Bool { is_not_finite(without_sign(word)) }
+// Whether the word is NaN or Inf in letters. "1e999" isn't, though it parses as `not_finite` too.
+pub fn spells_nan_or_inf(word: [u8]) -> Bool {
+  name = without_sign(word)
+  name == "nan" or name.starts_with("nan(") or name == "inf" or name == "infinity"
+}
 
 const mantissa_bytes = ascii_set("0123456789.")
 
 fn without_sign(word: [u8]) -> [u8] { word.strip_prefix("-") else word.strip_prefix("+") else word }
-
-fn is_not_finite(word: [u8]) -> Bool {
-  word == "nan" or word.starts_with("nan(") or word == "inf" or word == "infinity"
-}
 
 // Fortran writes 1.5d-3 for double precision, and drops the letter from a three-digit exponent, as
 // in 1.5-100.

@@ -49,7 +49,7 @@ pub fn Table.read(edit self, line: Line, step: Counter?, so_far: Collector) -> F
   claim if step is none
       and new_heading is none
       and not cells.is_blank_or_border(simple)
-      and cells.form_row(cells.split(simple, line.is_cut)) {
+      and cells.is_row(cells.split(simple, line.is_cut)) {
     @ignored_rows == old @ignored_rows + if result.iteration is none { 1 } else { 0 }
   }
 
@@ -69,7 +69,7 @@ pub fn Table.read(edit self, line: Line, step: Counter?, so_far: Collector) -> F
     @heading = heading
     @place = :inside
     @heading_awaits_row = true
-  } else if cells.form_row(row) {
+  } else if cells.is_row(row) {
     findings = @read_row(row, so_far)
     @heading_awaits_row = false
     @step_awaits_row = false
