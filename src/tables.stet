@@ -5,19 +5,13 @@ import ./findings { Counter, Findings, Mention, is_next }
 import ./headings { Heading, Names }
 import ./iterations { Collector }
 import ./lines { Line }
+import ./places { Numbering, Place }
 import ./plain_text
-
-// Text that has interrupted the table may be a warning, or may head a table of results. Text right
-// after a step's line may head a list of loads, whose numbers start at 1 just as iterations do.
-type Place = after_step | inside | interrupted | outside
 
 pub type Table {
   names: Names,
   pub readonly heading: Heading? = none,
   place: Place = :outside,
-  // No row has come since the latest heading, or since the step's line. An ignored one counts.
-  heading_awaits_row: Bool = false,
-  step_awaits_row: Bool = false,
   pub readonly misfit_rows: Size = 0,
   pub readonly ignored_rows: Size = 0,
 }
@@ -54,66 +48,55 @@ pub fn Table.read(edit self, line: Line, step: Counter?, so_far: Collector) -> F
   }
 
   text = plain_text.simplified(line.bytes)
-  if step is none and cells.is_blank_or_border(text) { return Findings {} }
-  row = cells.split(text, line.is_cut)
-  var findings = Findings { step }
-  if step is not none {
-    // Once a step has a row, its number again is only text. But "step **" may be the next step.
-    if step != so_far.step or step == :unreadable or @step_awaits_row {
-      @place = :after_step
-      @step_awaits_row = true
-    } else {
-      @interrupt()
+  match kind_of(text, line.is_cut, step, @names) {
+    // A second "step **" may be the next step.
+    :step => @place = @place.past_step(is_repeat: step == so_far.step and step != :unreadable)
+    :border => {}
+    :heading(heading) => {
+      @heading = heading
+      @place = @place.past_heading()
     }
-  } else if @names.heading_in(text) is some(heading) {
-    @heading = heading
-    @place = :inside
-    @heading_awaits_row = true
-  } else if cells.is_row(row) {
-    findings = @read_row(row, so_far)
-    @heading_awaits_row = false
-    @step_awaits_row = false
-  } else {
-    @interrupt()
+    :row(row) => return @read_row(row, so_far)
+    :text => @place = @place.past_text()
   }
 
-  findings
+  Findings { step }
 }
 
-fn Table.interrupt(edit self) {
-  @place = match @place {
-    :inside | :interrupted => :interrupted
-    :after_step | :outside => :outside
-  }
+type LineKind = step | border | heading(Heading) | row(List<Cell>) | text
+
+fn kind_of(text: [u8], is_cut: Bool, step: Counter?, names: Names) -> LineKind {
+  from text
+
+  if step is not none { return :step }
+  if cells.is_blank_or_border(text) { return :border }
+  if names.heading_in(text) is some(heading) { return :heading(heading) }
+  row = cells.split(text, is_cut)
+  if cells.is_row(row) { :row(row) } else { :text }
 }
 
 fn Table.read_row(edit self, row: [Cell], so_far: Collector) -> Findings {
   claim @ignored_rows == old @ignored_rows + if result.iteration is none { 1 } else { 0 }
 
-  heading = @heading else return @ignore_row()
-  fitted = heading.read(row)
-  is_mine = match @place {
-    :after_step | :inside => true
-    :interrupted => fitted is some(findings) and @goes_on_at(findings, so_far)
-    :outside => false
+  fitted = @heading?.read(row)
+  @place = if @heading is none { :outside } else { @place.past_row(numbering_of(fitted, so_far)) }
+  if @place is :outside {
+    @ignored_rows += 1
+    return Findings {}
   }
 
-  @place = if is_mine { :inside } else { :outside }
-  if not is_mine { return @ignore_row() }
   if fitted is none { @misfit_rows += 1 }
   fitted else unreadable_iteration(@names.is_required.size)
 }
 
-fn Table.ignore_row(edit self) -> Findings {
-  @ignored_rows += 1
-  Findings {}
-}
+// `fitted` is none for a row that doesn't fit, whose numbers can't be read.
+fn numbering_of(fitted: Findings?, so_far: Collector) -> Numbering {
+  row = fitted else return :other
+  if is_next(row.step, so_far.step?.value()) or is_next(row.iteration, so_far.latest_number) {
+    return :next
+  }
 
-// Whether a row that fits is the table's own, though other text has come between.
-fn Table.goes_on_at(self, row: Findings, so_far: Collector) -> Bool {
-  is_next(row.step, so_far.step?.value())
-    or is_next(row.iteration, so_far.latest_number)
-    or (@heading_awaits_row and row.iteration is some(:number(0 | 1)))
+  if row.iteration is some(:number(0 | 1)) { :first } else { :other }
 }
 
 fn unreadable_iteration(residual_count: Size) -> Findings {
