@@ -21,19 +21,19 @@ pub type Collector {
   grouping: Grouping,
   pub readonly step: Counter? = none,
   // An unreadable step's label has come again, on a line of its own, since the latest iteration's.
-  has_step_heading: Bool = false,
+  has_repeated_step_label: Bool = false,
   // The step's latest iteration, and the latest whose number could be read.
   iteration: Counter? = none,
   pub readonly latest_number: Int? = none,
   // The latest iteration's figures, which are kept after it's been handed on.
   figures: List<Figure>,
   // An iteration's label has come, perhaps for a second time, and no figure has come since.
-  has_iteration_heading: Bool = false,
+  label_awaits_figure: Bool = false,
 }
   claim @figures.size == @residual_count
-  claim if @has_iteration_heading { @grouping is :by_number and @iteration is not none }
+  claim if @label_awaits_figure { @grouping is :by_number and @iteration is not none }
   claim if @iteration is some(:number(number)) { @latest_number == number }
-  claim if @has_step_heading { @step == :unreadable }
+  claim if @has_repeated_step_label { @step == :unreadable }
 
 pub fn Collector.new(residual_count: Size, grouping: Grouping) -> Collector {
   Collector { residual_count, grouping, figures: List.filled(residual_count, Figure.missing) }
@@ -73,7 +73,7 @@ spec fn iteration_count(events: [Event], open: Iteration?) -> Int {
 
 pub fn Collector.add(edit self, line: Findings) -> List<Event> {
   spec changes_step = line.step is not none and line.step != old @step
-  spec is_labeled = line.iteration is not none or (old @has_iteration_heading and not changes_step)
+  spec is_labeled = line.iteration is not none or (old @label_awaits_figure and not changes_step)
   spec begins_iteration = match old @grouping {
     :by_number => line.iteration == :unreadable
       or (line.iteration is not none and (changes_step or line.iteration != old @iteration))
@@ -135,7 +135,7 @@ pub fn Collector.add(edit self, line: Findings) -> List<Event> {
   claim @step == (line.step else old @step)
   claim if @grouping is :by_number {
     @iteration == (line.iteration else if changes_step { none } else { old @iteration })
-      and @has_iteration_heading == (is_labeled and line.mentions.is_empty())
+      and @label_awaits_figure == (is_labeled and line.mentions.is_empty())
   }
 
   var events = List<Event>()
@@ -143,12 +143,12 @@ pub fn Collector.add(edit self, line: Findings) -> List<Event> {
     @close(edit events)
     @step = step
     @latest_number = none
-    @has_step_heading = false
+    @has_repeated_step_label = false
     events.push(:new_step(step))
   } else if @iteration_counter(line) is not none {
-    @has_step_heading = false
+    @has_repeated_step_label = false
   } else if line.step == :unreadable {
-    @has_step_heading = true
+    @has_repeated_step_label = true
   }
 
   begun = @iteration_begun_by(line)
@@ -162,8 +162,8 @@ pub fn Collector.add(edit self, line: Findings) -> List<Event> {
     }
   }
 
-  @has_iteration_heading =
-    line.mentions.is_empty() and (@has_iteration_heading or @iteration_counter(line) is not none)
+  @label_awaits_figure =
+    line.mentions.is_empty() and (@label_awaits_figure or @iteration_counter(line) is not none)
 
   // Figures outside an iteration, such as the tolerances in a banner, aren't residuals.
   if begun is none and not @is_open() { return events }
@@ -220,10 +220,10 @@ fn Collector.step_begun_by(self, line: Findings) -> Counter? {
   // tell, by starting over.
   latest = try @latest_number
   starts_over = match @grouping {
-    :by_number => (@has_step_heading or line.step == :unreadable)
+    :by_number => (@has_repeated_step_label or line.step == :unreadable)
       and line.iteration is some(:number(number))
       and (number < latest or (number == latest and number <= 1))
-    :by_line => @has_step_heading and not line.mentions.is_empty()
+    :by_line => @has_repeated_step_label and not line.mentions.is_empty()
   }
 
   if starts_over { :unreadable } else { none }
@@ -235,7 +235,7 @@ fn Collector.iteration_begun_by(self, line: Findings) -> Counter? {
   if counter is not none and (counter == :unreadable or counter != @iteration) { return counter }
 
   // The same number again may be a summary, or a counter that has stuck. Only the figures can tell.
-  is_labeled = counter is not none or @has_iteration_heading
+  is_labeled = counter is not none or @label_awaits_figure
   if is_labeled and not agrees(line, @figures) { @iteration } else { none }
 }
 
@@ -250,5 +250,5 @@ fn Collector.iteration_counter(self, line: Findings) -> Counter? {
 fn Collector.close(edit self, edit events: List<Event>) {
   if @open() is some(iteration) { events.push(:iteration(iteration)) }
   @iteration = none
-  @has_iteration_heading = false
+  @label_awaits_figure = false
 }
