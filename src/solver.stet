@@ -4,7 +4,8 @@ import net
 import system
 import tasks
 import unix
-import ./processes { Entry }
+import ./listeners
+import ./processes { Status }
 
 // Dropping it kills the solver, and all that the solver started.
 pub type Solver { child: exec.Child, output: net.ConnId }
@@ -93,7 +94,7 @@ pub fn Solver.signal(self, kind: unix.SignalKind) {
     if unsignaled.is_empty() { break }
     if look > 0 { _ = tasks.sleep(time_between_looks) }
     for stray in replace(edit unsignaled, []) {
-      if kind is not :cont and not processes.is_listening(stray.pid, kind) {
+      if kind is not :cont and not listeners.is_listening(stray.pid, kind) {
         unsignaled.push(stray)
       } else if ProcessControl.signal_exact(stray.pid, stray.start_time, kind) is :failed(e)
           and e is not :missing {
@@ -110,9 +111,9 @@ const looks = 10
 const time_between_looks = 10ms
 
 // The command's parent is the process that tracks the tree, and that adopts its orphans.
-fn Solver.strays(self) -> List<Entry> {
-  entries = processes.descendants(processes.list(), Process.pid())
+fn Solver.strays(self) -> List<Status> {
+  statuses = processes.descendants(processes.list(), Process.pid())
   pid = Exec.pid(@child)
-  command = entries.first_where(entry => entry.pid == pid) else return []
-  processes.descendants(entries, command.parent).filter(entry => entry.group != pid)
+  command = statuses.first_where(status => status.pid == pid) else return []
+  processes.descendants(statuses, command.parent).filter(status => status.group != pid)
 }
