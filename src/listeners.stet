@@ -7,6 +7,22 @@ import tasks
 import unix
 import ./processes { Pid, SignalSet, Status, read_proc_file }
 
+// Calls `handle` once for each candidate that's listening for the signal, as soon as that's seen.
+pub fn for_each(candidates: [Status], kind: unix.SignalKind, handle: fn(Status)) {
+  var unseen = copy candidates
+  for look in 0..looks {
+    if unseen.is_empty() { return }
+    if look > 0 { _ = tasks.sleep(time_between_looks) }
+    for process in replace(edit unseen, []) {
+      if is_listening(process.pid, kind) { handle(process) } else { unseen.push(process) }
+    }
+  }
+}
+
+// One look can miss a process that's just going into a wait, or coming out of one.
+const looks = 10
+const time_between_looks = 10ms
+
 // A process may block a signal in order to wait for it. But one that blocks even SIGSEGV is only
 // holding them all off for a moment, as a shell does while it forks.
 fn handles(status: Status, kind: unix.SignalKind) -> Bool {
@@ -14,7 +30,7 @@ fn handles(status: Status, kind: unix.SignalKind) -> Bool {
 }
 
 // Whether the process handles the signal or waits for it, as far as can be seen at this moment.
-pub fn is_listening(pid: Pid, kind: unix.SignalKind) -> Bool {
+fn is_listening(pid: Pid, kind: unix.SignalKind) -> Bool {
   status = processes.find(pid) else return false
   if handles(status, kind) { return true }
 

@@ -78,42 +78,44 @@ pub fn Solver.wait(self) -> End? {
 }
 
 // Signals the command's process group, and those of its processes that have left the group, as a
-// solver under `timeout` has. One that has left is spared a mere request that it would die of.
+// solver under `timeout` has.
 pub fn Solver.signal(self, kind: unix.SignalKind) {
   claim Exec.signal(group: true) called
   claim before Exec.signal(_, sent, _) { sent == kind }
   claim before ProcessControl.signal_exact(_, _, sent) { sent == kind }
 
   if Exec.signal(@child, kind, true) is :failed(e) { fail e }
+  if not reaches_whole_tree(kind) { signal_strays(@strays(), kind) }
+}
 
-  // These have reached the whole tree already.
-  if kind is :int | :term | :hup | :quit | :kill { return }
-  var unsignaled = @strays()
+// `Exec.signal` sends these to every process of the run, whether or not it's listening.
+fn reaches_whole_tree(kind: unix.SignalKind) -> Bool { kind is :int | :term | :hup | :quit | :kill }
+
+// Returns the run's processes that have left the command's group.
+fn Solver.strays(self) -> List<Status> {
+  ours = processes.descendants(processes.list(), Process.pid())
+  pid = Exec.pid(@child)
+  command = ours.first_where(process => process.pid == pid) else return []
+
+  // The command's parent is the process that tracks the tree, and that adopts its orphans.
+  processes.descendants(ours, command.parent).filter(process => process.group != pid)
+}
+
+// A stray is spared a mere request that it would die of. No process dies of SIGCONT.
+fn signal_strays(strays: [Status], kind: unix.SignalKind) {
+  // After a failure, the others still have to get the signal.
   var failure: system.FsError? = none
-  for look in 0..looks {
-    if unsignaled.is_empty() { break }
-    if look > 0 { _ = tasks.sleep(time_between_looks) }
-    for stray in replace(edit unsignaled, []) {
-      if kind is not :cont and not listeners.is_listening(stray.pid, kind) {
-        unsignaled.push(stray)
-      } else if ProcessControl.signal_exact(stray.pid, stray.start_time, kind) is :failed(e)
-          and e is not :missing {
-        failure = e  // The others still have to get it.
-      }
-    }
+  if kind is :cont {
+    for stray in strays { failure = signal_one(stray, kind) else failure }
+  } else {
+    listeners.for_each(strays, kind, stray => { failure = signal_one(stray, kind) else failure })
   }
 
   if failure is some(e) { fail e }
 }
 
-// One look can miss a process that's just going into a wait, or coming out of one.
-const looks = 10
-const time_between_looks = 10ms
-
-// The command's parent is the process that tracks the tree, and that adopts its orphans.
-fn Solver.strays(self) -> List<Status> {
-  statuses = processes.descendants(processes.list(), Process.pid())
-  pid = Exec.pid(@child)
-  command = statuses.first_where(status => status.pid == pid) else return []
-  processes.descendants(statuses, command.parent).filter(status => status.group != pid)
+// Returns why the signal couldn't be sent, unless that's only because the process has ended.
+fn signal_one(process: Status, kind: unix.SignalKind) -> system.FsError? {
+  :failed(e) = ProcessControl.signal_exact(process.pid, process.start_time, kind) else return none
+  if e is :missing { none } else { e }
 }
