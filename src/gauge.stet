@@ -38,7 +38,7 @@ pub fn Gauge.add(edit self, figure: Figure, at: Size, ceiling: Magnitude) {
 }
 
 // Returns the breach that the figure would be, if it came next.
-pub fn Gauge.breach_by(self, figure: Figure, ceiling: Magnitude) -> Breach? {
+fn Gauge.breach_by(self, figure: Figure, ceiling: Magnitude) -> Breach? {
   :value(size) = figure else return none
   previous = try @latest
   if size > ceiling and size > previous.size {

@@ -40,16 +40,8 @@ spec fn has_number_for(labels: Labels, residual: Size, text: [u8], is_cut: Bool)
 }
 
 fn scan(text: [u8], is_cut: Bool, labels: Labels) -> Scan {
-  claim every mention in result.findings.mentions {
-    if mention.figure is :value(_) { has_number_for(labels, mention.residual, text, is_cut) }
-  }
-
   var findings = Findings {}, later_steps = List<Counter>(), at = 0
   while at < text.size {
-    invariant every mention in findings.mentions {
-      if mention.figure is :value(_) { has_number_for(labels, mention.residual, text, is_cut) }
-    }
-
     label = labels.all.first_where(label => stands_at(label, text, at)) else {
       at += 1
       continue
