@@ -1,8 +1,8 @@
 # Notes
 
 ## Rules that must always hold
-These speak of the lines that giveup can read and the processes that it can see. README.md's Limits
-says where those fall short.
+These speak of the output as giveup reads it, and of the processes as it can see them. README.md's
+Limits says where those fall short.
 
 1. The normal jump at the start of a load step never gets my run stopped.
 2. A step is called settled only if all my required residuals met their targets in one iteration. A
@@ -26,12 +26,11 @@ says where those fall short.
 ## Other rules
 
 ### Labels and counters
-- Names and labels match whole words, whatever their spacing. Color codes are skipped, and a broken one
-  spoils its word.
+- Names and labels match only whole words. Color codes are skipped, and a broken one spoils its word.
 - A step's or an iteration's number may touch its label, unless it starts with 0, or is a step's in a
   file's name, such as `out/step1`, `step1/mesh` or `hinge.step1`.
-- A colon, a semicolon, a slash, a bar, a round or square bracket or `…` may follow either number. So may
-  dots, dashes and the like, as in `step 2...`, if they end the word.
+- A comma, a colon, a semicolon, a slash, a bar, a round or square bracket or `…` may follow either
+  number. So may dots, dashes and the like, as in `step 2...`, if they end the word.
 - Only a step's label may touch dashes before it, apart from a single hyphen after a word. Only its
   number may be in brackets, as `[2]`, `[2/3]` or `[2 of 3]`.
 - A step's or an iteration's number is unreadable if it has stars, question marks, commas or a minus
