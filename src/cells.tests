@@ -51,6 +51,7 @@ test "a figure that has lost its digits may run into a counter, but not into ano
 test "more than half of a row's cells are numeric, apart from empty ones and stars" {
   expect reads_as_row(each("1", "1 nan -inf", "1 5.0 -", "1 0,5 ok", "1 *** ***", "| 1 | | | |"))
   expect not reads_as_row(each("1 -", "1 5.0 - -", "3 elements are distorted", "| 1 | | ok |"))
+  expect not reads_as_row("| |**| - | - | 0.0 | 0.0 |")
   expect not reads_as_row(each("", "| |", "*** warning ***", "*****", "** *** ***"))
   expect not reads_as_row(each("nan detected", "nan found in element 12", "inf norm = 1e-3"))
 }

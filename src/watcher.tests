@@ -77,16 +77,18 @@ fn printed_as_table(steps: [Attempts], layout: Layout) -> Text {
   for step, attempts in steps {
     log += layout.step_line(step)
     for attempt, rows in attempts {
-      log += "| Step | Iteration | c | b (mm) | Time | a |\r\n+---+\n"
+      // A line is a row only if its numbers outnumber its dashes, of which it may have three.
+      times = if rows.any(row => [row.a, row.b, row.c].has(:dash)) { 4 } else { 1 }
+      log += "| Step | Iteration | c | b (mm) |{" Time |".repeat(times)} a |\r\n+---+\n"
       first = attempts.size - attempt
       for at, row in rows {
         log += if layout.repeats_step { "| {step} |" } else { "| |" }
         log += if at < layout.last_readable { "{first + at}" } else { "**" }
-        log += "| {row.c.text} | {row.b.text} | 0.0 | {row.a.text} |\n"
+        log += "| {row.c.text} | {row.b.text} |{" 0.0 |".repeat(times)} {row.a.text} |\n"
         if at + 1 < layout.last_readable { log += "*** WARNING ***\n" }
       }
 
-      log += "Node Ux Uy Uz Rx Ry\n| 0 | 0 | 0 | 0 | 0 | 0 |\n".repeat(min(rows.size, 2))
+      log += "Node Ux Uy Uz Rx Ry\n|{" 0 |".repeat(5 + times)}\n".repeat(min(rows.size, 2))
     }
   }
 
